@@ -1,0 +1,36 @@
+# Notes
+
+## Open questions
+- **Should the officer also approve who made a work?** The brief has her approve only ranges, so a cataloger who leaves a maker off a work can make it free. The form warns before such a save, and the history names who made it.
+- **What counts while a new range waits for approval?** The brief doesn't say, so we chose the safe side: both the approved range and the proposed one. A later death takes a work out of the gallery at once, and an earlier one frees nothing until it's approved.
+- **Anonymous and corporate works** run from publication in Dutch law, and the brief has only death years. For now they need a stand-in maker, such as "Unknown Delft potter", with a range.
+
+## Rules that always hold
+### Who may see and do what
+- A **visitor** has no account, and sees only the works that are free, with their pictures, their makers and those makers' approved years. Visitors never see other works, sources, history or colleagues.
+- A **reader** is a colleague who sees the whole catalog and changes nothing.
+- Only a **cataloger** enters works and makers, and proposes or withdraws a range of death years.
+- Only a **rights officer** approves a range, sends one back, or sets the term.
+- An **admin** may do both of those jobs, and alone invites people and gives them roles. Nobody joins uninvited.
+
+### Copyright
+- A work is called free only from the New Year after the full term has passed for every maker's latest possible death year.
+- Narrowing a range never widens a work's release years.
+- A work is never free on a range that no officer has approved.
+- The officer can't approve a range that has changed since she opened it, even if it was changed back. What she approves is exactly what was proposed.
+- Nobody approves a range that they proposed, or proposes one in another's name.
+
+### The catalog
+- Every work has at least one maker, and a maker who has works can't be removed.
+- No two works have the same object number.
+- A range never ends before it begins.
+- Every change to a maker's years or to the term is in the history, under the name of whoever made it. The history is never rewritten.
+
+## Other rules that a user would notice
+- The term is 70 years until an officer sets another, from 1 to 200.
+- The New Year begins at midnight in the Netherlands.
+- Either end of a range may be unknown. A new maker has neither, and a living one has no latest year, so their works aren't free.
+- Years have four digits, which catches a dropped one. For someone who died before 1000, give 1000 as the latest year. The earliest year can't be in the future.
+- A proposal needs a source, and replaces any that was waiting. Sending one back needs a reason. Any cataloger may withdraw one.
+- A maker holds back a work if it isn't free, its release year is uncertain, and their latest possible death is what sets its latest year. If makers tie, it counts for each.
+- Object numbers are compared without regard to case or the spaces around them.
