@@ -1,0 +1,36 @@
+// The dialogs that say who a maker is.
+import editing { Draft }
+import widgets/dialog
+import ../../src/makers { MakerDetails }
+import ./layout { Field }
+
+pub view NewMakerDialog(on.close) {
+  var draft = Draft<MakerDetails>.blank()
+
+  <dialog.Dialog aria-label="New maker" on.close={on.close()}>
+    <h2>"New maker"</h2>
+    <form
+      edits={edit @draft}
+      key={1}
+      on.submit={
+        _ = await Server.makers.add(form)
+        on.close()
+      }
+    >
+      <MakerFields maker={edit @draft}/>
+      <footer>
+        <button type="button" on.click={on.close()}>"Cancel"</button>
+        <button class="primary">"Add"</button>
+      </footer>
+    </form>
+  </dialog.Dialog>
+}
+
+view MakerFields(edit maker: Draft<MakerDetails>) {
+  <Field label="Name" value={edit @maker.name} required autofocus/>
+  <Field
+    label="Description"
+    hint="Such as “Poster designer, born in Haarlem in 1889”. Visitors can read this."
+    value={edit @maker.about}
+  />
+}
