@@ -1,0 +1,81 @@
+// When a work becomes free. A work's release year is the one on whose 1 January that happens. The
+// server decides with these functions, and the page uses them to preview what's being typed.
+import fields
+import ./years { Span }
+
+// How many years copyright lasts after the year in which the last maker dies.
+pub type Term = Int where 1 <= it <= 200, "Enter a number of years from 1 to 200."
+
+pub table Status | title: Str {
+  free           | "Free"
+  uncertain      | "Possibly free"
+  protected      | "In copyright"
+}
+
+pub Status is fields.Fields
+
+// The earliest and latest release year of a work whose makers died in these years. A work with no
+// makers could be released in any year, and so is never called free.
+pub fn release_years(deaths: [Span], term: Term) -> Span {
+  // The latest year is known once every maker's is, and the last of them sets it.
+  claim (result.latest is none)
+    == (deaths.is_empty() or (any death in deaths { death.latest is none }))
+  claim if result.latest is some(year) {
+    (every death in deaths { death.latest is some(died) and died + term < year })
+      and (any death in deaths { death.latest is some(died) and died + term + 1 == year })
+  }
+
+  // The earliest year is known once any maker's is, and again the last of them sets it.
+  claim (result.earliest is none) == (every death in deaths { death.earliest is none })
+  claim if result.earliest is some(year) {
+    (every death in deaths {
+      if death.earliest is some(died) { died + term < year }
+    }) and (any death in deaths { death.earliest is some(died) and died + term + 1 == year })
+  }
+
+  var last = deaths.first() else return Span {}
+  for death in deaths { last = later_of(last, death) }
+  Span {
+    earliest: last.earliest.map(year => year + term + 1),
+    latest: last.latest.map(year => year + term + 1),
+  }
+}
+
+// The years in which the second of two deaths may have happened.
+fn later_of(a: Span, b: Span) -> Span {
+  Span {
+    earliest: if a.earliest is some(year) { max(year, b.earliest else year) } else { b.earliest },
+    latest: if a.latest is some(x) and b.latest is some(y) { max(x, y) } else { none },
+  }
+}
+
+pub fn status(release: Span, this_year: Int) -> Status {
+  if release.latest is some(year) and year <= this_year { return :free }
+  if release.earliest is some(year) and year > this_year { return :protected }
+  :uncertain
+}
+
+// ## What follows from that
+
+pub proof fn free_just_when_every_term_has_passed(deaths: [Span], term: Term, this_year: Int) {
+  claim (status(release_years(deaths, term), this_year) is :free)
+    == (not deaths.is_empty()
+      and every death in deaths { death.latest is some(died) and this_year > died + term })
+}
+
+pub proof fn narrowing_never_widens(wide: [Span], narrow: [Span], term: Term) {
+  require narrow.size == wide.size and every i in 0..wide.size { narrow[i].is_within(wide[i]) }
+  claim release_years(narrow, term).is_within(release_years(wide, term))
+}
+
+// In whichever year of their range a maker really died, their heirs get the whole term.
+pub proof fn no_heir_loses_a_year(
+  deaths: [Span],
+  maker: Size,
+  died: Int,
+  term: Term,
+  this_year: Int,
+) {
+  require maker < deaths.size and deaths[maker].has(died) and this_year <= died + term
+  claim status(release_years(deaths, term), this_year) is not :free
+}

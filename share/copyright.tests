@@ -1,0 +1,39 @@
+import ./years { Year, span }
+
+test "Mondriaan died in 1944, so his work became free on 1 January 2015" {
+  release = release_years([span(1944, 1944)], 70)
+  expect release == span(2015, 2015)
+  expect status(release, 2014) is :protected
+  expect status(release, 2015) is :free
+}
+
+test "a work is only possibly free until its latest year" {
+  release = release_years([span(1950, 1960)], 70)
+  expect status(release, 2020) is :protected
+  expect status(release, each(2021, 2030)) is :uncertain
+  expect status(release, each(2031, 9999)) is :free
+}
+
+test "different makers can set the two ends, in either order" {
+  (a, b) = (span(1940, 1970), span(1955, 1960))
+  expect release_years(each([a, b], [b, a]), 50) == span(2006, 2021)
+}
+
+test "one maker with no latest year keeps a work from ever being free" {
+  release = release_years([span(1890, 1890), span(none, none)], 70)
+  expect release == span(1961, none)
+  expect status(release, 9999) is :uncertain
+}
+
+expect release_years([span(none, 1900)], 70) == span(none, 1971)
+expect status(release_years([], 70), 9999) is :uncertain
+
+test "the true release year is between the earliest and the latest" (
+  makers: List<(Year, u8?, u8?)>,
+  term: Term,
+) {
+  deaths =
+    makers.map(((died, before, after)) => span(before.map(n => died - n), after.map(n => died + n)))
+  last_death = makers.map(maker => maker.0).max() else return
+  expect release_years(deaths, term).has(last_death + term + 1)
+}

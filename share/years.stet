@@ -1,0 +1,57 @@
+// Years, and ranges of years whose ends may be unknown.
+import fields
+import time
+
+pub type Year = Int where 1000 <= it <= 9999, "Enter a year with four digits."
+
+// The years in which something may happen, such as a maker's death or a work's release. An end
+// that's none is unknown, so `Span {}` could be any year at all.
+pub data Span { earliest: Int? = none, latest: Int? = none } where are_in_order(earliest, latest)
+
+pub Span is fields.Fields
+
+pub fn are_in_order(earliest: Int?, latest: Int?) -> Bool {
+  if earliest is some(first) and latest is some(last) { first <= last } else { true }
+}
+
+pub fn Span.has(self, year: Int) -> Bool { (@earliest else year) <= year <= (@latest else year) }
+
+pub fn Span.is_exact(self) -> Bool { @latest is not none and @earliest == @latest }
+
+// Whether this is `other`, or narrower.
+pub fn Span.is_within(self, other: Span) -> Bool {
+  claim if result {
+    every year: Int {
+      if @has(year) { other.has(year) }
+    }
+  }
+
+  starts_inside = other.earliest is none or (@earliest is some(first) and other.has(first))
+  ends_inside = other.latest is none or (@latest is some(last) and other.has(last))
+  starts_inside and ends_inside
+}
+
+// The narrowest span that has all the years of both.
+pub fn Span.joined(self, other: Span) -> Span {
+  claim @is_within(result) and other.is_within(result)
+  claim every cover: Span {
+    if @is_within(cover) and other.is_within(cover) { result.is_within(cover) }
+  }
+
+  Span {
+    earliest: if @earliest is some(a) and other.earliest is some(b) { min(a, b) } else { none },
+    latest: if @latest is some(a) and other.latest is some(b) { max(a, b) } else { none },
+  }
+}
+
+pub fn Span.label(self) -> Text {
+  match (@earliest, @latest) {
+    (some(first), some(last)) => if first == last { "{first}" } else { "{first}–{last}" }
+    (some(first), none) => "{first} or later"
+    (none, some(last)) => "{last} or earlier"
+    (none, none) => "Unknown"
+  }
+}
+
+// At New Year, Dutch clocks are always one hour ahead of UTC.
+pub fn dutch_year(now: Moment) -> Int { time.date(now + 1h).year }
