@@ -1,10 +1,28 @@
 // These tests break each rule on purpose. The mutations never do, so nothing else would notice if a
 // rule were weakened or removed.
+import ../share/years { span }
+import ./dating { Proposal }
 
+// Cas has proposed a range for Toorop, and Ann has proposed one for Israels.
 fn sample_state() -> State {
   var sample = State {}
-  sample.makers.insert("toorop", Maker { details: MakerDetails { name: "Jan Toorop" } })
+  for (id, author_id) in [("toorop", "cas"), ("israels", "ann")] {
+    dating = Dating {}.with_proposal(Proposal { death: span(1928, 1934), author_id })
+    sample.makers.insert(id, Maker { details: MakerDetails { name: "A painter" }, dating })
+    sample.history.insert((id, "1"), entry_by(author_id))
+  }
+
   sample
+}
+
+fn entry_by(author_id: Str, note: Str = "") -> Private<Entry> {
+  Private(author_id, Entry { at: Moment.epoch(), subject: "A painter", event: :edited, note })
+}
+
+// Changes a maker's years, and records that Ann did.
+fn redate(edit db: State, id: Str, change: fn(Dating) -> Dating) {
+  _ = db.makers.update(id, maker => { maker.dating = change(maker.dating) })
+  db.history.insert((id, "2"), entry_by("ann"))
 }
 
 // Returns whether the rules let Ann, in this role, make this edit to the sample.
@@ -23,9 +41,61 @@ test "only an admin can set someone else's name" {
 }
 
 test "only a cataloger adds, edits or removes a maker" {
-  (id, maker) = (each("toorop", "new"), Maker { details: MakerDetails { name: "Charley Toorop" } })
+  id = each("toorop", "new")
+  dating = sample_state().makers.get(id)?.dating else Dating {}
+  maker = Maker { details: MakerDetails { name: "Charley Toorop" }, dating }
   expect is_allowed(:cataloger, db => db.makers.put(id, maker))
   expect not is_allowed(each(:reader, :officer), db => db.makers.put(id, maker))
   expect is_allowed(:cataloger, db => db.makers.remove("toorop"))
   expect not is_allowed(:officer, db => db.makers.remove("toorop"))
+}
+
+fn propose_as(edit db: State, author_id: Str) {
+  redate(edit db, "toorop", it => it.with_proposal(Proposal { death: span(1928, 1928), author_id }))
+}
+
+test "a range is proposed by a cataloger, in their own name" {
+  expect is_allowed(:cataloger, db => propose_as(edit db, "ann"))
+  expect not is_allowed(:cataloger, db => propose_as(edit db, "cas"))
+  expect not is_allowed(each(:reader, :officer), db => propose_as(edit db, "ann"))
+}
+
+test "a reader can't drop a proposal" {
+  role = each(Role.all)
+  is_dropped = is_allowed(role, db => redate(edit db, "toorop", it => it.without_proposal(false)))
+  expect is_dropped == (role is not :reader)
+}
+
+test "an officer approves just what someone else proposed" {
+  expect is_allowed(:officer, db => redate(edit db, "toorop", it => it.with_approval()))
+  expect not is_allowed(:cataloger, db => redate(edit db, "toorop", it => it.with_approval()))
+  expect not is_allowed(:admin, db => redate(edit db, "israels", it => it.with_approval()))
+
+  never_proposed = Dating { approved: span(1900, 1900), revision: 2 }
+  expect not is_allowed(:officer, db => redate(edit db, "toorop", _ => never_proposed))
+  expect not is_allowed(:admin, db => {
+    db.makers.put("new", Maker { details: MakerDetails { name: "A potter" } })
+    redate(edit db, "new", _ => never_proposed)
+  })
+}
+
+test "a changed range has a new revision" {
+  proposal = Proposal { death: span(1928, 1928), author_id: "ann" }
+  expect not is_allowed(:cataloger, db => redate(edit db, "toorop", it => Dating {
+    ..it,
+    proposal,
+  }))
+}
+
+test "changes are in the history" {
+  expect not is_allowed(:cataloger, db => {
+    propose_as(edit db, "ann")
+    db.history.remove(("toorop", "2"))
+  })
+}
+
+test "the history is signed, and never rewritten" {
+  expect not is_allowed(:admin, db => db.history.put(("toorop", "2"), entry_by("cas")))
+  expect not is_allowed(:admin, db => db.history.put(("israels", "1"), entry_by("ann", "Revised")))
+  expect not is_allowed(:admin, db => db.history.remove(("israels", "1")))
 }

@@ -1,0 +1,62 @@
+// How saved data may change. `State.rules` holds every change to each of these.
+import server/saved_state { Tx }
+import ./dating { Dating }
+import ./roles
+import ./roles { Duty }
+import ./state { State }
+
+fn may(tx: Tx, duty: Duty) -> Bool { roles.with_rank(tx.role).may(duty) }
+
+// Tests each maker whose years have changed. A new maker starts with nothing known.
+fn all_redated(
+  before: State,
+  after: State,
+  is_allowed: pure fn(Str, Dating, Dating) -> Bool,
+) -> Bool {
+  after.makers.all_changes(before.makers, (id, old_maker, new_maker) => {
+    dating = new_maker?.dating else return true
+    previous = old_maker?.dating else Dating {}
+    dating == previous or is_allowed(id, previous, dating)
+  })
+}
+
+pub fn only_catalogers_catalog(before: State, after: State, tx: Tx) -> Bool {
+  same_makers = after.makers.all_changes(before.makers, (_, old_maker, new_maker) => {
+    old_maker?.details == new_maker?.details
+  })
+
+  may(tx, :catalog) or same_makers
+}
+
+pub fn proposals_are_signed(before: State, after: State, tx: Tx) -> Bool {
+  all_redated(before, after, (_, _, dating) => match dating.proposal {
+    some(proposal) => may(tx, :catalog) and proposal.author_id == tx.user_id
+    none => may(tx, :catalog) or may(tx, :decide)
+  })
+}
+
+pub fn approvals_follow_proposals(before: State, after: State, tx: Tx) -> Bool {
+  all_redated(before, after, (_, previous, dating) => {
+    if dating.approved == previous.approved { return true }
+    proposal = previous.proposal else return false
+    may(tx, :decide) and dating.approved == proposal.death and proposal.author_id != tx.user_id
+  })
+}
+
+pub fn revisions_go_up(before: State, after: State) -> Bool {
+  all_redated(before, after, (_, previous, dating) => dating.revision > previous.revision)
+}
+
+pub fn changes_are_recorded(before: State, after: State) -> Bool {
+  all_redated(before, after, (id, _, _) => has_new_entry(before, after, id))
+}
+
+fn has_new_entry(before: State, after: State, subject_id: Str) -> Bool {
+  after.history.count_under(subject_id) > before.history.count_under(subject_id)
+}
+
+pub fn history_is_honest(before: State, after: State, tx: Tx) -> Bool {
+  after.history.all_changes(before.history, (_, old_entry, new_entry) => {
+    old_entry is none and new_entry?.owner == tx.user_id
+  })
+}
