@@ -9,6 +9,7 @@
 .me small, .titled small { display: block; color: var(--muted-foreground); font-weight: 400 }
 .titled strong { font-weight: 600 }
 .field { display: grid; gap: .3rem; align-content: start }
+blockquote { margin: 0; padding: .1rem .8rem; border-left: 3px solid var(--border); white-space: pre-wrap; overflow-wrap: anywhere }
 .short-form { max-width: 36rem }
 
 .sign-in { width: 100%; max-width: 24rem; margin-inline: auto }

@@ -2,9 +2,10 @@
 // test the user themselves.
 import calls
 import server/backend { User }
+import server/private_rows { Private }
 import ./roles
 import ./roles { Duty }
-import ./state { Maker, State }
+import ./state { Entry, Maker, State }
 
 pub fn may(user: User, duty: Duty) -> Bool { roles.with_rank(user.role).may(duty) }
 
@@ -20,3 +21,13 @@ table refusal(duty: Duty) -> Str {
 
 // Every maker, by id. Anyone who has an account may read the catalog.
 pub fn makers(db: State, _user: User) -> Map<Text, Maker> { db.makers.all().to_map() }
+
+pub fn maker(db: State, user: User, id: Str, duty: Duty) -> Maker {
+  permit(user, duty)
+  db.makers.get(id) else fail calls.not_found("That maker isn't in the catalog.")
+}
+
+// This is the only way to read the history. It takes a User, which a visitor's query doesn't have.
+pub fn entry(_user: User, stored: Private<Entry>) -> Entry {
+  stored.read(private_rows.read_as(stored.owner)) else panic("it's read as its owner")
+}

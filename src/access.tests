@@ -19,7 +19,7 @@ const for_visitors = """
   """
 
 const for_readers = """
-  /_calls/account/* /_calls/makers/list
+  /_calls/account/* /_calls/makers/list /_calls/makers/page
   """
 
 const for_catalogers = "/_calls/makers/*"

@@ -1,13 +1,46 @@
 // The people who made the works.
+import calls { Edit, Seen }
 import fields
 import text_search
 import extra/data_table { Query, ServerPage }
 import extra/text_order
 import server/backend { Tx, User }
+import ../share/years { Span }
 import ./access
+import ./history { Change }
 import ./state { Maker, State }
 
 pub type MakerDetails = state.MakerDetails
+
+// A maker as someone saw them. A mutation that decides takes this back, and refuses if any of it
+// has changed since.
+pub data Profile {
+  key id: Text,
+  details: MakerDetails,
+  approved: Span,
+  proposed: Span?,
+  was_sent_back: Bool,
+  revision: Int,
+}
+
+pub fn profile(id: Str, maker: Maker) -> Profile {
+  dating = maker.dating
+  Profile {
+    id,
+    details: maker.details,
+    approved: dating.approved,
+    proposed: dating.proposal?.death,
+    was_sent_back: dating.was_sent_back,
+    revision: dating.revision,
+  }
+}
+
+pub data MakerPage { maker: Profile, history: List<Change> }
+
+export query page(user: User, db: State, id: Text) -> MakerPage {
+  maker = access.maker(db, user, id, :read)
+  MakerPage { maker: profile(id, maker), history: history.of(db, user, id) }
+}
 
 pub data MakerRow { key id: Text, name: Text, about: Text }
 
@@ -31,5 +64,37 @@ export mutation add(user: User, edit db: State, edit tx: Tx, details: MakerDetai
   access.permit(user, :catalog)
   id = tx.new_id()
   db.makers.insert(id, Maker { details })
+  history.record(edit db, edit tx, id, details.name, :added)
   id
+}
+
+export mutation update(
+  user: User,
+  edit db: State,
+  edit tx: Tx,
+  id: Text,
+  change: Edit<MakerDetails>,
+) -> MakerDetails {
+  saved = access.maker(db, user, id, :catalog)
+  details = change.over(saved.details)
+  if details != saved.details {
+    note = if details.name == saved.details.name {
+      ""
+    } else {
+      "The name was {saved.details.name}."
+    }
+
+    db.makers.put(id, Maker { ..saved, details })
+    history.record(edit db, edit tx, id, details.name, :edited, note)
+  }
+
+  details
+}
+
+export mutation remove(user: User, edit db: State, edit tx: Tx, seen: Seen<Profile>) {
+  id = seen.value.id
+  saved = access.maker(db, user, id, :catalog)
+  seen.check_unchanged(profile(id, saved))
+  db.makers.remove(id)
+  history.record(edit db, edit tx, id, saved.details.name, :removed)
 }

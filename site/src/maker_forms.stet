@@ -1,7 +1,8 @@
 // The dialogs that say who a maker is.
 import editing { Draft }
+import router
 import widgets/dialog
-import ../../src/makers { MakerDetails }
+import ../../src/makers { MakerDetails, Profile }
 import ./layout { Field }
 
 pub view NewMakerDialog(on.close) {
@@ -13,14 +14,36 @@ pub view NewMakerDialog(on.close) {
       edits={edit @draft}
       key={1}
       on.submit={
-        _ = await Server.makers.add(form)
-        on.close()
+        id = await Server.makers.add(form)
+        router.push("/makers/{id}")
       }
     >
       <MakerFields maker={edit @draft}/>
       <footer>
         <button type="button" on.click={on.close()}>"Cancel"</button>
         <button class="primary">"Add"</button>
+      </footer>
+    </form>
+  </dialog.Dialog>
+}
+
+pub view EditMakerDialog(maker: Profile, on.close) {
+  var draft = Draft.of(maker.details)
+
+  <dialog.Dialog aria-label="Edit maker" on.close={on.close()}>
+    <h2>"Edit maker"</h2>
+    <form
+      edits={edit @draft}
+      key={maker.id}
+      on.submit={
+        await Server.makers.update(maker.id, form)
+        on.close()
+      }
+    >
+      <MakerFields maker={edit @draft}/>
+      <footer>
+        <button type="button" on.click={on.close()}>"Cancel"</button>
+        <button class="primary">"Save"</button>
       </footer>
     </form>
   </dialog.Dialog>

@@ -62,5 +62,8 @@ view MakersScreen(
 }
 
 view MakerCell(maker: MakerRow, _field: Text) {
-  <div class="titled"><strong>{maker.name}</strong><small>{maker.about}</small></div>
+  <div class="titled">
+    <a class="row-link" href="/makers/{maker.id}"><strong>{maker.name}</strong></a>
+    <small>{maker.about}</small>
+  </div>
 }
