@@ -10,6 +10,12 @@
 .titled strong { font-weight: 600 }
 .field { display: grid; gap: .3rem; align-content: start }
 blockquote { margin: 0; padding: .1rem .8rem; border-left: 3px solid var(--border); white-space: pre-wrap; overflow-wrap: anywhere }
+figure { display: grid; gap: .3rem; margin: 0 }
+figcaption:not(.danger), .figures dt { color: var(--muted-foreground) }
+.figures { display: flex; flex-wrap: wrap; gap: 1rem 3rem; margin: 0 }
+.figures dd { margin: 0; font: 2rem/1.25 var(--font-heading) }
+.pair { display: grid; grid-template-columns: 1fr 1fr; gap: 1rem }
+.row:empty, hgroup > p:empty { display: none }
 .short-form { max-width: 36rem }
 
 .sign-in { width: 100%; max-width: 24rem; margin-inline: auto }

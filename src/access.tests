@@ -3,7 +3,9 @@ import server/scenarios { anonymous }
 import server/two_worlds
 import ./account { signed_in }
 import ./main { play }
+import ./makers { add_maker }
 import ./people { id_of, invited }
+import ./ranges { propose_range }
 
 with scenarios
 
@@ -22,7 +24,7 @@ const for_readers = """
   /_calls/account/* /_calls/makers/list /_calls/makers/page
   """
 
-const for_catalogers = "/_calls/makers/*"
+const for_catalogers = "/_calls/makers/* /_calls/ranges/*"
 
 fn set_up_staff(name: Str) -> Customer {
   admin = signed_in("admin")
@@ -31,6 +33,7 @@ fn set_up_staff(name: Str) -> Customer {
   reader = invited("reader-{name}", :reader)
   leaver = invited("left-{name}", :admin)
   admin.send(Server.people.set_disabled(id_of(admin, "left-{name}"), true))
+  propose_range(cataloger, add_maker(cataloger, "Maker {name}"), 1940, 1955)
   Customer {
     people: [admin, copy cataloger, copy officer, copy reader],
     refused: [

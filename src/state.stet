@@ -15,6 +15,9 @@ pub type Name = Text
 
 pub type Line = Text where it.char_count() <= 200, "Keep this to 200 characters."
 
+pub type Reason = Text
+  where not it.is_blank() and it.char_count() <= 2_000, "Explain this, in up to 2,000 characters."
+
 pub data MakerDetails { name: Name, about: Line = "" }
 pub data Maker { details: MakerDetails, dating: Dating = Dating {} }
 

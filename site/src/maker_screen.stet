@@ -4,6 +4,7 @@ import router
 import widgets/dialog
 import ../../src/account
 import ../../src/makers { Profile }
+import ./death_panel { DeathPanel }
 import ./history_list { HistoryList }
 import ./layout { Office }
 import ./maker_forms { EditMakerDialog }
@@ -18,6 +19,7 @@ view MakerScreen(id: Text) at "/makers/{id}" in Office {
     <hgroup><h1>{@maker.details.name}</h1><p>{@maker.details.about}</p></hgroup>
     if @me.may_catalog { <MakerButtons maker={@maker}/> }
   </header>
+  <DeathPanel maker={@maker} history={@page.history} me={@me}/>
   <section><h2>"History"</h2><HistoryList changes={@page.history}/></section>
 }
 

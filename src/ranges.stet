@@ -1,0 +1,55 @@
+// A cataloger proposes a range of death years for a maker, and may withdraw it.
+import calls { Seen }
+import server/backend { Tx, User }
+import ../share/years { Span, Year, are_in_order, dutch_year }
+import ./access
+import ./dating { Proposal }
+import ./history
+import ./makers { Profile, profile }
+import ./state { Maker, Reason, State }
+
+const changed_meanwhile =
+  "A colleague has changed this maker since you looked. Check what they did, and then try again."
+
+export mutation propose(
+  user: User,
+  edit db: State,
+  edit tx: Tx,
+  seen: Seen<Profile>,
+  earliest: Year?,
+  latest: Year?,
+  source: Reason,
+) {
+  id = seen.value.id
+  maker = access.maker(db, user, id, :catalog)
+  seen.check_unchanged(profile(id, maker), changed_meanwhile)
+  death = checked_range(earliest, latest, dutch_year(tx.now))
+  if death == maker.dating.approved {
+    fail calls.invalid("Those are the years that the catalog already has.")
+  }
+
+  dating = maker.dating.with_proposal(Proposal { death, author_id: user.id })
+  db.makers.put(id, Maker { ..maker, dating })
+  history.record(edit db, edit tx, id, maker.details.name, :proposed(death), source)
+}
+
+fn checked_range(earliest: Year?, latest: Year?, this_year: Int) -> Span {
+  if not are_in_order(earliest, latest) {
+    fail calls.invalid("The latest year can't be before the earliest.", field: "latest")
+  }
+
+  if earliest is some(year) and year > this_year {
+    fail calls.invalid("The earliest year can't be in the future.", field: "earliest")
+  }
+
+  Span { earliest, latest }
+}
+
+export mutation withdraw(user: User, edit db: State, edit tx: Tx, seen: Seen<Profile>) {
+  id = seen.value.id
+  maker = access.maker(db, user, id, :catalog)
+  seen.check_unchanged(profile(id, maker), changed_meanwhile)
+  proposal = maker.dating.proposal else fail calls.invalid("No range is waiting for approval.")
+  db.makers.put(id, Maker { ..maker, dating: maker.dating.without_proposal(was_sent_back: false) })
+  history.record(edit db, edit tx, id, maker.details.name, :withdrew(proposal.death))
+}
