@@ -27,6 +27,11 @@ pub fn maker(db: State, user: User, id: Str, duty: Duty) -> Maker {
   db.makers.get(id) else fail calls.not_found("That maker isn't in the catalog.")
 }
 
+// An admin may both propose and approve, but each range needs two people.
+pub fn may_approve(user: User, saved: Maker) -> Bool {
+  may(user, :decide) and saved.dating.proposal is some(proposal) and proposal.author_id != user.id
+}
+
 // This is the only way to read the history. It takes a User, which a visitor's query doesn't have.
 pub fn entry(_user: User, stored: Private<Entry>) -> Entry {
   stored.read(private_rows.read_as(stored.owner)) else panic("it's read as its owner")

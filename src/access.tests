@@ -21,10 +21,11 @@ const for_visitors = """
   """
 
 const for_readers = """
-  /_calls/account/* /_calls/makers/list /_calls/makers/page
+  /_calls/account/* /_calls/makers/list /_calls/makers/page /_calls/review/queue /_calls/review/count
   """
 
 const for_catalogers = "/_calls/makers/* /_calls/ranges/*"
+const for_officers = "/_calls/review/*"
 
 fn set_up_staff(name: Str) -> Customer {
   admin = signed_in("admin")
@@ -40,7 +41,7 @@ fn set_up_staff(name: Str) -> Customer {
       (leaver, "/_calls/* except {for_visitors}"),
       (reader, "/_calls/* except {for_visitors} {for_readers}"),
       (cataloger, "/_calls/* except {for_visitors} {for_readers} {for_catalogers}"),
-      (officer, "/_calls/* except {for_visitors} {for_readers}"),
+      (officer, "/_calls/* except {for_visitors} {for_readers} {for_officers}"),
     ],
   }
 }

@@ -35,11 +35,15 @@ pub fn profile(id: Str, maker: Maker) -> Profile {
   }
 }
 
-pub data MakerPage { maker: Profile, history: List<Change> }
+pub data MakerPage { maker: Profile, may_approve: Bool, history: List<Change> }
 
 export query page(user: User, db: State, id: Text) -> MakerPage {
   maker = access.maker(db, user, id, :read)
-  MakerPage { maker: profile(id, maker), history: history.of(db, user, id) }
+  MakerPage {
+    maker: profile(id, maker),
+    may_approve: access.may_approve(user, maker),
+    history: history.of(db, user, id),
+  }
 }
 
 pub data MakerRow { key id: Text, name: Text, about: Text }

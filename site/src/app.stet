@@ -7,7 +7,9 @@ import ./account_screen
 import ./maker_screen
 import ./makers_screen
 import ./people_screen
+import ./queue_screen
 import ./reset_screens
+import ./review_screen
 import ./sign_in { SignInForm }
 
 // The page's settings, which an ordinary app leaves as they are.

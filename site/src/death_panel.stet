@@ -20,6 +20,9 @@ pub view DeathPanel(maker: Profile, history: List<Change>, me: Me) {
           <button on.click={await Server.ranges.withdraw(@decision.seen)}>"Withdraw"</button>
         }
       }
+      if me.may_decide and maker.proposed is not none {
+        <a class="button" href="/review/{maker.id}/{maker.revision}">"Review this range"</a>
+      }
     </div>
   </div>
   if @is_proposing {

@@ -5,6 +5,7 @@ import router
 import widgets/dialog
 import widgets/toasts
 import ../../src/account
+import ../../src/review
 import ./sign_in { SignInAgain }
 
 // Goes around every screen.
@@ -29,6 +30,7 @@ pub view Lobby(children: view()) in Layout { <main class="flow narrow">children(
 // Goes around the screens that need an account.
 pub view Office(children: view()) in Layout {
   live me = await Server.account.me()
+  live waiting = await Server.review.count()
 
   task live { await Server.follow_changes() }
 
@@ -38,6 +40,12 @@ pub view Office(children: view()) in Layout {
       <nav>
         <a href="/makers" aria-current={if is_in("makers") { "page" }}>
           <Icon name={icons.palette}/>"Makers"
+        </a>
+        <a href="/review" aria-current={if is_in("review") { "page" }}>
+          <Icon name={icons.stamp}/>"Review"
+          if @waiting > 0 {
+            <span class="badge warning end wide-only">"{@waiting}"</span>
+          }
         </a>
         if @me.role is :admin {
           <a href="/people" aria-current={if is_in("people") { "page" }}>

@@ -1,0 +1,87 @@
+// One proposed range, for the rights officer to decide on.
+import calls
+import router
+import widgets/toasts
+import ../../src/account
+import ../../src/makers { Profile }
+import ../../src/review
+import ./death_panel { DeathYears }
+import ./history_list { HistoryList }
+import ./layout { Office }
+
+// The address names the revision that was opened. The page follows other people's changes, and
+// without that, a new range could slip in under the Approve button.
+view ReviewScreen(id: Text, revision: Int) at "/review/{id}/{revision}" in Office {
+  live me = await Server.account.me()
+  live page = await Server.makers.page(id)
+  live maker = @page.maker
+
+  <title>"Review {@maker.details.name}"</title>
+  <header>
+    <hgroup><h1>"A range for {@maker.details.name}"</h1><p>{@maker.details.about}</p></hgroup>
+    <a class="button ghost" href="/makers/{id}">"Maker's page"</a>
+  </header>
+  if @maker.proposed is none {
+    <p class="alert" role="status">"This range is no longer waiting for approval."</p>
+  } else if @maker.revision != revision {
+    <div class="alert warning row" role="alert">
+      <span>"A cataloger has changed this range since you opened it."</span>
+      <a class="button end" href="/review/{id}/{@maker.revision}">"Open the new range"</a>
+    </div>
+  } else {
+    <div class="card stack">
+      <DeathYears maker={@maker} history={@page.history}/>
+      if @me.may_decide {
+        <Decision maker={@maker} may_approve={@page.may_approve}/>
+      }
+    </div>
+  }
+  <section><h2>"History"</h2><HistoryList changes={@page.history}/></section>
+}
+
+view Decision(maker: Profile, may_approve: Bool) {
+  live decision = calls.deciding_on(maker)
+  var is_sending_back = false
+
+  if @is_sending_back {
+    <form
+      on.submit={
+        await Server.review.send_back(@decision.seen, form)
+        finish("The range was sent back.")
+      }
+    >
+      <div>
+        <label>
+          "What should the cataloger look at again?"
+          <textarea name="reason" required autofocus></textarea>
+        </label>
+      </div>
+      <footer>
+        <button type="button" on.click={@is_sending_back = false}>"Cancel"</button>
+        <button class="primary">"Send it back"</button>
+      </footer>
+    </form>
+  } else {
+    <div class="row">
+      if may_approve {
+        <button
+          class="primary"
+          on.click={
+            await Server.review.approve(@decision.seen)
+            finish("The range was approved.")
+          }
+        >
+          "Approve"
+        </button>
+      } else {
+        <p class="muted">"You proposed this range, so someone else has to approve it."</p>
+      }
+      <button on.click={@is_sending_back = true}>"Send back"</button>
+    </div>
+  }
+}
+
+fn finish(news: Str) {
+  toasts.show(news, kind: :success)
+  router.replace("/review")
+}

@@ -1,0 +1,69 @@
+// The rights officer approves a proposed range, or sends it back.
+import calls { Seen }
+import server/backend { Tx, User }
+import ./access
+import ./dating { Proposal }
+import ./history
+import ./history { Change }
+import ./makers { Profile, profile }
+import ./state { Maker, Reason, State }
+
+pub data Waiting { maker: Profile, proposal: Change }
+
+// The ranges that are waiting, with the one that has waited longest first.
+export query queue(user: User, db: State) -> List<Waiting> {
+  var waiting = List<Waiting>()
+  for id, maker in access.makers(db, user) {
+    if maker.dating.proposal is none { continue }
+    proposal = history.of(db, user, id).first_where(change => change.event is :proposed(_))
+      else panic("each proposal is in the history")
+    waiting.push(Waiting { maker: profile(id, maker), proposal })
+  }
+
+  waiting.sorted_by(it => it.proposal.id[..])
+}
+
+export query count(user: User, db: State) -> Int {
+  access.makers(db, user).count((_, maker) => maker.dating.proposal is not none)
+}
+
+export mutation approve(user: User, edit db: State, edit tx: Tx, seen: Seen<Profile>) {
+  // This only succeeds on the revision that she opened, and approves the years that she saw.
+  claim if succeeds {
+    (old db).makers.row(seen.value.id)?.dating.revision == seen.value.revision
+      and db.makers.row(seen.value.id)?.dating.approved == seen.value.proposed
+  }
+
+  id = seen.value.id
+  maker = access.maker(db, user, id, :decide)
+  proposal = opened_proposal(maker, seen)
+  if not access.may_approve(user, maker) {
+    fail calls.forbidden("You proposed this range, so someone else has to approve it.")
+  }
+
+  db.makers.put(id, Maker { ..maker, dating: maker.dating.with_approval() })
+  history.record(edit db, edit tx, id, maker.details.name, :approved(proposal.death))
+}
+
+export mutation send_back(
+  user: User,
+  edit db: State,
+  edit tx: Tx,
+  seen: Seen<Profile>,
+  reason: Reason,
+) {
+  id = seen.value.id
+  maker = access.maker(db, user, id, :decide)
+  proposal = opened_proposal(maker, seen)
+  db.makers.put(id, Maker { ..maker, dating: maker.dating.without_proposal(was_sent_back: true) })
+  history.record(edit db, edit tx, id, maker.details.name, :sent_back(proposal.death), reason)
+}
+
+// Returns the maker's proposal, as long as it's still the one that the officer opened.
+fn opened_proposal(maker: Maker, seen: Seen<Profile>) -> Proposal {
+  seen.check_unchanged(
+    profile(seen.value.id, maker),
+    "This range has changed since you opened it, so your decision wasn't saved.",
+  )
+  maker.dating.proposal else fail calls.invalid("No range is waiting for approval.")
+}
