@@ -5,7 +5,7 @@ import server/backend { User }
 import server/private_rows { Private }
 import ./roles
 import ./roles { Duty }
-import ./state { Entry, Maker, State }
+import ./state { Entry, Maker, State, Work }
 
 pub fn may(user: User, duty: Duty) -> Bool { roles.with_rank(user.role).may(duty) }
 
@@ -25,6 +25,11 @@ pub fn makers(db: State, _user: User) -> Map<Text, Maker> { db.makers.all().to_m
 pub fn maker(db: State, user: User, id: Str, duty: Duty) -> Maker {
   permit(user, duty)
   db.makers.get(id) else fail calls.not_found("That maker isn't in the catalog.")
+}
+
+pub fn work(db: State, user: User, id: Str, duty: Duty) -> Work {
+  permit(user, duty)
+  db.works.get(id) else fail calls.not_found("That work isn't in the catalog.")
 }
 
 // An admin may both propose and approve, but each range needs two people.

@@ -6,6 +6,7 @@ import ./main { play }
 import ./makers { add_maker }
 import ./people { id_of, invited }
 import ./ranges { propose_range }
+import ./works { add_work }
 
 with scenarios
 
@@ -22,9 +23,10 @@ const for_visitors = """
 
 const for_readers = """
   /_calls/account/* /_calls/makers/list /_calls/makers/page /_calls/review/queue /_calls/review/count
+  /_calls/works/page
   """
 
-const for_catalogers = "/_calls/makers/* /_calls/ranges/*"
+const for_catalogers = "/_calls/makers/* /_calls/ranges/* /_calls/works/*"
 const for_officers = "/_calls/review/*"
 
 fn set_up_staff(name: Str) -> Customer {
@@ -34,6 +36,7 @@ fn set_up_staff(name: Str) -> Customer {
   reader = invited("reader-{name}", :reader)
   leaver = invited("left-{name}", :admin)
   admin.send(Server.people.set_disabled(id_of(admin, "left-{name}"), true))
+  _ = add_work(cataloger, "Work {name}", [add_maker(cataloger, "Painter {name}")])
   propose_range(cataloger, add_maker(cataloger, "Maker {name}"), 1940, 1955)
   Customer {
     people: [admin, copy cataloger, copy officer, copy reader],

@@ -35,6 +35,19 @@ pub fn profile(id: Str, maker: Maker) -> Profile {
   }
 }
 
+// A maker as one of a work's makers. `death` is the years that the calendar goes by.
+pub data Credit { key id: Text, name: Text, about: Text, death: Span, is_waiting: Bool }
+
+pub fn credit(id: Str, maker: Maker) -> Credit {
+  Credit {
+    id,
+    name: maker.details.name,
+    about: maker.details.about,
+    death: maker.dating.possible(),
+    is_waiting: maker.dating.proposal is not none,
+  }
+}
+
 pub data MakerPage { maker: Profile, may_approve: Bool, history: List<Change> }
 
 export query page(user: User, db: State, id: Text) -> MakerPage {
@@ -99,6 +112,10 @@ export mutation remove(user: User, edit db: State, edit tx: Tx, seen: Seen<Profi
   id = seen.value.id
   saved = access.maker(db, user, id, :catalog)
   seen.check_unchanged(profile(id, saved))
+  if db.works.count_by(it => it.maker, id) > 0 {
+    fail calls.invalid("{saved.details.name} still has works in the catalog, so can't be removed.")
+  }
+
   db.makers.remove(id)
   history.record(edit db, edit tx, id, saved.details.name, :removed)
 }

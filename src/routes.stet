@@ -9,6 +9,7 @@ import ./ranges
 import ./reset
 import ./review
 import ./state { database }
+import ./works
 
 // To keep one user from filling the server, add `calls_per_tenant` (`stet doc OVERLOAD`).
 pub fn config() -> http.Config {
@@ -25,6 +26,7 @@ pub fn add(edit router: backend.Router) {
   ranges.add_routes(edit router)
   reset.add_routes(edit router)
   review.add_routes(edit router)
+  works.add_routes(edit router)
   backend.add_sign_out(edit router, database)
   router.background(() => account_mail.send_links(database))
 }

@@ -25,7 +25,8 @@ pub fn only_catalogers_catalog(before: State, after: State, tx: Tx) -> Bool {
     old_maker?.details == new_maker?.details
   })
 
-  may(tx, :catalog) or same_makers
+  same_works = after.works.all_changes(before.works, (_, _, _) => false)
+  may(tx, :catalog) or (same_makers and same_works)
 }
 
 pub fn proposals_are_signed(before: State, after: State, tx: Tx) -> Bool {

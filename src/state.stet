@@ -1,9 +1,12 @@
 // What the server saves, and the rules that it follows. Rows are held in memory, and each change is
 // synced to a log on disk before the reply is sent.
+import fields
+import unicode
 import server/members
 import server/private_rows { Private }
 import server/saved_state
 import server/store
+import ../share/copyright { Term }
 import ../share/years { Span }
 import ./dating { Dating }
 import ./roles { Role }
@@ -20,6 +23,51 @@ pub type Reason = Text
 
 pub data MakerDetails { name: Name, about: Line = "" }
 pub data Maker { details: MakerDetails, dating: Dating = Dating {} }
+
+pub type Title = Text
+  where not it.is_blank() and it.char_count() <= 300, "Enter a title of up to 300 characters."
+
+pub type ObjectNumber = Text
+  where not it.is_blank() and it.char_count() <= 50,
+    "Enter an object number of up to 50 characters."
+
+pub type Description = Text where it.char_count() <= 2_000, "Keep this to 2,000 characters."
+
+pub table Kind | title: Str {
+  painting     | "Painting"
+  drawing      | "Drawing"
+  print        | "Print"
+  poster       | "Poster"
+  photograph   | "Photograph"
+  sculpture    | "Sculpture"
+  design       | "Applied art"
+  book         | "Book"
+  other        | "Other"
+}
+
+pub Kind is fields.Fields
+
+pub data WorkDetails {
+  number: ObjectNumber,
+  title: Title,
+  kind: Kind = :painting,
+  dated: Line = "",
+  description: Description = "",
+  maker_ids: List<Text> = [],
+}
+
+pub data Work { details: WorkDetails } where not details.maker_ids.is_empty()
+
+pub data WorkIndexes { number: store.Index<Text>, maker: store.Index<Text> }
+
+pub WorkIndexes is store.Indexes<Text, Work> {
+  fn add_keys(edit self, _id: Text, work: Work) {
+    @number.add_unique(number_key(work.details.number))
+    for id in work.details.maker_ids { @maker.add(id) }
+  }
+}
+
+pub fn number_key(number: Str) -> Text { unicode.lower(unicode.trim(number)) }
 
 pub type Event =
   | added
@@ -38,6 +86,8 @@ pub type State {
   // Colleagues' names, by user id. Show these to others, and not email addresses.
   pub names: store.Table<Text, Name> = store.Table(),
   pub makers: store.Table<Text, Maker> = store.Table(),  // by id
+  pub works: store.Table<Text, Work, store.InMemory, WorkIndexes> = store.Table(),  // by id
+  pub term: Term = 70,  // as in article 37 of the Dutch Copyright Act
 
   // By the id of what changed, and then in order. A row's owner is whoever made the change. Notes
   // may name living heirs, so these rows are private.
@@ -66,7 +116,7 @@ pub State is saved_state.Stored {
   // This runs after every change, whichever mutation made it. If a rule is broken, nothing is
   // saved. Each `proved require` has the prover show that no mutation ever does break one.
   fn rules(before: State, after: State, edit tx: saved_state.Tx) {
-    State { names, makers: _, history: _ } = after
+    State { names, makers: _, works: _, term: _, history: _ } = after
 
     only_own_name = names.all_changes(before.names, (member_id, _, _) => member_id == tx.user_id)
     tx.guard_rule(
@@ -105,5 +155,23 @@ pub State is saved_state.Stored {
       rules.history_is_honest(before, after, tx),
     )
     proved require kept_history
+  }
+
+  // These are checked after every change, and on all the rows when a new release starts.
+  fn invariants(before: State, after: State, edit checks: saved_state.Checks) {
+    State { makers, works, .. } = after
+
+    makers_exist = works.all_new_values(
+      before.works,
+      work => work.details.maker_ids,
+      ids => ids.all(id => makers.has(id)),
+    )
+    checks.guard_rule("a work's makers exist", makers_exist)
+
+    no_works_left = makers.all_changes(before.makers, (id, _, _) => {
+      makers.has(id) or works.count_by(it => it.maker, id) == 0
+    })
+
+    checks.guard_rule("a maker who has works isn't removed", no_works_left)
   }
 }

@@ -12,7 +12,14 @@ fn sample_state() -> State {
     sample.history.insert((id, "1"), entry_by(author_id))
   }
 
+  sample.works.insert("donkeys", work_by("israels"))
   sample
+}
+
+fn work_by(maker_id: Str) -> Work {
+  Work {
+    details: WorkDetails { number: "NO-{maker_id}", title: "A painting", maker_ids: [maker_id] },
+  }
 }
 
 fn entry_by(author_id: Str, note: Str = "") -> Private<Entry> {
@@ -98,4 +105,17 @@ test "the history is signed, and never rewritten" {
   expect not is_allowed(:admin, db => db.history.put(("toorop", "2"), entry_by("cas")))
   expect not is_allowed(:admin, db => db.history.put(("israels", "1"), entry_by("ann", "Revised")))
   expect not is_allowed(:admin, db => db.history.remove(("israels", "1")))
+}
+
+test "only a cataloger adds, edits or removes a work" {
+  role = each(Role.all)
+  is_cataloger = role is :cataloger | :admin
+  expect is_allowed(role, db => db.works.put(each("donkeys", "new"), work_by("toorop")))
+    == is_cataloger
+  expect is_allowed(role, db => db.works.remove("donkeys")) == is_cataloger
+}
+
+test "a work never has a maker who isn't in the catalog" {
+  expect not is_allowed(:cataloger, db => db.works.put("new", work_by("nobody")))
+  expect not is_allowed(:cataloger, db => db.makers.remove("israels"))
 }

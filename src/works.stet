@@ -1,0 +1,96 @@
+// One work: what's known of it, and how catalogers add, edit and remove it.
+import calls { Edit, Seen }
+import server/backend { Now, Tx, User }
+import ../share/copyright { Status, status }
+import ../share/years { Span, dutch_year }
+import ./access
+import ./history
+import ./history { Change }
+import ./makers { Credit, credit }
+import ./rights
+import ./state { State, Work, number_key }
+
+pub type WorkDetails = state.WorkDetails
+pub type Kind = state.Kind
+
+pub data Listing { key id: Text, details: WorkDetails }
+
+pub data WorkPage {
+  work: Listing,
+  makers: List<Credit>,
+  release: Span,
+  status: Status,
+  history: List<Change>,
+}
+
+export query page(user: User, db: State, now: Now, id: Text) -> WorkPage {
+  work = access.work(db, user, id, :read)
+  release = rights.release_years(db, work)
+  WorkPage {
+    work: Listing { id, details: work.details },
+    makers: work.details.maker_ids.map(it => credit(it, rights.credited_maker(db, it))),
+    release,
+    status: status(release, dutch_year(now)),
+    history: history.of(db, user, id),
+  }
+}
+
+export mutation add(user: User, edit db: State, edit tx: Tx, details: WorkDetails) -> Text {
+  access.permit(user, :catalog)
+  id = tx.new_id()
+  check_details(db, id, details)
+  note: Text = "By {maker_names(db, details)}."
+  db.works.insert(id, Work { details })
+  history.record(edit db, edit tx, id, details.title, :added, note)
+  id
+}
+
+export mutation update(
+  user: User,
+  edit db: State,
+  edit tx: Tx,
+  id: Text,
+  change: Edit<WorkDetails>,
+) -> WorkDetails {
+  saved = access.work(db, user, id, :catalog)
+  details = change.over(saved.details)
+  if details == saved.details { return details }
+
+  check_details(db, id, details)
+  note = describe_new_makers(db, saved.details, details)
+  db.works.put(id, Work { ..saved, details })
+  history.record(edit db, edit tx, id, details.title, :edited, note)
+  details
+}
+
+export mutation remove(user: User, edit db: State, edit tx: Tx, seen: Seen<Listing>) {
+  id = seen.value.id
+  saved = access.work(db, user, id, :catalog)
+  seen.check_unchanged(Listing { id, details: saved.details })
+  db.works.remove(id)
+  history.record(edit db, edit tx, id, saved.details.title, :removed)
+}
+
+fn check_details(db: State, id: Str, details: WorkDetails) {
+  if db.works.find(it => it.number, number_key(details.number)) is some((other_id, other))
+      and other_id != id {
+    fail calls.invalid("“{other.details.title}” already has that number.", field: "number")
+  }
+
+  ids = details.maker_ids
+  if ids.is_empty() { fail calls.invalid("Choose at least one maker.") }
+  if Set.of(ids).size != ids.size { fail calls.invalid("Choose each maker only once.") }
+  if not ids.all(it => db.makers.has(it)) {
+    fail calls.invalid("One of those makers is no longer in the catalog.")
+  }
+}
+
+pub fn maker_names(db: State, details: WorkDetails) -> Text {
+  details.maker_ids.map(id => Text(rights.credited_maker(db, id).details.name)).join(", ")
+}
+
+// A change of makers can free a work, so the history spells it out.
+fn describe_new_makers(db: State, before: WorkDetails, after: WorkDetails) -> Text {
+  if before.maker_ids == after.maker_ids { return "" }
+  "It was by {maker_names(db, before)}, and is now by {maker_names(db, after)}."
+}

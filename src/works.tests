@@ -1,0 +1,66 @@
+import tasks
+import server/scenarios { TestClient }
+import ../share/years { span }
+import ./main { play }
+import ./makers { add_maker, seen_maker }
+import ./people { invited }
+import ./ranges { propose_range }
+import ./review
+
+with scenarios
+
+fn poster(title: Str, maker_ids: List<Text>) -> WorkDetails {
+  WorkDetails { number: "NO-{title}", title, kind: :poster, maker_ids }
+}
+
+pub fn add_work(cataloger: TestClient, title: Str, maker_ids: List<Text>) -> Text {
+  cataloger.send(Server.works.add(poster(title, maker_ids)))
+}
+
+test "a work is free only once every maker's range has been approved" {
+  play(() => {
+    (cas, olga) = (invited("cas", :cataloger), invited("olga", :officer))
+    (painter, engraver) = (add_maker(cas, "Painter"), add_maker(cas, "Engraver"))
+    id = add_work(cas, "Harbor", [painter, engraver])
+    propose_range(cas, painter, 1900, 1920)
+    propose_range(cas, engraver, 1910, 1915)
+    olga.send(Server.review.approve(seen_maker(olga, painter)))
+    before = cas.send(Server.works.page(id))
+    expect before.release == span(1971, none) and before.status is :uncertain
+
+    olga.send(Server.review.approve(seen_maker(olga, engraver)))
+    after = cas.send(Server.works.page(id))
+    expect after.release == span(1981, 1991) and after.status is :free
+  })
+}
+
+test "a work needs makers who exist, each once, and a number of its own" {
+  play(() => {
+    cas = invited("cas", :cataloger)
+    vos = add_maker(cas, "Lena Vos")
+    (id, _) = (add_work(cas, "Dunes", [vos]), add_work(cas, "Harbor", [vos]))
+    (details, message) = each(
+      (poster("Dunes", []), "Choose at least one maker."),
+      (poster("Dunes", [vos, vos]), "Choose each maker only once."),
+      (poster("Dunes", [vos, "gone"]), "One of those makers is no longer in the catalog."),
+      (poster("HARBOR ", [vos]), "“Harbor” already has that number."),
+    )
+    expect cas.send(Server.works.update(id, Edit.of(poster("Dunes", [vos]), details))) fails e
+      and e.message == message
+    cas.send(Server.works.remove(Seen.of(cas.send(Server.works.page(id)).work)))
+    expect cas.send(Server.works.add(details)) fails e and e.message == message
+  })
+}
+
+test "a maker isn't removed while someone else gives them a work" {
+  play(() => {
+    (cas, dirk) = (invited("cas", :cataloger), invited("dirk", :cataloger))
+    vos = add_maker(cas, "Lena Vos")
+    racers = [
+      cas.new_call(Server.works.add(poster("Dunes", [vos]))),
+      dirk.new_call(Server.makers.remove(seen_maker(dirk, vos))),
+    ]
+    replies = simulate(only: [], () => tasks.map_index(2, i => racers[i].send()))
+    expect replies.map(reply => reply.status()).sorted() == [200, 400]
+  })
+}
