@@ -44,6 +44,9 @@ pub fn Span.joined(self, other: Span) -> Span {
   }
 }
 
+// Spans sort by their latest year, since that's the one that frees a work.
+pub fn Span.sort_key(self) -> (Int, Int) { (@latest else Int.max_value(), @earliest else 0) }
+
 pub fn Span.label(self) -> Text {
   match (@earliest, @latest) {
     (some(first), some(last)) => if first == last { "{first}" } else { "{first}–{last}" }

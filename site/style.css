@@ -3,11 +3,19 @@
 /* Delft blue on warm paper, with the serif of a museum's wall labels. */
 @palette { color: #1f4596; gray: warm }
 
-:root { --font-heading: "Iowan Old Style", "Palatino Linotype", Palatino, Georgia, serif }
+:root {
+  --font-heading: "Iowan Old Style", "Palatino Linotype", Palatino, Georgia, serif;
+  --free: light-dark(#2b8a57, #55c08a);
+  --uncertain: light-dark(#dc9a1f, #e6b04b);
+  --protected: light-dark(#2f56a8, #84a6ee);
+}
 
 .me { display: flex; align-items: center; gap: .6rem; color: inherit; text-decoration: none }
 .me small, .titled small { display: block; color: var(--muted-foreground); font-weight: 400 }
 .titled strong { font-weight: 600 }
+.titled a { color: inherit; text-decoration: none }
+.release { display: flex; align-items: center; gap: .75rem; width: clamp(13rem, 25vw, 22rem) }
+.years { width: 6.5rem; font-variant-numeric: tabular-nums }
 .field { display: grid; gap: .3rem; align-content: start }
 blockquote { margin: 0; padding: .1rem .8rem; border-left: 3px solid var(--border); white-space: pre-wrap; overflow-wrap: anywhere }
 figure { display: grid; gap: .3rem; margin: 0 }

@@ -27,6 +27,8 @@ pub fn maker(db: State, user: User, id: Str, duty: Duty) -> Maker {
   db.makers.get(id) else fail calls.not_found("That maker isn't in the catalog.")
 }
 
+pub fn works(db: State, _user: User) -> Map<Text, Work> { db.works.all().to_map() }
+
 pub fn work(db: State, user: User, id: Str, duty: Duty) -> Work {
   permit(user, duty)
   db.works.get(id) else fail calls.not_found("That work isn't in the catalog.")

@@ -19,11 +19,12 @@ test "each route refuses those whose role it isn't for" {
 // Each role is refused everything but what's listed, so a route that's added later is tested too.
 const for_visitors = """
   /_calls/session /_calls/sign_out /_calls/account/sign_in /_calls/reset/*
+  /_calls/term/current
   """
 
 const for_readers = """
   /_calls/account/* /_calls/makers/list /_calls/makers/page /_calls/review/queue /_calls/review/count
-  /_calls/works/page
+  /_calls/works/page /_calls/collection/list
   """
 
 const for_catalogers = "/_calls/makers/* /_calls/ranges/* /_calls/works/*"

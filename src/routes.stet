@@ -3,12 +3,14 @@ import server/backend
 import server/http
 import ./account
 import ./account_mail
+import ./collection
 import ./makers
 import ./people
 import ./ranges
 import ./reset
 import ./review
 import ./state { database }
+import ./term
 import ./works
 
 // To keep one user from filling the server, add `calls_per_tenant` (`stet doc OVERLOAD`).
@@ -21,11 +23,13 @@ pub fn config() -> http.Config {
 // A file's add_routes serves its queries and mutations.
 pub fn add(edit router: backend.Router) {
   account.add_routes(edit router)
+  collection.add_routes(edit router)
   makers.add_routes(edit router)
   people.add_routes(edit router)
   ranges.add_routes(edit router)
   reset.add_routes(edit router)
   review.add_routes(edit router)
+  term.add_routes(edit router)
   works.add_routes(edit router)
   backend.add_sign_out(edit router, database)
   router.background(() => account_mail.send_links(database))

@@ -10,6 +10,7 @@ import ./people_screen
 import ./queue_screen
 import ./reset_screens
 import ./review_screen
+import ./works_screen
 import ./sign_in { SignInForm }
 
 // The page's settings, which an ordinary app leaves as they are.

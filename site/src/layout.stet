@@ -38,19 +38,16 @@ pub view Office(children: view()) in Layout {
     <header>
       <Brand/>
       <nav>
-        <a href="/makers" aria-current={if is_in("makers") { "page" }}>
-          <Icon name={icons.palette}/>"Makers"
-        </a>
-        <a href="/review" aria-current={if is_in("review") { "page" }}>
+        <NavLink section="works"><Icon name={icons.frame}/>"Works"</NavLink>
+        <NavLink section="makers"><Icon name={icons.palette}/>"Makers"</NavLink>
+        <NavLink section="review">
           <Icon name={icons.stamp}/>"Review"
           if @waiting > 0 {
             <span class="badge warning end wide-only">"{@waiting}"</span>
           }
-        </a>
+        </NavLink>
         if @me.role is :admin {
-          <a href="/people" aria-current={if is_in("people") { "page" }}>
-            <Icon name={icons.users}/>"People"
-          </a>
+          <NavLink section="people"><Icon name={icons.users}/>"People"</NavLink>
         }
       </nav>
       <a class="me" href="/account" aria-label="Your account">
@@ -62,7 +59,11 @@ pub view Office(children: view()) in Layout {
   </div>
 }
 
-fn is_in(section: Str) -> Bool { router.segments().first() == section }
+view NavLink(section: Str, children: view()) {
+  <a href="/{section}" aria-current={if router.segments().first() == section { "page" }}>
+    children()
+  </a>
+}
 
 pub view Brand() {
   <a class="brand" href="/"><Icon name={icons.sunrise}/>"Becoming Free"</a>

@@ -1,0 +1,53 @@
+import test_tabs { css }
+import server/scenarios
+import ./main { play }
+import ./museum { open_museum }
+
+with scenarios, test_tabs
+
+test "the table gives each work's release years and status" {
+  play(() => {
+    tab = open_museum().olga.open_tab("/works")
+    (titles, years, statuses) =
+      (tab.texts(css("td strong")), tab.texts(css("td .years")), tab.texts(css("td .status")))
+    expect List.filled_by(titles.size, i => Text("{titles[i]}: {years[i]}, {statuses[i]}")) == [
+      "Almanac: 2028–2031, In copyright",
+      "Dunes: 2011–2031, Possibly free",
+      "Ferry: 2028, In copyright",
+      "Harbor: 2015–2031, Possibly free",
+      "Red Mill: 2015, Free",
+      "Skaters: Unknown, Possibly free",
+      "Station: 2029–2046, In copyright",
+      "Tulips: 2027, Free",
+    ]
+  })
+}
+
+test "works can be searched, filtered, sorted and paged" {
+  play(() => {
+    tab = open_museum().cas.open_tab("/works")
+    for (query, titles) in [
+      ("search=mondriaan", "Harbor, Red Mill"),
+      ("search=vos+HARB", "Harbor"),
+      ("search=sk-6", "Ferry"),
+      ("search=rembrandt", ""),
+      ("filter=status:uncertain", "Dunes, Harbor, Skaters"),
+      ("filter=status:free,kind:print", "Tulips"),
+      ("sort=release", "Red Mill, Tulips, Ferry, Dunes, Harbor, Almanac, Station, Skaters"),
+      ("sort=-title&page_size=3&page=2", "Red Mill, Harbor, Ferry"),
+    ] {
+      tab.visit("/works?{query}")
+      expect tab.texts(css("td strong")).join(", ") == titles
+    }
+  })
+}
+
+// The scale runs from 1977 to 2077, so each year is one percent.
+test "a work's bar covers its release years, and runs off an end that's unknown" {
+  play(() => {
+    tab = open_museum().cas.open_tab("/works?search=dunes")
+    expect tab.attribute(css(".bar"), "style") == "left: 34%; right: 46%;"
+    tab.visit("/works?search=skaters")
+    expect tab.attribute(css(".bar.open-start.open-end"), "style") == "left: 0%; right: 0%;"
+  })
+}
