@@ -1,8 +1,10 @@
 import tasks
+import test_tabs { css }
 import server/scenarios { TestClient }
 import ../share/years { span }
 import ./main { play }
 import ./makers { add_maker, seen_maker }
+import ./museum { open_museum }
 import ./people { invited }
 import ./ranges { propose_range }
 import ./review
@@ -62,5 +64,41 @@ test "a maker isn't removed while someone else gives them a work" {
     ]
     replies = simulate(only: [], () => tasks.map_index(2, i => racers[i].send()))
     expect replies.map(reply => reply.status()).sorted() == [200, 400]
+  })
+}
+
+// ## Through the page
+
+test "a work's page shows its release years, and each maker's part in them" with test_tabs {
+  play(() => {
+    museum = open_museum()
+    tab = museum.olga.open_tab("/works/{museum.works["Almanac"]}")
+    expect tab.texts(css(".figures dd")) == ["2028", "2031"]
+    expect tab.texts(css(".reckoning a")) == ["Lena Vos", "Bram Smit"]
+    expect tab.texts(css(".reckoning .years")) == ["1940–1960", "2011–2031", "1957", "2028"]
+    for (title, verdict) in [
+      ("Almanac", "It will be called free from 1 January 2031."),
+      ("Tulips", "Free since 1 January 2027."),
+      ("Dunes", "It may be free already, but can't be called so until 1 January 2031."),
+      ("Skaters", "It can't be called free while a maker's latest year of death is unknown."),
+    ] {
+      tab.visit("/works/{museum.works[title]}")
+      expect tab.texts(css(".verdict")) == [verdict]
+    }
+  })
+}
+
+test "a cataloger can remove a work, and an officer can't" with test_tabs {
+  play(() => {
+    (cas, olga) = (invited("cas", :cataloger), invited("olga", :officer))
+    id = add_work(cas, "Dunes", [add_maker(cas, "Lena Vos")])
+    seen = Seen.of(olga.send(Server.works.page(id)).work)
+    expect not olga.open_tab("/works/{id}").is_visible("Remove")
+    expect olga.send(Server.works.remove(seen)) fails e and e.kind is :forbidden
+
+    tab = cas.open_tab("/works/{id}")
+    tab.click("Remove")
+    tab.click("Remove work")
+    expect tab.is_visible("No works have been entered yet.")
   })
 }
