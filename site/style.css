@@ -24,6 +24,7 @@ figcaption:not(.danger), .figures dt { color: var(--muted-foreground) }
 .figures dd { margin: 0; font: 2rem/1.25 var(--font-heading) }
 .pair { display: grid; grid-template-columns: 1fr 1fr; gap: 1rem }
 .row:empty, hgroup > p:empty { display: none }
+.long-form { max-width: 48rem; --column-width: 10rem }
 .short-form { max-width: 36rem }
 
 .sign-in { width: 100%; max-width: 24rem; margin-inline: auto }

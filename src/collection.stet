@@ -1,6 +1,5 @@
 // All the works with their release years, to search, filter and sort.
 import fields
-import text_search
 import extra/data_table { Query, ServerPage }
 import extra/text_order
 import server/backend { Now, User }
@@ -8,6 +7,7 @@ import ../share/copyright { Status, status }
 import ../share/years { Span, dutch_year }
 import ./access
 import ./rights
+import ./search
 import ./state { Kind, State, Work }
 import ./works { maker_names }
 
@@ -44,16 +44,11 @@ pub fn rows(db: State, works: Map<Text, Work>, this_year: Int) -> List<WorkRow> 
 }
 
 export query list(user: User, db: State, now: Now, query: Query) -> ServerPage<WorkRow> {
-  (words, statuses, kinds) =
-    (query.search_words(), query.filter_values("status"), query.filter_values("kind"))
+  (statuses, kinds) = (query.filter_values("status"), query.filter_values("kind"))
   var found = rows(db, access.works(db, user), dutch_year(now))
   found.retain(work => statuses.is_empty() or statuses.has(work.status.name))
   found.retain(work => kinds.is_empty() or kinds.has(work.kind.name))
-  found.retain(
-    work => words.all(
-      word => text_search.contains("{work.title} {work.makers} {work.number}", word)
-    )
-  )
+  found.retain(work => search.matches("{work.title} {work.makers} {work.number}", query.search))
 
   order = query.order("title")
   match order.field {

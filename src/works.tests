@@ -102,3 +102,59 @@ test "a cataloger can remove a work, and an officer can't" with test_tabs {
     expect tab.is_visible("No works have been entered yet.")
   })
 }
+
+test "a cataloger enters a work with a known maker and a new one, and is told what will follow"
+    with test_tabs {
+  play(() => {
+    tab = open_museum().cas.open_tab("/works")
+    tab.click("Add a work")
+    tab.type("Title", "Lighthouse")
+    tab.type("Object number", "sk-1")
+    tab.type("Kind", "Print")
+    tab.type(css("#makers"), "mond")
+    tab.click(css("[role=option]", text: "Piet Mondriaan († 1944)"))
+    expect tab.has_text(css(".outcome"), "Release year: 2015. Visitors will see this work as free")
+
+    tab.click("Add a new maker")
+    tab.type("Name", "Els de Wit")
+    tab.click("Add")
+    expect tab.texts(css(".outcome"))
+      == ["Release year: 2015 or later. Visitors won't see this work yet."]
+
+    tab.click("Save")
+    expect tab.is_visible("“Red Mill” already has that number.")
+    tab.type("Object number", "SK-9")
+    tab.click("Save")
+    expect tab.is_visible("Print · SK-9")
+    expect tab.texts(css(".reckoning a")) == ["Piet Mondriaan", "Els de Wit"]
+  })
+}
+
+test "taking a maker off a work warns that it will be free, and goes in the history"
+    with test_tabs {
+  play(() => {
+    museum = open_museum()
+    editor = "/works/{museum.works["Harbor"]}/edit"
+    expect museum.olga.open_tab(editor).is_visible("Only a cataloger can do that.")
+
+    tab = museum.cas.open_tab(editor)
+    tab.press_in(css("#makers"), "backspace")
+    expect tab.has_text(css(".outcome"), "check that no maker is missing")
+    tab.click("Save")
+    expect tab.is_visible("Free since 1 January 2015.")
+    expect tab.is_visible("It was by Piet Mondriaan, Lena Vos, and is now by Piet Mondriaan.")
+  })
+}
+
+test "an edit from a screen that's out of date doesn't drop a maker whom a colleague added" {
+  play(() => {
+    (cas, dirk) = (invited("cas", :cataloger), invited("dirk", :cataloger))
+    (vos, smit) = (add_maker(cas, "Lena Vos"), add_maker(cas, "Bram Smit"))
+    (id, seen) = (add_work(cas, "Dunes", [vos]), poster("Dunes", [vos]))
+    _ = dirk.send(Server.works.update(id, Edit.of(seen, poster("Dunes", [vos, smit]))))
+    expect cas.send(Server.works.update(id, Edit.of(seen, poster("The Dunes", [vos])))) fails e
+      and e.code == "changed_elsewhere"
+    expect cas.send(Server.works.remove(Seen.of(Listing { id, details: seen }))) fails e
+      and e.code == "changed_elsewhere"
+  })
+}

@@ -10,6 +10,7 @@ import ./people_screen
 import ./queue_screen
 import ./reset_screens
 import ./review_screen
+import ./work_forms
 import ./work_screen
 import ./works_screen
 import ./sign_in { SignInForm }

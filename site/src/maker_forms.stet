@@ -1,11 +1,10 @@
 // The dialogs that say who a maker is.
 import editing { Draft }
-import router
 import widgets/dialog
 import ../../src/makers { MakerDetails, Profile }
 import ./layout { Field }
 
-pub view NewMakerDialog(on.close) {
+pub view NewMakerDialog(on.add: Text, on.close) {
   var draft = Draft<MakerDetails>.blank()
 
   <dialog.Dialog aria-label="New maker" on.close={on.close()}>
@@ -15,7 +14,8 @@ pub view NewMakerDialog(on.close) {
       key={1}
       on.submit={
         id = await Server.makers.add(form)
-        router.push("/makers/{id}")
+        await on.add(id)
+        on.close()
       }
     >
       <MakerFields maker={edit @draft}/>

@@ -1,5 +1,6 @@
 // The table of all the makers.
 import icons { Icon }
+import router
 import extra/data_table { Query, column }
 import ../../src/account
 import ../../src/makers { MakerRow }
@@ -58,7 +59,9 @@ view MakersScreen(
     empty="No makers have been entered yet."
     cell={MakerCell}
   />
-  if @is_adding { <NewMakerDialog on.close={@is_adding = false}/> }
+  if @is_adding {
+    <NewMakerDialog on.add={router.push("/makers/{value}")} on.close={@is_adding = false}/>
+  }
 }
 
 view MakerCell(maker: MakerRow, _field: Text) {

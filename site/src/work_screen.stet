@@ -94,5 +94,6 @@ view WorkButtons(work: Listing) {
     }
   }
 
+  <a class="button" href="/works/{work.id}/edit">"Edit"</a>
   <button class="ghost" on.click={remove()}>"Remove"</button>
 }

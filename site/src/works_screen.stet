@@ -1,4 +1,5 @@
 // The table of all the works.
+import icons { Icon }
 import extra/data_table { Query }
 import ../../src/account
 import ../../src/collection
@@ -13,6 +14,7 @@ view WorksScreen(
   edit page: Int = 1,
   edit page_size: Int = 25,
 ) at "/works" in Office {
+  live me = await Server.account.me()
   live law = await Server.term.current()
   live found = await Server.collection.list(Query {
     search: @search,
@@ -49,6 +51,9 @@ view WorksScreen(
         "Each bar runs from a work's earliest release year to its latest. The upright line is {@law.year}."
       </p>
     </hgroup>
+    if @me.may_catalog {
+      <a class="button primary" href="/works/new"><Icon name={icons.plus}/>"Add a work"</a>
+    }
   </header>
   <data_table.DataTable table={@table} label="Works" empty="No works have been entered yet.">
     view cell(work, field) {

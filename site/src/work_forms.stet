@@ -1,0 +1,89 @@
+// The screens on which a cataloger adds a work or edits one.
+import editing { Draft }
+import router
+import ../../src/account
+import ../../src/works { Kind, WorkDetails }
+import ./layout { Field, Office }
+import ./maker_forms { NewMakerDialog }
+import ./maker_picker { MakerPicker }
+
+// Someone else may follow a link to these screens, and shouldn't fill in a form only to be refused.
+view ForCatalogers(children: view()) in Office {
+  live me = await Server.account.me()
+
+  if @me.may_catalog { children() } else { <h1>"Only a cataloger can do that."</h1> }
+}
+
+view NewWorkScreen() at "/works/new" in ForCatalogers {
+  var draft = Draft<WorkDetails>.blank()
+  var is_adding_maker = false
+
+  <title>"New work"</title>
+  <h1>"New work"</h1>
+  <form
+    class="card long-form"
+    edits={edit @draft}
+    key={1}
+    on.submit={
+      id = await Server.works.add(form)
+      form.reset()
+      router.push("/works/{id}")
+    }
+  >
+    <WorkFields work={edit @draft} on.new_maker={@is_adding_maker = true}/>
+    <footer>
+      <button type="button" on.click={router.push("/works")}>"Cancel"</button>
+      <button class="primary">"Save"</button>
+    </footer>
+  </form>
+  if @is_adding_maker {
+    <NewMakerDialog on.add={@draft.maker_ids.add().set(value)} on.close={@is_adding_maker = false}/>
+  }
+}
+
+view EditWorkScreen(id: Text) at "/works/{id}/edit" in ForCatalogers {
+  live page = await Server.works.page(id)
+  var draft = Draft.of(@page.work.details)
+  var is_adding_maker = false
+
+  <title>"Edit {@page.work.details.title}"</title>
+  <h1>"Edit {@page.work.details.title}"</h1>
+  <form
+    class="card long-form"
+    edits={edit @draft}
+    key={id}
+    on.submit={
+      await Server.works.update(id, form)
+      router.push("/works/{id}")
+    }
+  >
+    <WorkFields work={edit @draft} on.new_maker={@is_adding_maker = true}/>
+    <footer>
+      <button type="button" on.click={router.push("/works/{id}")}>"Cancel"</button>
+      <button class="primary">"Save"</button>
+    </footer>
+  </form>
+  if @is_adding_maker {
+    <NewMakerDialog on.add={@draft.maker_ids.add().set(value)} on.close={@is_adding_maker = false}/>
+  }
+}
+
+view WorkFields(edit work: Draft<WorkDetails>, on.new_maker) {
+  <Field label="Title" value={edit @work.title} required/>
+  <div class="columns">
+    <Field label="Object number" value={edit @work.number} required/>
+    <div>
+      <label>
+        "Kind"
+        <select value={edit @work.kind}>
+          for kind in Kind.all key kind { <option value={kind.name}>{kind.title}</option> }
+        </select>
+      </label>
+    </div>
+    <Field label="Date" placeholder="c. 1925" value={edit @work.dated}/>
+  </div>
+  <MakerPicker chosen={edit @work.maker_ids} on.new_maker={on.new_maker()}/>
+  <div>
+    <label>"Description for visitors" <textarea value={edit @work.description}></textarea></label>
+  </div>
+}
