@@ -3,6 +3,7 @@
 import calls
 import server/backend { User }
 import server/private_rows { Private }
+import ./rights
 import ./roles
 import ./roles { Duty }
 import ./state { Entry, Maker, State, Work }
@@ -42,4 +43,24 @@ pub fn may_approve(user: User, saved: Maker) -> Bool {
 // This is the only way to read the history. It takes a User, which a visitor's query doesn't have.
 pub fn entry(_user: User, stored: Private<Entry>) -> Entry {
   stored.read(private_rows.read_as(stored.owner)) else panic("it's read as its owner")
+}
+
+// ## Visitors
+
+pub fn free_works(db: State, this_year: Int) -> Map<Text, Work> {
+  claim every _, shown in result { rights.every_term_has_passed(db, shown, this_year) }
+
+  var free = db.works.all().to_map()
+  free.retain((_, saved) => rights.is_free(db, saved, this_year))
+  free
+}
+
+// A work that isn't free is refused just as one that doesn't exist is.
+pub fn free_work(db: State, id: Str, this_year: Int) -> Work {
+  claim succeeds
+    == (db.works.row(id) is some(asked) and rights.every_term_has_passed(db, asked, this_year))
+  claim if succeeds { db.works.row(id) == result }
+
+  if db.works.get(id) is some(saved) and rights.is_free(db, saved, this_year) { return saved }
+  fail calls.not_found("That isn't one of our free works.")
 }

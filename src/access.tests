@@ -3,10 +3,12 @@ import server/scenarios { anonymous }
 import server/two_worlds
 import ./account { signed_in }
 import ./main { play }
-import ./makers { add_maker }
+import ./makers { add_maker, seen_maker }
+import ./museum { open_museum }
 import ./people { id_of, invited }
 import ./ranges { propose_range }
-import ./works { add_work }
+import ./works { add_work, poster }
+import ./review
 
 with scenarios
 
@@ -19,7 +21,7 @@ test "each route refuses those whose role it isn't for" {
 // Each role is refused everything but what's listed, so a route that's added later is tested too.
 const for_visitors = """
   /_calls/session /_calls/sign_out /_calls/account/sign_in /_calls/reset/*
-  /_calls/term/current
+  /_calls/term/current /_calls/gallery/*
   """
 
 const for_readers = """
@@ -39,6 +41,12 @@ fn set_up_staff(name: Str) -> Customer {
   admin.send(Server.people.set_disabled(id_of(admin, "left-{name}"), true))
   _ = add_work(cataloger, "Work {name}", [add_maker(cataloger, "Painter {name}")])
   propose_range(cataloger, add_maker(cataloger, "Maker {name}"), 1940, 1955)
+
+  // A visitor mustn't be shown any text that has `name` in it, so the free work has none.
+  master = add_maker(cataloger, "Rembrandt")
+  propose_range(cataloger, master, 1669, 1669)
+  officer.send(Server.review.approve(seen_maker(officer, master)))
+  _ = add_work(cataloger, "Etching {name.size}", [master])
   Customer {
     people: [admin, copy cataloger, copy officer, copy reader],
     refused: [
@@ -61,6 +69,38 @@ test "only an admin can tell what a colleague's email address is" {
       outsiders: [olga, anonymous()],
       () => admin.post_call(Server.people.invite("Ann", "ann@example.com", :reader)),
       () => admin.post_call(Server.people.invite("Ann", "amy@example.com", :reader)),
+    )
+
+    // The test can't make up these arguments by itself.
+    _ = olga.post_call(
+      Server.ranges.propose(seen_maker(olga, add_maker(admin, "Vos")), 1940, 1960, "A letter")
+    )
+  })
+}
+
+test "a visitor can't tell that the museum has a work that isn't free" {
+  set_time_limit(5m)
+  two_worlds.run(play, worlds => {
+    museum = open_museum()
+    adding = Server.works.add(poster("Lighthouse", [museum.mondriaan, museum.vos]))
+    _ = worlds.secretly(
+      owner: museum.cas,
+      outsiders: [anonymous()],
+      () => museum.cas.post_call(adding),
+    )
+  })
+}
+
+test "a visitor can't tell what a source says, even about the maker of a free work" {
+  set_time_limit(5m)
+  two_worlds.run(play, worlds => {
+    museum = open_museum()
+    seen = seen_maker(museum.cas, museum.mondriaan)
+    _ = worlds.secretly_either(
+      owner: museum.cas,
+      outsiders: [anonymous()],
+      () => museum.cas.post_call(Server.ranges.propose(seen, 1943, 1944, "His niece told us")),
+      () => museum.cas.post_call(Server.ranges.propose(seen, 1943, 1944, "His lawyer told us")),
     )
   })
 }

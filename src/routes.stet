@@ -4,6 +4,7 @@ import server/http
 import ./account
 import ./account_mail
 import ./collection
+import ./gallery
 import ./makers
 import ./people
 import ./ranges
@@ -24,6 +25,7 @@ pub fn config() -> http.Config {
 pub fn add(edit router: backend.Router) {
   account.add_routes(edit router)
   collection.add_routes(edit router)
+  gallery.add_routes(edit router)
   makers.add_routes(edit router)
   people.add_routes(edit router)
   ranges.add_routes(edit router)

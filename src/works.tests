@@ -11,7 +11,7 @@ import ./review
 
 with scenarios
 
-fn poster(title: Str, maker_ids: List<Text>) -> WorkDetails {
+pub fn poster(title: Str, maker_ids: List<Text>) -> WorkDetails {
   WorkDetails { number: "NO-{title}", title, kind: :poster, maker_ids }
 }
 

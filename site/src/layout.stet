@@ -24,8 +24,19 @@ pub view Layout(children: view()) {
   if Server.session_ended { <title>"Sign in again"</title> }
 }
 
-// Goes around the short screens that lead to signing in.
-pub view Lobby(children: view()) in Layout { <main class="flow narrow">children()</main> }
+// Goes around the screens that anyone may see.
+pub view Public(children: view()) in Layout {
+  <div class="shell"><PublicHeader/><main class="flow">children()</main></div>
+}
+
+// The same, for a short form or a message.
+pub view Lobby(children: view()) in Layout {
+  <div class="shell"><PublicHeader/><main class="flow narrow">children()</main></div>
+}
+
+view PublicHeader() {
+  <header><Brand/><a class="button ghost end" href="/works">"For staff"</a></header>
+}
 
 // Goes around the screens that need an account.
 pub view Office(children: view()) in Layout {
@@ -65,7 +76,7 @@ view NavLink(section: Str, children: view()) {
   </a>
 }
 
-pub view Brand() {
+view Brand() {
   <a class="brand" href="/"><Icon name={icons.sunrise}/>"Becoming Free"</a>
 }
 
