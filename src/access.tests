@@ -27,10 +27,11 @@ const for_visitors = """
 const for_readers = """
   /_calls/account/* /_calls/makers/list /_calls/makers/page /_calls/review/queue /_calls/review/count
   /_calls/works/page /_calls/collection/list /_calls/makers/suggest /_calls/makers/credits
+  /_calls/term/changes /_calls/term/preview
   """
 
 const for_catalogers = "/_calls/makers/* /_calls/ranges/* /_calls/works/*"
-const for_officers = "/_calls/review/*"
+const for_officers = "/_calls/review/* /_calls/term/set"
 
 fn set_up_staff(name: Str) -> Customer {
   admin = signed_in("admin")
@@ -71,10 +72,10 @@ test "only an admin can tell what a colleague's email address is" {
       () => admin.post_call(Server.people.invite("Ann", "amy@example.com", :reader)),
     )
 
-    // The test can't make up these arguments by itself.
-    _ = olga.post_call(
-      Server.ranges.propose(seen_maker(olga, add_maker(admin, "Vos")), 1940, 1960, "A letter")
-    )
+    // This gives the test a waiting range to try its routes on.
+    vos = add_maker(admin, "Lena Vos")
+    propose_range(admin, vos, 1940, 1960)
+    _ = olga.post_call(Server.ranges.propose(seen_maker(olga, vos), 1940, 1950, "A letter"))
   })
 }
 

@@ -3,7 +3,7 @@ import server/saved_state { Tx }
 import ./dating { Dating }
 import ./roles
 import ./roles { Duty }
-import ./state { State }
+import ./state { State, term_id }
 
 fn may(tx: Tx, duty: Duty) -> Bool { roles.with_rank(tx.role).may(duty) }
 
@@ -48,8 +48,13 @@ pub fn revisions_go_up(before: State, after: State) -> Bool {
   all_redated(before, after, (_, previous, dating) => dating.revision > previous.revision)
 }
 
+pub fn only_officers_set_term(before: State, after: State, tx: Tx) -> Bool {
+  after.term == before.term or may(tx, :decide)
+}
+
 pub fn changes_are_recorded(before: State, after: State) -> Bool {
   all_redated(before, after, (id, _, _) => has_new_entry(before, after, id))
+    and (after.term == before.term or has_new_entry(before, after, term_id))
 }
 
 fn has_new_entry(before: State, after: State, subject_id: Str) -> Bool {

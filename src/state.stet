@@ -77,10 +77,14 @@ pub type Event =
   | withdrew(Span)
   | approved(Span)
   | sent_back(Span)
+  | set_term(previous: Int, term: Int)
 
 // A line in the history. `subject` is what its subject was called then, and `note` is a source or a
 // reason.
 pub data Entry { at: Moment, subject: Text, event: Event, note: Text }
+
+// The term's history is kept under this id.
+pub const term_id = "term"
 
 pub type State {
   // Colleagues' names, by user id. Show these to others, and not email addresses.
@@ -145,6 +149,12 @@ pub State is saved_state.Stored {
     kept_revisions =
       tx.keeps_rule("a changed range has a new revision", rules.revisions_go_up(before, after))
     proved require kept_revisions
+
+    kept_term = tx.keeps_rule(
+      "only an officer sets the term",
+      rules.only_officers_set_term(before, after, tx),
+    )
+    proved require kept_term
 
     kept_record =
       tx.keeps_rule("changes are in the history", rules.changes_are_recorded(before, after))

@@ -119,3 +119,14 @@ test "a work never has a maker who isn't in the catalog" {
   expect not is_allowed(:cataloger, db => db.works.put("new", work_by("nobody")))
   expect not is_allowed(:cataloger, db => db.makers.remove("israels"))
 }
+
+test "only an officer sets the term, and that goes in the history" {
+  role = each(Role.all)
+  is_set = is_allowed(role, db => {
+    db.term = 50
+    db.history.insert((term_id, "1"), entry_by("ann"))
+  })
+
+  expect is_set == (role is :officer | :admin)
+  expect not is_allowed(role, db => { db.term = 50 })
+}

@@ -1,12 +1,44 @@
-// How long copyright lasts.
-import server/backend { Now }
-import ../share/copyright { Term }
+// How long copyright lasts, which the rights officer sets.
+import calls { Edit }
+import server/backend { Now, Tx, User }
+import ../share/copyright { Term, release_years, status }
 import ../share/years { dutch_year }
-import ./state { State }
+import ./access
+import ./history
+import ./history { Change }
+import ./rights
+import ./state { Reason, State, term_id }
 
 // What every work is judged by. The year is the server's, since a reader's clock may be wrong.
 pub data Law { term: Term, year: Int }
 
 export query current(db: State, now: Now) -> Law by anyone {
   Law { term: db.term, year: dutch_year(now) }
+}
+
+export query changes(user: User, db: State) -> List<Change> { history.of(db, user, term_id) }
+
+// How many more works would be free today under another term. It's negative for fewer.
+export query preview(user: User, db: State, now: Now, term: Term) -> Int {
+  (works, this_year) = (access.works(db, user), dutch_year(now))
+  would_be_free = works.count(
+    (_, work) => status(release_years(rights.deaths(db, work), term), this_year) is :free
+  )
+  would_be_free - works.count((_, work) => rights.is_free(db, work, this_year))
+}
+
+export mutation set(
+  user: User,
+  edit db: State,
+  edit tx: Tx,
+  change: Edit<Term>,
+  reason: Reason,
+) -> Term {
+  access.permit(user, :decide)
+  (previous, term) = (db.term, change.over(db.term))
+  if term == previous { fail calls.invalid("That's already the term.") }
+
+  db.term = term
+  history.record(edit db, edit tx, term_id, "the term", :set_term(previous, term), reason)
+  term
 }

@@ -12,6 +12,7 @@ import ./queue_screen
 import ./reset_screens
 import ./review_screen
 import ./work_forms
+import ./term_screen
 import ./work_screen
 import ./works_screen
 import ./sign_in { SignInForm }

@@ -25,5 +25,6 @@ fn describe(change: Change) -> Text {
     :withdrew(death) => "withdrew “{death.label()}” for {subject}"
     :approved(death) => "approved “{death.label()}” for {subject}"
     :sent_back(death) => "sent back “{death.label()}” for {subject}"
+    :set_term(previous, term) => "changed {subject} from {previous} to {term} years"
   }
 }

@@ -57,6 +57,7 @@ pub view Office(children: view()) in Layout {
             <span class="badge warning end wide-only">"{@waiting}"</span>
           }
         </NavLink>
+        <NavLink section="term"><Icon name={icons.scale}/>"Term"</NavLink>
         if @me.role is :admin {
           <NavLink section="people"><Icon name={icons.users}/>"People"</NavLink>
         }
