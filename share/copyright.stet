@@ -36,10 +36,13 @@ pub fn release_years(deaths: [Span], term: Term) -> Span {
   var last = deaths.first() else return Span {}
   for death in deaths { last = later_of(last, death) }
   Span {
-    earliest: last.earliest.map(year => year + term + 1),
-    latest: last.latest.map(year => year + term + 1),
+    earliest: last.earliest.map(year => year_after_term(year, term)),
+    latest: last.latest.map(year => year_after_term(year, term)),
   }
 }
+
+// The term counts from the end of the year of death, and runs out on a 31 December.
+fn year_after_term(died: Int, term: Term) -> Int { died + term + 1 }
 
 // The years in which the second of two deaths may have happened.
 fn later_of(a: Span, b: Span) -> Span {
@@ -53,6 +56,13 @@ pub fn status(release: Span, this_year: Int) -> Status {
   if release.latest is some(year) and year <= this_year { return :free }
   if release.earliest is some(year) and year > this_year { return :protected }
   :uncertain
+}
+
+// Whether a work that has these release years is waiting on the maker who has this range.
+pub fn holds_back(death: Span, release: Span, term: Term, this_year: Int) -> Bool {
+  status(release, this_year) is not :free
+    and not release.is_exact()
+    and death.latest.map(year => year_after_term(year, term)) == release.latest
 }
 
 // ## What follows from that
@@ -78,4 +88,18 @@ pub proof fn no_heir_loses_a_year(
 ) {
   require maker < deaths.size and deaths[maker].has(died) and this_year <= died + term
   claim status(release_years(deaths, term), this_year) is not :free
+}
+
+// A maker whose year is known is never blamed, and someone is whenever doubt delays a work.
+pub proof fn only_uncertain_makers_hold_back(deaths: [Span], term: Term, this_year: Int) {
+  require not deaths.is_empty()
+
+  spec release = release_years(deaths, term)
+  claim every death in deaths {
+    if holds_back(death, release, term, this_year) { not death.is_exact() }
+  }
+
+  claim if status(release, this_year) is not :free and not release.is_exact() {
+    any death in deaths { holds_back(death, release, term, this_year) }
+  }
 }

@@ -37,3 +37,19 @@ test "the true release year is between the earliest and the latest" (
   last_death = makers.map(maker => maker.0).max() else return
   expect release_years(deaths, term).has(last_death + term + 1)
 }
+
+fn who_holds_back(deaths: [Span]) -> List<Bool> {
+  deaths.map(death => holds_back(death, release_years(deaths, 70), 70, 2027))
+}
+
+test "the maker who may have died last holds a work back, and a tie counts for both" {
+  expect who_holds_back([span(1940, 1960), span(1930, 1970)]) == [false, true]
+  expect who_holds_back([span(1940, 1970), span(1930, 1970)]) == [true, true]
+  expect who_holds_back([span(1940, none), span(none, none), span(1930, 1970)])
+    == [true, true, false]
+}
+
+test "nobody holds back a work that's free, or whose year is certain" {
+  expect who_holds_back([span(1900, 1956)]) == [false]
+  expect who_holds_back([span(1940, 1970), span(1970, 1970)]) == [false, false]
+}

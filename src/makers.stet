@@ -38,6 +38,8 @@ pub fn profile(id: Str, maker: Maker) -> Profile {
 // A maker as one of a work's makers. `death` is the years that the calendar goes by.
 pub data Credit { key id: Text, name: Text, about: Text, death: Span, is_waiting: Bool }
 
+pub Credit is fields.Fields
+
 pub fn credit(id: Str, maker: Maker) -> Credit {
   Credit {
     id,

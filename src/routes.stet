@@ -8,6 +8,7 @@ import ./gallery
 import ./makers
 import ./people
 import ./ranges
+import ./research
 import ./reset
 import ./review
 import ./state { database }
@@ -29,6 +30,7 @@ pub fn add(edit router: backend.Router) {
   makers.add_routes(edit router)
   people.add_routes(edit router)
   ranges.add_routes(edit router)
+  research.add_routes(edit router)
   reset.add_routes(edit router)
   review.add_routes(edit router)
   term.add_routes(edit router)

@@ -9,6 +9,7 @@ import ./maker_screen
 import ./makers_screen
 import ./people_screen
 import ./queue_screen
+import ./research_screen
 import ./reset_screens
 import ./review_screen
 import ./work_forms

@@ -51,6 +51,7 @@ pub view Office(children: view()) in Layout {
       <nav>
         <NavLink section="works"><Icon name={icons.frame}/>"Works"</NavLink>
         <NavLink section="makers"><Icon name={icons.palette}/>"Makers"</NavLink>
+        <NavLink section="research"><Icon name={icons.hourglass}/>"Research"</NavLink>
         <NavLink section="review">
           <Icon name={icons.stamp}/>"Review"
           if @waiting > 0 {
