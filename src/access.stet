@@ -30,6 +30,10 @@ pub fn maker(db: State, user: User, id: Str, duty: Duty) -> Maker {
 
 pub fn works(db: State, _user: User) -> Map<Text, Work> { db.works.all().to_map() }
 
+pub fn works_by(db: State, _user: User, maker_id: Str) -> Map<Text, Work> {
+  db.works.all_with_key(it => it.maker, maker_id).to_map()
+}
+
 pub fn work(db: State, user: User, id: Str, duty: Duty) -> Work {
   permit(user, duty)
   db.works.get(id) else fail calls.not_found("That work isn't in the catalog.")

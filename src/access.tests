@@ -25,9 +25,10 @@ const for_visitors = """
   """
 
 const for_readers = """
-  /_calls/account/* /_calls/makers/list /_calls/makers/page /_calls/review/queue /_calls/review/count
-  /_calls/works/page /_calls/collection/list /_calls/makers/suggest /_calls/makers/credits
-  /_calls/term/changes /_calls/term/preview /_calls/research/ranking
+  /_calls/account/* /_calls/collection/list /_calls/collection/by_maker /_calls/works/page
+  /_calls/roster/list /_calls/roster/suggest /_calls/roster/credits /_calls/makers/page
+  /_calls/review/queue /_calls/review/count /_calls/research/ranking
+  /_calls/term/changes /_calls/term/preview
   """
 
 const for_catalogers = "/_calls/makers/* /_calls/ranges/* /_calls/works/*"

@@ -61,3 +61,7 @@ export query list(user: User, db: State, now: Now, query: Query) -> ServerPage<W
   if order.is_descending { found.reverse() }
   query.page_of(found)
 }
+
+export query by_maker(user: User, db: State, now: Now, id: Text) -> List<WorkRow> {
+  rows(db, access.works_by(db, user, id), dutch_year(now))
+}

@@ -51,3 +51,12 @@ test "a work's bar covers its release years, and runs off an end that's unknown"
     expect tab.attribute(css(".bar.open-start.open-end"), "style") == "left: 0%; right: 0%;"
   })
 }
+
+test "a maker's page lists their works, including those that they share" {
+  play(() => {
+    museum = open_museum()
+    tab = museum.cas.open_tab("/makers/{museum.mondriaan}")
+    expect tab.texts(css("td strong")) == ["Harbor", "Red Mill"]
+    expect not tab.is_visible("Remove")
+  })
+}

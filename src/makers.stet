@@ -1,13 +1,10 @@
-// The people who made the works.
+// One maker: what's known of them, and how catalogers add, edit and remove them.
 import calls { Edit, Seen }
 import fields
-import extra/data_table { Query, ServerPage }
-import extra/text_order
 import server/backend { Tx, User }
 import ../share/years { Span }
 import ./access
 import ./history { Change }
-import ./search
 import ./state { Maker, State }
 
 pub type MakerDetails = state.MakerDetails
@@ -50,20 +47,6 @@ pub fn credit(id: Str, maker: Maker) -> Credit {
   }
 }
 
-// The first few makers whose names match what's being typed.
-export query suggest(user: User, db: State, typed: Text) -> List<Credit> {
-  var found = access.makers(db, user).map((id, maker) => credit(id, maker))
-  found.retain(maker => search.matches(maker.name, typed))
-  text_order.sort_by(edit found, maker => maker.name)
-  found.truncate(20)
-  found
-}
-
-// Leaves out any maker who has been removed since they were chosen.
-export query credits(user: User, db: State, ids: List<Text>) -> List<Credit> {
-  ids.filter(id => db.makers.has(id)).map(id => credit(id, access.maker(db, user, id, :read)))
-}
-
 pub data MakerPage { maker: Profile, may_approve: Bool, history: List<Change> }
 
 export query page(user: User, db: State, id: Text) -> MakerPage {
@@ -73,23 +56,6 @@ export query page(user: User, db: State, id: Text) -> MakerPage {
     may_approve: access.may_approve(user, maker),
     history: history.of(db, user, id),
   }
-}
-
-pub data MakerRow { key id: Text, name: Text, about: Text }
-
-pub MakerRow is fields.Fields
-
-export query list(user: User, db: State, query: Query) -> ServerPage<MakerRow> {
-  var rows = List<MakerRow>()
-  for id, maker in access.makers(db, user) {
-    if search.matches(maker.details.name, query.search) {
-      rows.push(MakerRow { id, name: maker.details.name, about: maker.details.about })
-    }
-  }
-
-  text_order.sort_by(edit rows, row => row.name)
-  if query.order("name").is_descending { rows.reverse() }
-  query.page_of(rows)
 }
 
 export mutation add(user: User, edit db: State, edit tx: Tx, details: MakerDetails) -> Text {

@@ -11,6 +11,7 @@ import ./ranges
 import ./research
 import ./reset
 import ./review
+import ./roster
 import ./state { database }
 import ./term
 import ./works
@@ -33,6 +34,7 @@ pub fn add(edit router: backend.Router) {
   research.add_routes(edit router)
   reset.add_routes(edit router)
   review.add_routes(edit router)
+  roster.add_routes(edit router)
   term.add_routes(edit router)
   works.add_routes(edit router)
   backend.add_sign_out(edit router, database)

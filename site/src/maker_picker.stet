@@ -3,14 +3,15 @@ import editing { Draft }
 import widgets/combobox { Option }
 import ../../share/copyright
 import ../../src/makers { Credit }
+import ../../src/roster
 import ../../src/term { Law }
 
 pub view MakerPicker(edit chosen: Draft<List<Text>>, on.new_maker) {
   var typed = ""
   var picked = List<Option>()  // These name the chips while `credits` is being fetched again.
   live ids = @chosen.value() else []
-  live matches = Server.makers.suggest(@typed)
-  live credits = Server.makers.credits(@ids)
+  live matches = Server.roster.suggest(@typed)
+  live credits = Server.roster.credits(@ids)
   live law = Server.term.current()
   live named = @credits?.map(as_option) else @picked
   live chips =

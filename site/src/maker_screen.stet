@@ -3,27 +3,43 @@ import calls
 import router
 import widgets/dialog
 import ../../src/account
+import ../../src/collection
 import ../../src/makers { Profile }
+import ../../src/term
 import ./death_panel { DeathPanel }
 import ./history_list { HistoryList }
 import ./layout { Office }
 import ./maker_forms { EditMakerDialog }
+import ./work_table { WorkTable }
 
 view MakerScreen(id: Text) at "/makers/{id}" in Office {
   live me = await Server.account.me()
   live page = await Server.makers.page(id)
+  live law = await Server.term.current()
+  live works = await Server.collection.by_maker(id)
   live maker = @page.maker
 
   <title>{@maker.details.name}</title>
   <header>
     <hgroup><h1>{@maker.details.name}</h1><p>{@maker.details.about}</p></hgroup>
-    if @me.may_catalog { <MakerButtons maker={@maker}/> }
+    if @me.may_catalog {
+      <MakerButtons maker={@maker} has_works={not @works.is_empty()}/>
+    }
   </header>
   <DeathPanel maker={@maker} history={@page.history} me={@me}/>
+  <section>
+    <h2>"Works"</h2>
+    <WorkTable
+      works={@works}
+      this_year={@law.year}
+      label="Their works"
+      empty="None of their works has been entered yet."
+    />
+  </section>
   <section><h2>"History"</h2><HistoryList changes={@page.history}/></section>
 }
 
-view MakerButtons(maker: Profile) {
+view MakerButtons(maker: Profile, has_works: Bool) {
   live decision = calls.deciding_on(maker)
   var is_editing = false
 
@@ -41,7 +57,9 @@ view MakerButtons(maker: Profile) {
   }
 
   <button on.click={@is_editing = true}>"Edit"</button>
-  <button class="ghost" on.click={remove()}>"Remove"</button>
+  if not has_works {
+    <button class="ghost" on.click={remove()}>"Remove"</button>
+  }
   if @is_editing {
     <EditMakerDialog maker={maker} on.close={@is_editing = false}/>
   }

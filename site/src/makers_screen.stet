@@ -1,9 +1,9 @@
 // The table of all the makers.
 import icons { Icon }
 import router
-import extra/data_table { Query, column }
+import extra/data_table { Column, FilterOption, Query, column }
 import ../../src/account
-import ../../src/makers { MakerRow }
+import ../../src/roster { MakerRow, Standing }
 import ./layout { Office }
 import ./maker_forms { NewMakerDialog }
 
@@ -15,7 +15,7 @@ view MakersScreen(
   edit page_size: Int = 25,
 ) at "/makers" in Office {
   live me = await Server.account.me()
-  live found = await Server.makers.list(Query {
+  live found = await Server.roster.list(Query {
     search: @search,
     filter: @filter,
     sort: @sort,
@@ -31,11 +31,10 @@ view MakersScreen(
     page_size: @page_size,
   }
 
-  live columns = [column("name", "Maker", cell_class: "wrap")]
   live table = data_table.table(
     @found.rows,
     maker => maker.id,
-    @columns,
+    columns(),
     @query,
     default_sort: "name",
     server_total: @found.total,
@@ -64,9 +63,31 @@ view MakersScreen(
   }
 }
 
-view MakerCell(maker: MakerRow, _field: Text) {
-  <div class="titled">
-    <a class="row-link" href="/makers/{maker.id}"><strong>{maker.name}</strong></a>
-    <small>{maker.about}</small>
-  </div>
+fn columns() -> List<Column> {
+  standings = Standing.all.map(it => FilterOption { value: it.name, label: it.title })
+  [
+    column("name", "Maker", cell_class: "wrap"),
+    column("death", "Died"),
+    column("standing", "Range", options: standings),
+    column("works", "Works"),
+  ]
+}
+
+view MakerCell(maker: MakerRow, field: Text) {
+  match field {
+    "name" => <div class="titled">
+      <a class="row-link" href="/makers/{maker.id}"><strong>{maker.name}</strong></a>
+      <small>{maker.about}</small>
+    </div>
+    "death" => <span class="years">{maker.death.label()}</span>
+    "works" => <span class="works">{maker.works.with_commas()}</span>
+    else => <span class="status {tone(maker.standing)}">{maker.standing.title}</span>
+  }
+}
+
+table tone(standing: Standing) -> Literal {
+  :waiting   => "warning"
+  :sent_back => "danger"
+  :undated   => "muted"
+  :approved  => "success"
 }

@@ -16,6 +16,22 @@ pub fn work_columns() -> List<Column> {
   ]
 }
 
+// A plain table of some works, in the order that they're given.
+pub view WorkTable(works: List<WorkRow>, this_year: Int, label: Str, empty: Str) {
+  live columns =
+    work_columns().map(it => Column { ..it, sortable: false, has_data: it.field != "release" })
+  live table = data_table.table(works, work => work.id, @columns)
+
+  <data_table.Table table={@table} label={label} empty={empty}>
+    view cell(work, field) {
+      <WorkCell work={work} field={field} this_year={this_year}/>
+    }
+  </data_table.Table>
+  if works.size > data_table.Query {}.page_size {
+    <data_table.Footer table={@table} label="Pages of {label}"/>
+  }
+}
+
 pub view WorkCell(work: WorkRow, field: Str, this_year: Int) {
   live scale = Scale { first: this_year - 50, last: this_year + 50 }
 

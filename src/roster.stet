@@ -1,0 +1,81 @@
+// All the makers, to search, filter and sort, or to choose a work's makers from.
+import fields
+import extra/data_table { Query, ServerPage }
+import extra/text_order
+import server/backend { User }
+import ../share/years { Span }
+import ./access
+import ./dating { Dating }
+import ./makers { Credit, credit }
+import ./search
+import ./state { Maker, State }
+
+pub table Standing | title: Str {
+  waiting          | "Waiting for approval"
+  sent_back        | "Sent back"
+  undated          | "No range yet"
+  approved         | "Approved"
+}
+
+pub Standing is fields.Fields
+
+fn standing(dating: Dating) -> Standing {
+  if dating.proposal is not none { return :waiting }
+  if dating.was_sent_back { return :sent_back }
+  if dating.approved == Span {} { :undated } else { :approved }
+}
+
+pub data MakerRow {
+  key id: Text,
+  name: Text,
+  about: Text,
+  death: Span,
+  works: Int,
+  standing: Standing,
+}
+
+pub MakerRow is fields.Fields
+
+fn row(db: State, id: Str, maker: Maker) -> MakerRow {
+  MakerRow {
+    id,
+    name: maker.details.name,
+    about: maker.details.about,
+    death: maker.dating.approved,
+    works: db.works.count_by(it => it.maker, id),
+    standing: standing(maker.dating),
+  }
+}
+
+export query list(user: User, db: State, query: Query) -> ServerPage<MakerRow> {
+  standings = query.filter_values("standing")
+  var found = access.makers(db, user).map((id, maker) => row(db, id, maker))
+  found.retain(maker => standings.is_empty() or standings.has(maker.standing.name))
+  found.retain(maker => search.matches("{maker.name} {maker.about}", query.search))
+
+  order = query.order("name")
+  text_order.sort_by(edit found, maker => maker.name)
+  match order.field {
+    "death" => found.sort_by(maker => maker.death.sort_key())
+    "works" => found.sort_by(maker => maker.works)
+    "standing" => found.sort_by(maker => Int(maker.standing))
+    else => {}
+  }
+
+  if order.is_descending { found.reverse() }
+  query.page_of(found)
+}
+
+// The first few makers whose names match what's being typed.
+export query suggest(user: User, db: State, typed: Text) -> List<Credit> {
+  var found = access.makers(db, user).map((id, maker) => credit(id, maker))
+  found.retain(maker => search.matches(maker.name, typed))
+  text_order.sort_by(edit found, maker => maker.name)
+  found.truncate(20)
+  found
+}
+
+// Leaves out any maker who has been removed since they were chosen.
+export query credits(user: User, db: State, ids: List<Text>) -> List<Credit> {
+  ids.filter(id => db.makers.has(id)).map(id => credit(id, access.maker(db, user, id, :read)))
+}

@@ -1,0 +1,30 @@
+import test_tabs { css }
+import server/scenarios
+import ./main { play }
+import ./makers { seen_maker }
+import ./museum { open_museum }
+import ./ranges { propose_range }
+import ./review
+
+with scenarios, test_tabs
+
+test "the table gives each maker's approved years, works and standing" {
+  play(() => {
+    museum = open_museum()
+    propose_range(museum.cas, museum.vos, 1940, 1970)
+    propose_range(museum.cas, museum.mondriaan, 1945, 1945)
+    museum.olga.send(Server.review.send_back(seen_maker(museum.olga, museum.mondriaan), "No"))
+
+    tab = museum.cas.open_tab("/makers")
+    expect tab.texts(css("td strong"))
+      == ["Anna Roos", "Bram Smit", "Joost Kuiper", "Lena Vos", "Piet Mondriaan", "Wim Brands"]
+    expect tab.texts(css("td .years"))
+      == ["1956", "1957", "Unknown", "1940–1960", "1944", "1958–1975"]
+    expect tab.texts(css("td .works")) == ["1", "2", "1", "4", "2", "1"]
+    expect tab.texts(css("td .status"))
+      == ["Approved", "Approved", "No range yet", "Waiting for approval", "Sent back", "Approved"]
+
+    tab.visit("/makers?filter=standing:approved&sort=-death")
+    expect tab.texts(css("td strong")) == ["Wim Brands", "Bram Smit", "Anna Roos"]
+  })
+}
