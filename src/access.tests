@@ -28,7 +28,7 @@ const for_readers = """
   /_calls/account/* /_calls/collection/list /_calls/collection/by_maker /_calls/works/page
   /_calls/roster/list /_calls/roster/suggest /_calls/roster/credits /_calls/makers/page
   /_calls/review/queue /_calls/review/count /_calls/research/ranking
-  /_calls/term/changes /_calls/term/preview
+  /_calls/term/changes /_calls/term/preview /_calls/effects/of_proposal
   """
 
 const for_catalogers = "/_calls/makers/* /_calls/ranges/* /_calls/works/*"
@@ -41,7 +41,9 @@ fn set_up_staff(name: Str) -> Customer {
   reader = invited("reader-{name}", :reader)
   leaver = invited("left-{name}", :admin)
   admin.send(Server.people.set_disabled(id_of(admin, "left-{name}"), true))
-  _ = add_work(cataloger, "Work {name}", [add_maker(cataloger, "Painter {name}")])
+  painter = add_maker(cataloger, "Painter {name}")
+  _ = add_work(cataloger, "Work {name}", [painter])
+  propose_range(cataloger, painter, 1940, 2000)  // Approving this mustn't free the work.
   propose_range(cataloger, add_maker(cataloger, "Maker {name}"), 1940, 1955)
 
   // A visitor mustn't be shown any text that has `name` in it, so the free work has none.

@@ -4,6 +4,7 @@ import server/http
 import ./account
 import ./account_mail
 import ./collection
+import ./effects
 import ./gallery
 import ./makers
 import ./people
@@ -27,6 +28,7 @@ pub fn config() -> http.Config {
 pub fn add(edit router: backend.Router) {
   account.add_routes(edit router)
   collection.add_routes(edit router)
+  effects.add_routes(edit router)
   gallery.add_routes(edit router)
   makers.add_routes(edit router)
   people.add_routes(edit router)

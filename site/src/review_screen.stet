@@ -3,9 +3,11 @@ import calls
 import router
 import widgets/toasts
 import ../../src/account
+import ../../src/effects
 import ../../src/makers { Profile }
 import ../../src/review
 import ./death_panel { DeathYears }
+import ./effects_table { EffectsSummary, EffectsTable }
 import ./history_list { HistoryList }
 import ./layout { Office }
 
@@ -14,6 +16,7 @@ import ./layout { Office }
 view ReviewScreen(id: Text, revision: Int) at "/review/{id}/{revision}" in Office {
   live me = await Server.account.me()
   live page = await Server.makers.page(id)
+  live effects = await Server.effects.of_proposal(id)
   live maker = @page.maker
 
   <title>"Review {@maker.details.name}"</title>
@@ -31,10 +34,12 @@ view ReviewScreen(id: Text, revision: Int) at "/review/{id}/{revision}" in Offic
   } else {
     <div class="card stack">
       <DeathYears maker={@maker} history={@page.history}/>
+      <EffectsSummary effects={@effects}/>
       if @me.may_decide {
         <Decision maker={@maker} may_approve={@page.may_approve}/>
       }
     </div>
+    <section><h2>"Their works"</h2><EffectsTable effects={@effects}/></section>
   }
   <section><h2>"History"</h2><HistoryList changes={@page.history}/></section>
 }

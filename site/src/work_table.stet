@@ -36,10 +36,7 @@ pub view WorkCell(work: WorkRow, field: Str, this_year: Int) {
   live scale = Scale { first: this_year - 50, last: this_year + 50 }
 
   match field {
-    "title" => <div class="titled">
-      <a class="row-link" href="/works/{work.id}"><strong>{work.title}</strong></a>
-      <small>"{work.makers} · {work.number}"</small>
-    </div>
+    "title" => <WorkTitle work={work}/>
     "kind" => "{work.kind.title}"
     "release" => <div class="release">
       <span class="years">{work.release.label()}</span>
@@ -49,4 +46,11 @@ pub view WorkCell(work: WorkRow, field: Str, this_year: Int) {
     </div>
     else => <StatusLabel status={work.status}/>
   }
+}
+
+pub view WorkTitle(work: WorkRow) {
+  <div class="titled">
+    <a class="row-link" href="/works/{work.id}"><strong>{work.title}</strong></a>
+    <small>"{work.makers} · {work.number}"</small>
+  </div>
 }

@@ -1,0 +1,40 @@
+// What the officer's decision on a proposed range would do to that maker's works.
+import fields
+import extra/text_order
+import server/backend { Now, User }
+import ../share/copyright { Status, release_years, status }
+import ../share/years { Span, dutch_year }
+import ./access
+import ./collection
+import ./collection { WorkRow }
+import ./rights
+import ./state { State, Work }
+
+// `release` and `status` are what the work would have after an approval.
+pub data Effect { work: WorkRow, release: Span, status: Status, status_if_sent_back: Status }
+
+pub Effect is fields.Fields
+
+export query of_proposal(user: User, db: State, now: Now, id: Text) -> List<Effect> {
+  (dating, this_year) = (access.maker(db, user, id, :read).dating, dutch_year(now))
+  proposal = dating.proposal else return []
+  var effects = access.works_by(db, user, id).map((work_id, work) => {
+    release = release_if(db, work, id, proposal.death)
+    Effect {
+      work: collection.row(db, work_id, work, this_year),
+      release,
+      status: status(release, this_year),
+      status_if_sent_back: status(release_if(db, work, id, dating.approved), this_year),
+    }
+  })
+
+  text_order.sort_by(edit effects, effect => effect.work.title)
+  effects
+}
+
+// The work's release years if one of its makers had this range.
+fn release_if(db: State, work: Work, maker_id: Str, death: Span) -> Span {
+  var deaths = rights.deaths(db, work)
+  if work.details.maker_ids.find(maker_id) is some(at) { deaths[at] = death }
+  release_years(deaths, db.term)
+}
