@@ -27,7 +27,7 @@ const for_visitors = """
 const for_readers = """
   /_calls/account/* /_calls/collection/list /_calls/collection/by_maker /_calls/works/page
   /_calls/roster/list /_calls/roster/suggest /_calls/roster/credits /_calls/makers/page
-  /_calls/review/queue /_calls/review/count /_calls/research/ranking
+  /_calls/review/queue /_calls/review/count /_calls/research/ranking /_calls/calendar/around
   /_calls/term/changes /_calls/term/preview /_calls/effects/of_proposal
   """
 

@@ -3,6 +3,7 @@ import server/backend
 import server/http
 import ./account
 import ./account_mail
+import ./calendar
 import ./collection
 import ./effects
 import ./gallery
@@ -27,6 +28,7 @@ pub fn config() -> http.Config {
 // A file's add_routes serves its queries and mutations.
 pub fn add(edit router: backend.Router) {
   account.add_routes(edit router)
+  calendar.add_routes(edit router)
   collection.add_routes(edit router)
   effects.add_routes(edit router)
   gallery.add_routes(edit router)

@@ -35,7 +35,7 @@ pub view Lobby(children: view()) in Layout {
 }
 
 view PublicHeader() {
-  <header><Brand/><a class="button ghost end" href="/works">"For staff"</a></header>
+  <header><Brand/><a class="button ghost end" href="/calendar">"For staff"</a></header>
 }
 
 // Goes around the screens that need an account.
@@ -49,6 +49,7 @@ pub view Office(children: view()) in Layout {
     <header>
       <Brand/>
       <nav>
+        <NavLink section="calendar"><Icon name={icons.calendar_range}/>"Calendar"</NavLink>
         <NavLink section="works"><Icon name={icons.frame}/>"Works"</NavLink>
         <NavLink section="makers"><Icon name={icons.palette}/>"Makers"</NavLink>
         <NavLink section="research"><Icon name={icons.hourglass}/>"Research"</NavLink>
