@@ -6,6 +6,7 @@ import ./main { play }
 import ./makers { add_maker, seen_maker }
 import ./museum { open_museum }
 import ./people { id_of, invited }
+import ./pictures { add_picture }
 import ./ranges { propose_range }
 import ./works { add_work, poster }
 import ./review
@@ -31,7 +32,7 @@ const for_readers = """
   /_calls/term/changes /_calls/term/preview /_calls/effects/of_proposal
   """
 
-const for_catalogers = "/_calls/makers/* /_calls/ranges/* /_calls/works/*"
+const for_catalogers = "/_calls/makers/* /_calls/ranges/* /_calls/works/* /_calls/pictures/*"
 const for_officers = "/_calls/review/* /_calls/term/set"
 
 fn set_up_staff(name: Str) -> Customer {
@@ -50,7 +51,8 @@ fn set_up_staff(name: Str) -> Customer {
   master = add_maker(cataloger, "Rembrandt")
   propose_range(cataloger, master, 1669, 1669)
   officer.send(Server.review.approve(seen_maker(officer, master)))
-  _ = add_work(cataloger, "Etching {name.size}", [master])
+  etching = add_work(cataloger, "Etching {name.size}", [master])
+  add_picture(cataloger, etching)
   Customer {
     people: [admin, copy cataloger, copy officer, copy reader],
     refused: [

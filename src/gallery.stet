@@ -18,6 +18,7 @@ pub data Exhibit {
   description: Text,
   makers: List<Artist>,
   release: Span,
+  picture_id: Text?,
 }
 
 fn exhibit(db: State, id: Str, work: Work) -> Exhibit {
@@ -36,6 +37,7 @@ fn exhibit(db: State, id: Str, work: Work) -> Exhibit {
     description,
     makers,
     release: rights.release_years(db, work),
+    picture_id: work.picture?.id,
   }
 }
 

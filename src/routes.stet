@@ -1,6 +1,7 @@
 // The server's routes.
 import server/backend
 import server/http
+import server/verbs { Verbs }
 import ./account
 import ./account_mail
 import ./calendar
@@ -9,6 +10,7 @@ import ./effects
 import ./gallery
 import ./makers
 import ./people
+import ./pictures
 import ./ranges
 import ./research
 import ./reset
@@ -34,6 +36,7 @@ pub fn add(edit router: backend.Router) {
   gallery.add_routes(edit router)
   makers.add_routes(edit router)
   people.add_routes(edit router)
+  pictures.add_routes(edit router)
   ranges.add_routes(edit router)
   research.add_routes(edit router)
   reset.add_routes(edit router)
@@ -41,6 +44,8 @@ pub fn add(edit router: backend.Router) {
   roster.add_routes(edit router)
   term.add_routes(edit router)
   works.add_routes(edit router)
+  router.stream("GET /pictures/all/:id", pictures.send_to_staff)
+  router.stream("GET /pictures/free/:id", pictures.send_to_visitor)
   backend.add_sign_out(edit router, database)
   router.background(() => account_mail.send_links(database))
 }

@@ -2,6 +2,7 @@
 // synced to a log on disk before the reply is sent.
 import fields
 import unicode
+import server/backend_uploads { SavedFile }
 import server/members
 import server/private_rows { Private }
 import server/saved_state
@@ -56,7 +57,11 @@ pub data WorkDetails {
   maker_ids: List<Text> = [],
 }
 
-pub data Work { details: WorkDetails } where not details.maker_ids.is_empty()
+// Each upload gets a new id, by which a page can tell that the picture has changed.
+pub data Picture { id: Text, file: SavedFile }
+
+pub data Work { details: WorkDetails, picture: Picture? = none }
+  where not details.maker_ids.is_empty()
 
 pub data WorkIndexes { number: store.Index<Text>, maker: store.Index<Text> }
 
@@ -73,6 +78,8 @@ pub type Event =
   | added
   | edited
   | removed
+  | set_picture
+  | removed_picture
   | proposed(Span)
   | withdrew(Span)
   | approved(Span)
@@ -115,6 +122,7 @@ pub const store_options: saved_state.Options = saved_state.Options {
 pub State is saved_state.Stored {
   keeps_members = true
   keeps_jobs = true
+  keeps_files = true
   staff_role = Role.admin.rank()  // An export that takes `Staff` is only for admins.
 
   // This runs after every change, whichever mutation made it. If a rule is broken, nothing is

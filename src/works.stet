@@ -13,7 +13,11 @@ import ./state { State, Work, number_key }
 pub type WorkDetails = state.WorkDetails
 pub type Kind = state.Kind
 
-pub data Listing { key id: Text, details: WorkDetails }
+pub data Listing { key id: Text, details: WorkDetails, picture_id: Text? = none }
+
+fn listing(id: Str, work: Work) -> Listing {
+  Listing { id, details: work.details, picture_id: work.picture?.id }
+}
 
 pub data WorkPage {
   work: Listing,
@@ -27,7 +31,7 @@ export query page(user: User, db: State, now: Now, id: Text) -> WorkPage {
   work = access.work(db, user, id, :read)
   release = rights.release_years(db, work)
   WorkPage {
-    work: Listing { id, details: work.details },
+    work: listing(id, work),
     makers: work.details.maker_ids.map(it => credit(it, rights.credited_maker(db, it))),
     release,
     status: status(release, dutch_year(now)),
@@ -66,7 +70,7 @@ export mutation update(
 export mutation remove(user: User, edit db: State, edit tx: Tx, seen: Seen<Listing>) {
   id = seen.value.id
   saved = access.work(db, user, id, :catalog)
-  seen.check_unchanged(Listing { id, details: saved.details })
+  seen.check_unchanged(listing(id, saved))
   db.works.remove(id)
   history.record(edit db, edit tx, id, saved.details.title, :removed)
 }

@@ -5,6 +5,7 @@ import ../../src/gallery { Exhibit, Wanted }
 import ../../src/term
 import ../../src/works { Kind }
 import ./layout { Public }
+import ./picture { PublicPicture }
 import ./wording
 
 view GalleryScreen(
@@ -67,6 +68,7 @@ view GalleryScreen(
 view Tile(work: Exhibit, this_year: Int) {
   <li>
     <a href="/free/{work.id}" aria-label={work.title}>
+      <PublicPicture work={work}/>
       <h2>{work.title}</h2>
       <span>{work.makers.map(maker => maker.name).join(", ")}</span>
       <small class="muted">{wording.facts([work.kind.title, work.dated])}</small>
@@ -81,6 +83,7 @@ view ExhibitScreen(id: Text) at "/free/{id}" in Public {
   <title>{@work.title}</title>
   <a class="back" href="/"><Icon name={icons.arrow_left}/>"All free works"</a>
   <article class="exhibit">
+    <PublicPicture work={@work}/>
     <div class="stack">
       <hgroup>
         <h1>{@work.title}</h1>

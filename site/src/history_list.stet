@@ -21,6 +21,8 @@ fn describe(change: Change) -> Text {
     :added => "added {subject}"
     :edited => "edited {subject}"
     :removed => "removed {subject}"
+    :set_picture => "added a picture of {subject}"
+    :removed_picture => "deleted the picture of {subject}"
     :proposed(death) => "proposed “{death.label()}” for {subject}"
     :withdrew(death) => "withdrew “{death.label()}” for {subject}"
     :approved(death) => "approved “{death.label()}” for {subject}"

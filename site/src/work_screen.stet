@@ -9,6 +9,7 @@ import ../../src/term { Law }
 import ../../src/works { Listing, WorkPage }
 import ./history_list { HistoryList }
 import ./layout { Office }
+import ./picture { PictureEditor, StaffPicture }
 import ./timeline { Bar, Scale, StatusLabel, Track }
 import ./wording
 
@@ -26,19 +27,30 @@ view WorkScreen(id: Text) at "/works/{id}" in Office {
     </hgroup>
     if @me.may_catalog { <WorkButtons work={@page.work}/> }
   </header>
-  <div class="card stack">
-    <StatusLabel status={@page.status}/>
-    <dl class="figures">
-      <div><dt>"Earliest release"</dt><dd>{wording.year(@page.release.earliest)}</dd></div>
-      <div><dt>"Latest release"</dt><dd>{wording.year(@page.release.latest)}</dd></div>
-    </dl>
-    <p class="verdict">{wording.verdict(@page.release, @page.status)}</p>
-    if not @details.description.is_blank() {
-      <p class="muted description">{@details.description}</p>
+  <div class="columns">
+    if @me.may_catalog {
+      <PictureEditor work={@page.work}/>
+    } else {
+      <StaffPicture work={@page.work}/>
     }
+    <Summary page={@page}/>
   </div>
   <section><h2>"How that's worked out"</h2><Reckoning page={@page} law={@law}/></section>
   <section><h2>"History"</h2><HistoryList changes={@page.history}/></section>
+}
+
+view Summary(page: WorkPage) {
+  <div class="stack wide">
+    <StatusLabel status={page.status}/>
+    <dl class="figures">
+      <div><dt>"Earliest release"</dt><dd>{wording.year(page.release.earliest)}</dd></div>
+      <div><dt>"Latest release"</dt><dd>{wording.year(page.release.latest)}</dd></div>
+    </dl>
+    <p class="verdict">{wording.verdict(page.release, page.status)}</p>
+    if not page.work.details.description.is_blank() {
+      <p class="muted description">{page.work.details.description}</p>
+    }
+  </div>
 }
 
 // A line for each maker, from their death to the year in which their rights end.

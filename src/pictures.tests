@@ -1,0 +1,71 @@
+import test_tabs { css, open_tab }
+import server/scenarios { TestClient, anonymous }
+import ./main { play }
+import ./museum { open_museum }
+import ./ranges { propose_range }
+import ./works
+
+with scenarios
+
+// The server goes by a file's first bytes.
+const gif = "GIF89a, and then the pixels"
+
+pub fn add_picture(cataloger: TestClient, id: Str, bytes: Str = gif) {
+  upload: PictureFile = calls.Upload {
+    client_file_name: "a.gif",
+    client_content_type: "image/gif",
+    bytes: bytes.bytes,
+  }
+
+  cataloger.send(Server.pictures.set(id, upload))
+}
+
+pub fn picture_id(colleague: TestClient, id: Str) -> Text {
+  colleague.send(Server.works.page(id)).work.picture_id else panic("it has no picture")
+}
+
+test "a cataloger adds a picture, which the gallery shows until it's deleted" with test_tabs {
+  play(() => {
+    museum = open_museum()
+    tab = museum.cas.open_tab("/works/{museum.works["Tulips"]}")
+    tab.add_file("tulips.gif", "image/gif", gif)
+    tab.type(css("input[type=file]"), "tulips.gif")
+    address = open_tab("/", browser: "visitor").attribute(css(".wall img"), "src") else ""
+    expect anonymous().get(address).body == gif
+
+    tab.click("Delete picture")
+    tab.click("Delete")
+    expect tab.is_visible("No picture yet") and anonymous().get(address).status() == 404
+  })
+}
+
+test "a visitor gets a picture only while its work is free" {
+  play(() => {
+    museum = open_museum()
+    id = museum.works["Dunes"]
+    add_picture(museum.cas, id)
+    expect museum.olga.get("/pictures/all/{id}").body == gif
+    expect anonymous().get("/pictures/all/{id}").status() == 401
+    expect anonymous().get("/pictures/free/{id}").status() == 404
+
+    museum.settle(museum.vos, 1940, 1956)
+    expect anonymous().get("/pictures/free/{id}").body == gif
+    propose_range(museum.cas, museum.vos, 1940, 1957)
+    expect anonymous().get("/pictures/free/{id}").status() == 404
+  })
+}
+
+test "a picture isn't changed by an officer, by another kind of file, or from an old screen" {
+  play(() => {
+    museum = open_museum()
+    (cas, id) = (museum.cas, museum.works["Dunes"])
+    expect add_picture(museum.olga, id) fails e and e.kind is :forbidden
+    expect add_picture(cas, id, "<script>") fails e
+      and e.message == "Choose a JPEG, PNG, GIF or WebP picture."
+
+    add_picture(cas, id)
+    removal = Server.pictures.remove(id, picture_id(cas, id))
+    add_picture(cas, id)
+    expect cas.send(removal) fails e and e.message.contains("nothing was removed")
+  })
+}
