@@ -29,7 +29,7 @@ const for_readers = """
   /_calls/account/* /_calls/collection/list /_calls/collection/by_maker /_calls/works/page
   /_calls/roster/list /_calls/roster/suggest /_calls/roster/credits /_calls/makers/page
   /_calls/review/queue /_calls/review/count /_calls/research/ranking /_calls/calendar/around
-  /_calls/term/changes /_calls/term/preview /_calls/effects/of_proposal
+  /_calls/term/changes /_calls/term/preview /_calls/effects/of_proposal /_calls/history/recent
   """
 
 const for_catalogers = "/_calls/makers/* /_calls/ranges/* /_calls/works/* /_calls/pictures/*"
@@ -77,10 +77,13 @@ test "only an admin can tell what a colleague's email address is" {
       () => admin.post_call(Server.people.invite("Ann", "amy@example.com", :reader)),
     )
 
-    // This gives the test a waiting range to try its routes on.
+    // This gives the test a waiting range and a picture to try its routes on.
     vos = add_maker(admin, "Lena Vos")
     propose_range(admin, vos, 1940, 1960)
     _ = olga.post_call(Server.ranges.propose(seen_maker(olga, vos), 1940, 1950, "A letter"))
+    dunes = add_work(admin, "Dunes", [vos])
+    add_picture(admin, dunes)
+    expect add_picture(olga, dunes) fails _
   })
 }
 

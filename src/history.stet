@@ -29,6 +29,16 @@ pub fn of(db: State, user: User, subject_id: Str) -> List<Change> {
     .map(row => shown(db, user, row.key().1, row.value()))
 }
 
+// `older` is what to pass as `before` for the following page, if there is one.
+pub data Activity { changes: List<Change>, older: Text? }
+
+// The changes to everything, newest first.
+export query recent(user: User, db: State, before: Text?) -> Activity {
+  newest_first = db.history.all_by(it => it.order).reversed()
+  page = newest_first.page(before else "", 40, (key, stored) => shown(db, user, key.1, stored))
+  Activity { changes: page.items, older: page.next }
+}
+
 fn shown(db: State, user: User, id: Str, stored: Private<Entry>) -> Change {
   Entry { at, subject, event, note } = access.entry(user, stored)
   Change { id, at, author: account.name_of(db, stored.owner), subject, event, note }

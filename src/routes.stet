@@ -8,6 +8,7 @@ import ./calendar
 import ./collection
 import ./effects
 import ./gallery
+import ./history
 import ./makers
 import ./people
 import ./pictures
@@ -34,6 +35,7 @@ pub fn add(edit router: backend.Router) {
   collection.add_routes(edit router)
   effects.add_routes(edit router)
   gallery.add_routes(edit router)
+  history.add_routes(edit router)
   makers.add_routes(edit router)
   people.add_routes(edit router)
   pictures.add_routes(edit router)

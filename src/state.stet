@@ -90,6 +90,12 @@ pub type Event =
 // reason.
 pub data Entry { at: Moment, subject: Text, event: Event, note: Text }
 
+pub data HistoryIndexes { order: store.Index<Text> }
+
+pub HistoryIndexes is store.Indexes<(Text, Text), Private<Entry>> {
+  fn add_keys(edit self, key: (Text, Text), _entry: Private<Entry>) { @order.add(key.1) }
+}
+
 // The term's history is kept under this id.
 pub const term_id = "term"
 
@@ -102,7 +108,8 @@ pub type State {
 
   // By the id of what changed, and then in order. A row's owner is whoever made the change. Notes
   // may name living heirs, so these rows are private.
-  pub history: store.Table<(Text, Text), Private<Entry>> = store.Table(),
+  pub history: store.Table<(Text, Text), Private<Entry>, store.InMemory, HistoryIndexes> =
+    store.Table(),
 }
 
 pub State is store.Tables

@@ -4,6 +4,7 @@ import calls { CallError }
 import site
 import ./layout { Lobby }
 import ./account_screen
+import ./activity_screen
 import ./calendar_screen
 import ./gallery_screen
 import ./maker_screen

@@ -60,6 +60,7 @@ pub view Office(children: view()) in Layout {
           }
         </NavLink>
         <NavLink section="term"><Icon name={icons.scale}/>"Term"</NavLink>
+        <NavLink section="activity"><Icon name={icons.scroll_text}/>"Activity"</NavLink>
         if @me.role is :admin {
           <NavLink section="people"><Icon name={icons.users}/>"People"</NavLink>
         }
