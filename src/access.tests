@@ -6,10 +6,11 @@ import ./main { play }
 import ./makers { add_maker, seen_maker }
 import ./museum { open_museum }
 import ./people { id_of, invited }
-import ./pictures { add_picture }
+import ./pictures { add_picture, picture_id }
 import ./ranges { propose_range }
 import ./works { add_work, poster }
 import ./review
+import ./term
 
 with scenarios
 
@@ -77,13 +78,15 @@ test "only an admin can tell what a colleague's email address is" {
       () => admin.post_call(Server.people.invite("Ann", "amy@example.com", :reader)),
     )
 
-    // This gives the test a waiting range and a picture to try its routes on.
+    // The test can't make up these calls by itself.
     vos = add_maker(admin, "Lena Vos")
     propose_range(admin, vos, 1940, 1960)
     _ = olga.post_call(Server.ranges.propose(seen_maker(olga, vos), 1940, 1950, "A letter"))
     dunes = add_work(admin, "Dunes", [vos])
     add_picture(admin, dunes)
     expect add_picture(olga, dunes) fails _
+    _ = olga.post_call(Server.pictures.remove(dunes, picture_id(olga, dunes)))
+    _ = olga.post_call(Server.term.set(calls.Edit.of(70, 71), "A new directive"))
   })
 }
 

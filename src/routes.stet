@@ -17,6 +17,7 @@ import ./research
 import ./reset
 import ./review
 import ./roster
+import ./spreadsheet
 import ./state { database }
 import ./term
 import ./works
@@ -48,6 +49,7 @@ pub fn add(edit router: backend.Router) {
   works.add_routes(edit router)
   router.stream("GET /pictures/all/:id", pictures.send_to_staff)
   router.stream("GET /pictures/free/:id", pictures.send_to_visitor)
+  router.read("GET /release-years.csv", spreadsheet.download)
   backend.add_sign_out(edit router, database)
   router.background(() => account_mail.send_links(database))
 }

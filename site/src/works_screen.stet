@@ -51,6 +51,9 @@ view WorksScreen(
         "Each bar runs from a work's earliest release year to its latest. The upright line is {@law.year}."
       </p>
     </hgroup>
+    <a class="button ghost wide-only" href="/release-years.csv" rel="external">
+      <Icon name={icons.download}/>"Download all"
+    </a>
     if @me.may_catalog {
       <a class="button primary" href="/works/new"><Icon name={icons.plus}/>"Add a work"</a>
     }
