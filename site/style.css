@@ -17,11 +17,19 @@
 .release { display: flex; align-items: center; gap: .75rem; width: clamp(13rem, 25vw, 22rem) }
 .years { width: 6.5rem; font-variant-numeric: tabular-nums }
 .field { display: grid; gap: .3rem; align-content: start }
-blockquote { margin: 0; padding: .1rem .8rem; border-left: 3px solid var(--border); white-space: pre-wrap; overflow-wrap: anywhere }
+blockquote {
+  margin: 0;
+  padding: .1rem .8rem;
+  border-left: 3px solid var(--border);
+  white-space: pre-wrap;
+  overflow-wrap: anywhere;
+}
 figure { display: grid; gap: .3rem; margin: 0 }
 figcaption:not(.danger), .figures dt { color: var(--muted-foreground) }
-.figures { display: flex; flex-wrap: wrap; gap: 1rem 3rem; margin: 0 }
+.figures { display: flex; flex-wrap: wrap; gap: 1rem 3rem }
 .figures dd { margin: 0; font: 2rem/1.25 var(--font-heading) }
+.description { white-space: pre-wrap; overflow-wrap: anywhere }
+.alert { max-width: none }
 .pair { display: grid; grid-template-columns: 1fr 1fr; gap: 1rem }
 .row:empty, hgroup > p:empty { display: none }
 .long-form { max-width: 48rem; --column-width: 10rem }

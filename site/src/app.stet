@@ -2,7 +2,7 @@
 // import that file here.
 import calls { CallError }
 import site
-import ./layout { Lobby }
+import ./layout { Lobby, PublicFrame }
 import ./account_screen
 import ./activity_screen
 import ./calendar_screen
@@ -28,7 +28,8 @@ const config = site.Config {}
 view ErrorPage(error: CallError) at else in Lobby {
   // If a session has just ended, the layout is already offering a sign-in.
   if error.kind is :signed_out and not Server.session_ended {
-    <SignInForm/>
+    // The staff's frame was refused along with the screen, so this needs one of its own.
+    <PublicFrame is_narrow={true}><SignInForm/></PublicFrame>
   } else {
     <h1>{error.message}</h1>
     <a href="/">"Go to the gallery"</a>

@@ -43,7 +43,8 @@ pub view DeathYears(maker: Profile, history: List<Change>) {
     if maker.proposed is not none
         and history.first_where(it => it.event is :proposed(_)) is some(change) {
       <figure>
-        <figcaption>"{change.author}'s source"</figcaption><blockquote>{change.note}</blockquote>
+        <figcaption>"Source, from {change.author}"</figcaption>
+        <blockquote>{change.note}</blockquote>
       </figure>
     }
     if maker.was_sent_back

@@ -26,7 +26,7 @@ view GalleryScreen(
     <div>
       <h1>"Art that belongs to everyone"</h1>
       <p>
-        "Copyright ends on the New Year after a work's last maker has been dead for {@law.term.with_noun("year", "years")}. These works from our collection have passed that day, so you may copy, print and remix them."
+        "In the Netherlands, copyright ends on the New Year after a work's last maker has been dead for {@law.term.with_noun("year", "years")}. These works from our collection have passed that day."
       </p>
     </div>
     <dl class="figures">

@@ -26,16 +26,19 @@ pub view Layout(children: view()) {
 
 // Goes around the screens that anyone may see.
 pub view Public(children: view()) in Layout {
-  <div class="shell"><PublicHeader/><main class="flow">children()</main></div>
+  <PublicFrame>children()</PublicFrame>
 }
 
 // The same, for a short form or a message.
 pub view Lobby(children: view()) in Layout {
-  <div class="shell"><PublicHeader/><main class="flow narrow">children()</main></div>
+  <PublicFrame is_narrow={true}>children()</PublicFrame>
 }
 
-view PublicHeader() {
-  <header><Brand/><a class="button ghost end" href="/calendar">"For staff"</a></header>
+pub view PublicFrame(is_narrow: Bool = false, children: view()) {
+  <div class="shell">
+    <header><Brand/><a class="button ghost end" href="/calendar">"For staff"</a></header>
+    <main class="flow" class.narrow={is_narrow}>children()</main>
+  </div>
 }
 
 // Goes around the screens that need an account.

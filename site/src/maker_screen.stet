@@ -56,10 +56,12 @@ view MakerButtons(maker: Profile, has_works: Bool) {
     }
   }
 
-  <button on.click={@is_editing = true}>"Edit"</button>
-  if not has_works {
-    <button class="ghost" on.click={remove()}>"Remove"</button>
-  }
+  <div class="row">
+    <button on.click={@is_editing = true}>"Edit"</button>
+    if not has_works {
+      <button class="ghost" on.click={remove()}>"Remove"</button>
+    }
+  </div>
   if @is_editing {
     <EditMakerDialog maker={maker} on.close={@is_editing = false}/>
   }

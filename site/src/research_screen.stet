@@ -34,7 +34,7 @@ view ResearchScreen(
     <hgroup>
       <h1>"Who holds back the most works?"</h1>
       <p>
-        "These works wait on one maker's latest possible death. Narrow that range, and they may be free sooner."
+        "A work waits for whichever of its makers may have died last. Narrow these ranges, and their works may be free sooner."
       </p>
     </hgroup>
   </header>

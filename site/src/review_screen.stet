@@ -22,7 +22,7 @@ view ReviewScreen(id: Text, revision: Int) at "/review/{id}/{revision}" in Offic
   <title>"Review {@maker.details.name}"</title>
   <header>
     <hgroup><h1>"A range for {@maker.details.name}"</h1><p>{@maker.details.about}</p></hgroup>
-    <a class="button ghost" href="/makers/{id}">"Maker's page"</a>
+    <a class="button" href="/makers/{id}">"Maker's page"</a>
   </header>
   if @maker.proposed is none {
     <p class="alert" role="status">"This range is no longer waiting for approval."</p>

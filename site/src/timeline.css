@@ -24,4 +24,6 @@
 .bar[data-status=protected] { background: var(--protected) }
 .open-start { mask-image: linear-gradient(to right, transparent, #000 30%) }
 .open-end { mask-image: linear-gradient(to left, transparent, #000 30%) }
-.open-start.open-end { mask-image: linear-gradient(to right, transparent, #000 40% 60%, transparent) }
+.open-start.open-end {
+  mask-image: linear-gradient(to right, transparent, #000 40% 60%, transparent);
+}

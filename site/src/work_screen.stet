@@ -106,6 +106,8 @@ view WorkButtons(work: Listing) {
     }
   }
 
-  <a class="button" href="/works/{work.id}/edit">"Edit"</a>
-  <button class="ghost" on.click={remove()}>"Remove"</button>
+  <div class="row">
+    <a class="button" href="/works/{work.id}/edit">"Edit"</a>
+    <button class="ghost" on.click={remove()}>"Remove"</button>
+  </div>
 }
