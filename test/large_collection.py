@@ -1,0 +1,117 @@
+#!/usr/bin/env python3
+"""Fills the built server with a large collection, and compares its figures with a plain model."""
+import collections
+import concurrent.futures
+import http.cookiejar
+import json
+import os
+import random
+import re
+import subprocess
+import time
+import urllib.request
+
+MAKERS, WORKS, TERM = 1_000, 10_000, 70
+PASSWORD = "only for this test"
+
+
+def client():
+    """Returns a function that calls an export, and keeps a session of its own."""
+    cookies = urllib.request.HTTPCookieProcessor(http.cookiejar.CookieJar())
+    opener = urllib.request.build_opener(cookies, urllib.request.ProxyHandler({}))
+
+    def call(export, **arguments):
+        request = urllib.request.Request(
+            f"{os.environ['URL']}/_calls/{export}",
+            json.dumps(arguments).encode(),
+            {"content-type": "application/json", "origin": os.environ["URL"]},
+        )
+        return json.loads(opener.open(request, timeout=60).read() or "null")
+
+    return call
+
+
+def eventually(attempt):
+    for _ in range(300):
+        try:
+            return attempt()
+        except (OSError, IndexError):
+            time.sleep(0.1)
+    return attempt()
+
+
+def sign_in_staff():
+    admin, officer = client(), client()
+    eventually(lambda: admin("term/current"))
+    admin("account/sign_in", email="admin@example.com", password=PASSWORD)
+    admin("people/invite", name="Olga", email="olga@example.com", role="officer")
+    code = eventually(lambda: re.findall(r"/reset#([\w.-]+)", open("server.log").read())[0])
+    officer("reset/set_password", code=code, password=PASSWORD)
+    officer("account/sign_in", email="olga@example.com", password=PASSWORD)
+    return admin, officer
+
+
+def fill(admin, officer, deaths, credits):
+    def add_maker(number):
+        maker = admin("makers/add", details={"name": f"Maker {number}"})
+        earliest, latest = deaths[number]
+        seen = admin("makers/page", id=maker)["maker"]
+        admin("ranges/propose", seen=seen, earliest=earliest, latest=latest, source="Archives")
+        officer("review/approve", seen=officer("makers/page", id=maker)["maker"])
+        return maker
+
+    def add_work(number):
+        makers = [ids[maker] for maker in credits[number]]
+        details = {"number": f"SK-{number}", "title": f"Study {number}", "maker_ids": makers}
+        admin("works/add", details=details)
+
+    with concurrent.futures.ThreadPoolExecutor(8) as pool:
+        ids = list(pool.map(add_maker, range(MAKERS)))
+        list(pool.map(add_work, range(WORKS)))
+
+
+def check(officer, deaths, credits):
+    year = officer("term/current")["year"]
+    statuses, held = collections.Counter(), collections.Counter()
+    for makers in credits:
+        earliest = max(deaths[maker][0] for maker in makers)
+        latest = max(deaths[maker][1] for maker in makers)
+        if year > latest + TERM:
+            statuses["free"] += 1
+            continue
+        statuses["possibly_free" if year > earliest + TERM else "in_copyright"] += 1
+        held.update(f"Maker {maker}" for maker in makers if earliest < latest == deaths[maker][1])
+
+    def timed(export, **arguments):
+        start = time.monotonic()
+        reply = officer(export, **arguments)
+        print(f"{export}: {(time.monotonic() - start) * 1000:.0f} ms")
+        return reply
+
+    calendar = timed("calendar/around")
+    assert {status: calendar[status] for status in statuses} == statuses
+    assert timed("gallery/browse", wanted={})["free"] == statuses["free"]
+    assert timed("collection/list", query={"search": "study"})["total"] == WORKS
+    ranking = timed("research/ranking", query={"page_size": MAKERS})["page"]["rows"]
+    assert {row["maker"]["name"]: row["held"] for row in ranking} == held
+    assert [row["held"] for row in ranking] == sorted(held.values(), reverse=True)
+
+
+def main():
+    random.seed(1)
+    deaths = [sorted(random.choices(range(1900, 2000, 4), k=2)) for _ in range(MAKERS)]
+    credits = [random.sample(range(MAKERS), random.randint(1, 3)) for _ in range(WORKS)]
+    settings = dict(os.environ, ADMIN_EMAIL="admin@example.com", ADMIN_PASSWORD=PASSWORD, SMTP="log")
+    with open("server.log", "w") as log:
+        server = subprocess.Popen([os.environ["PROGRAM"]], env=settings, stdout=log, stderr=log)
+    try:
+        admin, officer = sign_in_staff()
+        fill(admin, officer, deaths, credits)
+        check(officer, deaths, credits)
+    finally:
+        server.terminate()
+        server.wait()
+
+
+if __name__ == "__main__":
+    main()
