@@ -28,7 +28,6 @@
 }
 .wall li { margin: 0 }
 .wall a {
-  position: relative;
   display: grid;
   gap: .1rem;
   color: inherit;
@@ -37,7 +36,7 @@
 }
 .wall a:hover h2 { text-decoration: underline }
 .wall h2 { margin: .6rem 0 0; font: 600 1.2rem/1.25 var(--font-heading) }
-.wall .badge { position: absolute; top: .6rem; left: .6rem; background: var(--card) }
+.wall .badge { justify-self: start; margin-top: .3rem }
 
 .back { display: flex; align-items: center; gap: .4rem; text-decoration: none }
 .exhibit {

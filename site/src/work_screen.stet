@@ -40,7 +40,7 @@ view WorkScreen(id: Text) at "/works/{id}" in Office {
 }
 
 view Summary(page: WorkPage) {
-  <div class="stack wide">
+  <div class="stack">
     <StatusLabel status={page.status}/>
     <dl class="figures">
       <div><dt>"Earliest release"</dt><dd>{wording.year(page.release.earliest)}</dd></div>
