@@ -158,3 +158,23 @@ test "an edit from a screen that's out of date doesn't drop a maker whom a colle
       and e.code == "changed_elsewhere"
   })
 }
+
+test "when two catalogers both change a work's makers, the second is asked whose to keep"
+    with test_tabs {
+  play(() => {
+    museum = open_museum()
+    (id, dirk) = (museum.works["Harbor"], invited("dirk", :cataloger))
+    tab = museum.cas.open_tab("/works/{id}/edit")
+    tab.press_in(css("#makers"), "backspace")
+
+    seen = dirk.send(Server.works.page(id)).work.details
+    maker_ids = seen.maker_ids + [add_maker(dirk, "Els de Wit")]
+    _ = dirk.send(Server.works.update(id, Edit.of(seen, WorkDetails { ..seen, maker_ids })))
+    tab.click("Save")
+    expect tab.screen().contains("while you were editing")
+      and not tab.screen().contains("Maker ids")
+    tab.click("Use theirs")
+    tab.click("Save")
+    expect tab.texts(css(".reckoning a")) == ["Piet Mondriaan", "Lena Vos", "Els de Wit"]
+  })
+}

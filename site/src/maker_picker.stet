@@ -17,7 +17,7 @@ pub view MakerPicker(edit chosen: Draft<List<Text>>, on.new_maker) {
   live chips =
     @ids.map(id => @named.first_where(it => it.value == id) else Option { value: id, label: "…" })
 
-  <div class="field">
+  <div class="field" tabindex="-1" form-part={edit @chosen}>
     <label for="makers">"Makers"</label>
     <combobox.MultiSelect
       id="makers"
