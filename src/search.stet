@@ -1,9 +1,12 @@
 // Matches what someone types in a search box.
 import text_search
 
+// Each word is tried on each work, so a visitor could keep the server busy with a huge search.
+const max_bytes = 200
+
 // Whether `text` has each word that was typed, in any order, whatever its case and accents.
 pub fn matches(text: Str, typed: Str) -> Bool {
-  for word in typed.words() {
+  for word in typed.first_bytes(max_bytes).words() {
     if not text_search.contains(text, word) { return false }
   }
 
@@ -12,3 +15,4 @@ pub fn matches(text: Str, typed: Str) -> Bool {
 
 expect matches("Thérèse Schwartze", each("", " ", "schwartze THERESE", "wart"))
 expect not matches("Thérèse Schwartze", "therese toorop")
+expect matches("Thérèse Schwartze", "t ".repeat(100) + "toorop")
