@@ -26,6 +26,11 @@ pub fn Span.is_within(self, other: Span) -> Bool {
     }
   }
 
+  claim if not result {
+    (other.earliest is some(start) and (if @earliest is some(own) { own < start } else { true }))
+      or (other.latest is some(end) and (if @latest is some(own) { own > end } else { true }))
+  }
+
   starts_inside = other.earliest is none or (@earliest is some(first) and other.has(first))
   ends_inside = other.latest is none or (@latest is some(last) and other.has(last))
   starts_inside and ends_inside

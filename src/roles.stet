@@ -32,3 +32,10 @@ pub table Role.may(self, duty: Duty) -> Bool {
   :officer or :admin   | :decide  => true
   _                    | _        => false
 }
+
+// The rules and the mutations both go by these tables, so they wouldn't notice a mistake in one.
+claim every role: Role {
+  with_rank(role.rank()) == role
+    and role.may(:catalog) == (role is :cataloger | :admin)
+    and role.may(:decide) == (role is :officer | :admin)
+}
