@@ -23,6 +23,7 @@ test "the calendar counts each work under its latest year" {
       expect tab.attribute(css(".chart button:nth-child({bar}"), "style") == "height: {height}rem;"
     }
 
+    expect tab.attribute("2031: 4 works", "data-tip") == "0 exactly, 4 at the latest"
     tab.click("2031: 4 works")
     expect tab.texts(css("td strong")) == ["Almanac", "Beach", "Dunes", "Harbor"]
     tab.click("Earlier years")
@@ -36,5 +37,16 @@ test "an empty catalog has an empty calendar" {
     tab = invited("rita", :reader).open_tab("/calendar")
     expect tab.texts(css(".stats dd")) == ["0", "0", "0"]
     expect tab.is_visible("No work becomes free on that day.")
+  })
+}
+
+test "each total leads to the works that it counts" {
+  play(() => {
+    tab = open_museum().olga.open_tab("/calendar")
+    for i, titles in ["Red Mill, Tulips", "Dunes, Harbor, Skaters", "Almanac, Ferry, Station"] {
+      tab.click(css(".stats > :nth-child({i + 1}) a"))
+      expect tab.texts(css("td strong")).join(", ") == titles
+      tab.back()
+    }
   })
 }

@@ -47,6 +47,7 @@ test "a work's bar covers its release years, and runs off an end that's unknown"
   play(() => {
     tab = open_museum().cas.open_tab("/works?search=dunes")
     expect tab.attribute(css(".bar"), "style") == "left: 34%; right: 46%;"
+    expect tab.attribute(css(".today"), "style") == "left: 50%;"
     tab.visit("/works?search=skaters")
     expect tab.attribute(css(".bar.open-start.open-end"), "style") == "left: 0%; right: 0%;"
   })

@@ -17,13 +17,16 @@ test "a visitor browses the free works, newest first, and opens one" with test_t
   play(() => {
     tab = open_tab("/")
     expect tab.is_visible("No works are free yet.")
-    _ = open_museum()
+    museum = open_museum()
+    propose_range(museum.cas, museum.mondriaan, 1943, 1944)
     tab.reload()
     expect tab.texts(css(".wall h2")) == ["Tulips", "Red Mill"]
     expect tab.texts(css(".figures dd")) == ["2", "1"] and tab.count(css(".wall .badge")) == 1
+    expect tab.texts(css(".wall li:first-child .badge")) == ["Newly free"]
 
     tab.click("Red Mill")
-    expect tab.is_visible("Died 1944") and tab.is_visible("Free since 1 January 2015.")
+    expect tab.is_visible("Died 1944")
+      and tab.is_visible("Free since 1 January 2015 at the latest.")
   })
 }
 

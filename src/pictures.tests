@@ -30,6 +30,11 @@ test "a cataloger adds a picture, which the gallery shows until it's deleted" wi
     tab = museum.cas.open_tab("/works/{museum.works["Tulips"]}")
     tab.add_file("tulips.gif", "image/gif", gif)
     tab.type(css("input[type=file]"), "tulips.gif")
+
+    // An edit of the work keeps its picture.
+    tab.click("Edit")
+    tab.type("Date", "1931")
+    tab.click("Save")
     address = open_tab("/", browser: "visitor").attribute(css(".wall img"), "src") else ""
     expect anonymous().get(address).body == gif
 

@@ -76,6 +76,16 @@ test "a work's page shows its release years, and each maker's part in them" with
     expect tab.texts(css(".figures dd")) == ["2028", "2031"]
     expect tab.texts(css(".reckoning a")) == ["Lena Vos", "Bram Smit"]
     expect tab.texts(css(".reckoning .years")) == ["1940–1960", "2011–2031", "1957", "2028"]
+
+    // The scale runs from 1925 to 2045.
+    for (bar, start) in [
+      ("li:first-child .bar:not([data-status])", "12.5"),
+      ("li:first-child .bar[data-status=uncertain]", "71.6"),
+      ("li:last-child .bar[data-status=protected]", "85.8"),
+    ] {
+      expect (tab.attribute(css(bar), "style") else "").starts_with("left: {start}%")
+    }
+
     for (title, verdict) in [
       ("Almanac", "It will be called free from 1 January 2031."),
       ("Tulips", "Free since 1 January 2027."),
