@@ -25,7 +25,7 @@ pub view Bar(scale: Scale, years: Span, status: Status? = none) {
     class.open-start={years.has(scale.first - 1) and years.has(scale.first + 1)}
     class.open-end={years.has(scale.last - 1) and years.has(scale.last + 1)}
     style.left="{scale.percent(years.earliest else scale.first)}%"
-    style.right="{100.0 - scale.percent(years.latest else scale.last)}%"
+    style.right="{(100.0 - scale.percent(years.latest else scale.last)).round_to(1)}%"
   ></span>
 }
 
