@@ -35,7 +35,10 @@ test "a cataloger adds a picture, which the gallery shows until it's deleted" wi
     tab.click("Edit")
     tab.type("Date", "1931")
     tab.click("Save")
-    address = open_tab("/", browser: "visitor").attribute(css(".wall img"), "src") else ""
+    visitor = open_tab("/", browser: "visitor")
+    address = visitor.attribute(css(".wall img"), "src") else ""
+    visitor.click("Tulips")
+    expect visitor.attribute(css(".exhibit img"), "src") == address
     expect anonymous().get(address).body == gif
 
     tab.click("Delete picture")

@@ -5,7 +5,7 @@ import ../../src/gallery { Exhibit, Wanted }
 import ../../src/term
 import ../../src/works { Kind }
 import ./layout { Public }
-import ./picture { PublicPicture }
+import ./picture { LargePicture, PublicPicture }
 import ./wording
 
 view GalleryScreen(
@@ -83,7 +83,7 @@ view ExhibitScreen(id: Text) at "/free/{id}" in Public {
   <title>{@work.title}</title>
   <a class="back" href="/"><Icon name={icons.arrow_left}/>"All free works"</a>
   <article class="exhibit">
-    <PublicPicture work={@work}/>
+    <LargePicture work={@work}/>
     <div class="stack">
       <hgroup>
         <h1>{@work.title}</h1>

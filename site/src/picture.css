@@ -11,7 +11,7 @@
   color: var(--muted-foreground);
 }
 .mount :global(svg) { width: 2.5rem; height: 2.5rem; stroke-width: 1 }
-img {
+.mount img {
   position: absolute;
   inset: 7%;
   width: 86%;

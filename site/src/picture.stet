@@ -1,6 +1,7 @@
 // A work's picture, and how a cataloger changes it.
 import icons { Icon }
 import uploads
+import extra/zoomable { Zoomable }
 import widgets/dialog
 import ../../src/gallery { Exhibit }
 import ../../src/pictures
@@ -14,6 +15,17 @@ pub view PublicPicture(work: Exhibit) {
       <Placeholder kind={work.kind}/>
     }
   </div>
+}
+
+// The picture at its full size, for a visitor to look at closely.
+pub view LargePicture(work: Exhibit) {
+  if work.picture_id is some(version) {
+    <Zoomable label="Picture">
+      <img src="/pictures/free/{work.id}?version={version}" alt={work.title}/>
+    </Zoomable>
+  } else {
+    <PublicPicture work={work}/>
+  }
 }
 
 pub view StaffPicture(work: Listing) {
