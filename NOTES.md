@@ -34,3 +34,8 @@
 - A proposal needs a source, and replaces any that was waiting. Sending one back needs a reason. Any cataloger may withdraw one.
 - A maker holds back a work if it isn't free, its release year is uncertain, and their latest possible death is what sets its latest year. If makers tie, it counts for each.
 - Object numbers are compared without regard to case or the spaces around them.
+- The calendar counts each work under its latest release year, and the gallery calls it newly free in that year.
+- The "free since" year that visitors see allows for a waiting range too, though they aren't shown that range.
+- A change of term needs a reason, and applies to every work at once.
+- A work has at most one picture, of up to 3 MB. It's sent just as it was uploaded, with its file name and any camera data.
+- A search reads only its first 200 bytes.
