@@ -3,11 +3,13 @@
 ## Open questions
 - **Should the officer also approve who made a work?** The brief has her approve only ranges, so a cataloger who leaves a maker off a work can make it free. The form warns before such a save, and the history names who made it.
 - **What counts while a new range waits for approval?** The brief doesn't say, so we chose the safe side: both the approved range and the proposed one. A later death takes a work out of the gallery at once, and an earlier one frees nothing until it's approved.
+- **Should "free since" allow for a waiting range?** It does, so that visitors are never told too early a year. But with 1900–1910 approved and 1890–1956 waiting, they see "free since 2027", and can work out the 1956. Going by approved ranges alone would hide that, and say 1981.
 - **Anonymous and corporate works** run from publication in Dutch law, and the brief has only death years. For now they need a stand-in maker, such as "Unknown Delft potter", with a range.
 
 ## Rules that always hold
 ### Who may see and do what
 - A **visitor** has no account, and sees only the works that are free, with their pictures, their makers and those makers' approved years. Visitors never see other works, sources, history or colleagues.
+- All that visitors learn of a waiting range is what its latest year does: it may hide a work, or put its "free since" year later.
 - A **reader** is a colleague who sees the whole catalog and changes nothing.
 - Only a **cataloger** enters works and makers, and proposes or withdraws a range of death years.
 - Only a **rights officer** approves a range, sends one back, or sets the term.
@@ -35,7 +37,7 @@
 - A maker holds back a work if it isn't free, its release year is uncertain, and their latest possible death is what sets its latest year. If makers tie, it counts for each.
 - Object numbers are compared without regard to case or the spaces around them.
 - The calendar counts each work under its latest release year, and the gallery calls it newly free in that year.
-- The "free since" year that visitors see allows for a waiting range too, though they aren't shown that range.
+- The "free since" year that visitors see allows for a waiting range too. It's followed by "at the latest" unless the approved ranges rule out an earlier year.
 - A change of term needs a reason, and applies to every work at once.
 - A work has at most one picture, of up to 3 MB. It's sent just as it was uploaded, with its file name and any camera data.
 - A search reads only its first 200 bytes.

@@ -116,3 +116,31 @@ test "a visitor can't tell what a source says, even about the maker of a free wo
     )
   })
 }
+
+test "a visitor can't tell in which year a waiting range begins" {
+  set_time_limit(5m)
+  two_worlds.run(play, worlds => {
+    museum = open_museum()
+    museum.settle(museum.mondriaan, 1900, 1910)
+    seen = seen_maker(museum.cas, museum.mondriaan)
+    _ = worlds.secretly_either(
+      owner: museum.cas,
+      outsiders: [anonymous()],
+      () => museum.cas.post_call(Server.ranges.propose(seen, 1890, 1956, "A letter")),
+      () => museum.cas.post_call(Server.ranges.propose(seen, 1895, 1956, "A letter")),
+    )
+  })
+}
+
+test "a visitor can't tell that a range is waiting, if it ends no later than the approved one" {
+  set_time_limit(5m)
+  two_worlds.run(play, worlds => {
+    museum = open_museum()
+    seen = seen_maker(museum.cas, museum.mondriaan)
+    _ = worlds.secretly(
+      owner: museum.cas,
+      outsiders: [anonymous()],
+      () => museum.cas.post_call(Server.ranges.propose(seen, 1943, 1944, "A letter")),
+    )
+  })
+}

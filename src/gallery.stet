@@ -1,6 +1,7 @@
 // What visitors see: the works that are free.
 import extra/text_order
 import server/backend { Now }
+import ../share/copyright
 import ../share/years { Span, dutch_year }
 import ./access
 import ./rights
@@ -9,6 +10,8 @@ import ./state { Kind, State, Work, WorkDetails }
 
 pub data Artist { name: Text, about: Text, death: Span }
 
+// A waiting range may put `free_since` later, and nothing else here may depend on one. So
+// `is_exact` says only that the approved ranges rule out an earlier year.
 pub data Exhibit {
   key id: Text,
   number: Text,
@@ -17,7 +20,8 @@ pub data Exhibit {
   dated: Text,
   description: Text,
   makers: List<Artist>,
-  release: Span,
+  free_since: Int,
+  is_exact: Bool,
   picture_id: Text?,
 }
 
@@ -28,6 +32,8 @@ fn exhibit(db: State, id: Str, work: Work) -> Exhibit {
     Artist { name: maker.details.name, about: maker.details.about, death: maker.dating.approved }
   })
 
+  free_since = rights.release_years(db, work).latest else panic("a free work has a latest year")
+  approved_release = copyright.release_years(makers.map(maker => maker.death), db.term)
   Exhibit {
     id,
     number,
@@ -36,7 +42,8 @@ fn exhibit(db: State, id: Str, work: Work) -> Exhibit {
     dated,
     description,
     makers,
-    release: rights.release_years(db, work),
+    free_since,
+    is_exact: approved_release.earliest == free_since,
     picture_id: work.picture?.id,
   }
 }
@@ -60,7 +67,7 @@ export query browse(db: State, now: Now, wanted: Wanted) -> Wall by anyone {
   all = access.free_works(db, this_year).map((id, work) => exhibit(db, id, work))
   var found = all.filter(work => is_wanted(work, wanted, this_year))
   text_order.sort_by(edit found, work => work.title)
-  found.sort_by(work => -work.release.sort_key().0)
+  found.sort_by(work => -work.free_since)
 
   page_count = max(1, found.size.ceil_div(page_size))
   page = wanted.page.clamp(1, page_count)
@@ -69,7 +76,7 @@ export query browse(db: State, now: Now, wanted: Wanted) -> Wall by anyone {
     page,
     page_count,
     free: all.size,
-    newly_free: all.count(work => work.release.latest == this_year),
+    newly_free: all.count(work => work.free_since == this_year),
     kinds: Kind.all.filter(kind => all.any(work => work.kind == kind)),
   }
 }
@@ -77,7 +84,7 @@ export query browse(db: State, now: Now, wanted: Wanted) -> Wall by anyone {
 fn is_wanted(work: Exhibit, wanted: Wanted, this_year: Int) -> Bool {
   names = work.makers.map(maker => maker.name).join(" ")
   (wanted.kind is none or wanted.kind == work.kind)
-    and (not wanted.only_new or work.release.latest == this_year)
+    and (not wanted.only_new or work.free_since == this_year)
     and search.matches("{work.title} {names} {work.number}", wanted.search)
 }
 

@@ -25,8 +25,22 @@ test "a visitor browses the free works, newest first, and opens one" with test_t
     expect tab.texts(css(".wall li:first-child .badge")) == ["Newly free"]
 
     tab.click("Red Mill")
-    expect tab.is_visible("Died 1944")
+    expect tab.is_visible("Died 1944") and tab.is_visible("Free since 1 January 2015.")
+
+    museum.settle(museum.mondriaan, 1943, 1944)
+    tab.reload()
+    expect tab.is_visible("Died 1943–1944")
       and tab.is_visible("Free since 1 January 2015 at the latest.")
+  })
+}
+
+test "a waiting range that ends later moves the year that a work is free since" with test_tabs {
+  play(() => {
+    museum = open_museum()
+    museum.settle(museum.mondriaan, each(1900, 1910), 1910)
+    propose_range(museum.cas, museum.mondriaan, 1890, 1956)
+    tab = open_tab("/free/{museum.works["Red Mill"]}")
+    expect tab.is_visible("Free since 1 January 2027 at the latest.")
   })
 }
 

@@ -72,7 +72,7 @@ view Tile(work: Exhibit, this_year: Int) {
       <h2>{work.title}</h2>
       <span>{work.makers.map(maker => maker.name).join(", ")}</span>
       <small class="muted">{wording.facts([work.kind.title, work.dated])}</small>
-      if work.release.latest == this_year { <span class="badge success">"Newly free"</span> }
+      if work.free_since == this_year { <span class="badge success">"Newly free"</span> }
     </a>
   </li>
 }
@@ -98,7 +98,7 @@ view ExhibitScreen(id: Text) at "/free/{id}" in Public {
           </li>
         }
       </ul>
-      <p class="alert success">{wording.verdict(@work.release, :free)}</p>
+      <p class="alert success">{wording.free_since(@work.free_since, @work.is_exact)}</p>
     </div>
   </article>
 }
