@@ -25,7 +25,7 @@
 ### The catalog
 - Every work has at least one maker, and a maker who has works can't be removed.
 - No two works have the same object number.
-- A range never ends before it begins.
+- A range never ends before it begins, and each year that's saved for a maker has four digits.
 - Every change to a maker's years or to the term is in the history, under the name of whoever made it. The history is never rewritten.
 
 ## Other rules that a user would notice

@@ -1,7 +1,7 @@
 // When a work becomes free. A work's release year is the one on whose 1 January that happens. The
 // server decides with these functions, and the page uses them to preview what's being typed.
 import fields
-import ./years { Span }
+import ./years { Death, Span }
 
 // How many years copyright lasts after the year in which the last maker dies.
 pub type Term = Int where 1 <= it <= 200, "Enter a number of years from 1 to 200."
@@ -16,7 +16,9 @@ pub Status is fields.Fields
 
 // The earliest and latest release year of a work whose makers died in these years. A work with no
 // makers could be released in any year, and so is never called free.
-pub fn release_years(deaths: [Span], term: Term) -> Span {
+pub fn release_years(deaths: [Death], term: Term) -> Span {
+  claim never panics
+
   // The latest year is known once every maker's is, and the last of them sets it.
   claim (result.latest is none)
     == (deaths.is_empty() or (any death in deaths { death.latest is none }))
@@ -45,7 +47,7 @@ pub fn release_years(deaths: [Span], term: Term) -> Span {
 fn year_after_term(died: Int, term: Term) -> Int { died + term + 1 }
 
 // The years in which the second of two deaths may have happened.
-fn later_of(a: Span, b: Span) -> Span {
+fn later_of(a: Death, b: Death) -> Death {
   Span {
     earliest: if a.earliest is some(year) { max(year, b.earliest else year) } else { b.earliest },
     latest: if a.latest is some(x) and b.latest is some(y) { max(x, y) } else { none },
@@ -59,7 +61,9 @@ pub fn status(release: Span, this_year: Int) -> Status {
 }
 
 // Whether a work that has these release years is waiting on the maker who has this range.
-pub fn holds_back(death: Span, release: Span, term: Term, this_year: Int) -> Bool {
+pub fn holds_back(death: Death, release: Span, term: Term, this_year: Int) -> Bool {
+  claim never panics
+
   status(release, this_year) is not :free
     and not release.is_exact()
     and death.latest.map(year => year_after_term(year, term)) == release.latest
@@ -67,20 +71,20 @@ pub fn holds_back(death: Span, release: Span, term: Term, this_year: Int) -> Boo
 
 // ## What follows from that
 
-pub proof fn free_just_when_every_term_has_passed(deaths: [Span], term: Term, this_year: Int) {
+pub proof fn free_just_when_every_term_has_passed(deaths: [Death], term: Term, this_year: Int) {
   claim (status(release_years(deaths, term), this_year) is :free)
     == (not deaths.is_empty()
       and every death in deaths { death.latest is some(died) and this_year > died + term })
 }
 
-pub proof fn narrowing_never_widens(wide: [Span], narrow: [Span], term: Term) {
+pub proof fn narrowing_never_widens(wide: [Death], narrow: [Death], term: Term) {
   require narrow.size == wide.size and every i in 0..wide.size { narrow[i].is_within(wide[i]) }
   claim release_years(narrow, term).is_within(release_years(wide, term))
 }
 
 // In whichever year of their range a maker really died, their heirs get the whole term.
 pub proof fn no_heir_loses_a_year(
-  deaths: [Span],
+  deaths: [Death],
   maker: Size,
   died: Int,
   term: Term,
@@ -91,7 +95,7 @@ pub proof fn no_heir_loses_a_year(
 }
 
 // A maker whose year is known is never blamed, and someone is whenever doubt delays a work.
-pub proof fn only_uncertain_makers_hold_back(deaths: [Span], term: Term, this_year: Int) {
+pub proof fn only_uncertain_makers_hold_back(deaths: [Death], term: Term, this_year: Int) {
   require not deaths.is_empty()
 
   spec release = release_years(deaths, term)

@@ -26,19 +26,23 @@ test "one maker with no latest year keeps a work from ever being free" {
 }
 
 expect release_years([span(none, 1900)], 70) == span(none, 1971)
+expect release_years([span(1000, 9999)], 200) == span(1201, 10_200)
 expect status(release_years([], 70), 9999) is :uncertain
+
+fn range_around(died: Int, before: u8?, after: u8?) -> Death {
+  span(before.map(n => max(died - n, 1000)), after.map(n => min(died + n, 9999)))
+}
 
 test "the true release year is between the earliest and the latest" (
   makers: List<(Year, u8?, u8?)>,
   term: Term,
 ) {
-  deaths =
-    makers.map(((died, before, after)) => span(before.map(n => died - n), after.map(n => died + n)))
+  deaths = makers.map(((died, before, after)) => range_around(died, before, after))
   last_death = makers.map(maker => maker.0).max() else return
   expect release_years(deaths, term).has(last_death + term + 1)
 }
 
-fn who_holds_back(deaths: [Span]) -> List<Bool> {
+fn who_holds_back(deaths: [Death]) -> List<Bool> {
   deaths.map(death => holds_back(death, release_years(deaths, 70), 70, 2027))
 }
 

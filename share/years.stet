@@ -10,6 +10,13 @@ pub data Span { earliest: Int? = none, latest: Int? = none } where are_in_order(
 
 pub Span is fields.Fields
 
+// The years in which a maker may have died.
+pub type Death = Span where it.has_four_digits()
+
+pub fn Span.has_four_digits(self) -> Bool {
+  1000 <= (@earliest else 1000) <= 9999 and 1000 <= (@latest else 9999) <= 9999
+}
+
 pub fn are_in_order(earliest: Int?, latest: Int?) -> Bool {
   if earliest is some(first) and latest is some(last) { first <= last } else { true }
 }

@@ -9,6 +9,10 @@ expect span(none, none).label() == "Unknown"
 expect span(1944, 1944).is_exact()
 expect not span(1944, 1945).is_exact() and not span(none, none).is_exact()
 
+expect span(each(none, 1000), each(none, 1000, 9999)).has_four_digits()
+expect not span(each(999, 10_000), none).has_four_digits()
+expect not span(none, each(999, 10_000)).has_four_digits()
+
 test "a span is within itself and any wider one, and no other" {
   fifties = span(1950, 1959)
   expect fifties.is_within(each(fifties, span(1950, none), span(none, 1959), span(none, none)))

@@ -1,21 +1,34 @@
 // What the museum knows of when a maker died, and how that changes.
-import ../share/years { Span }
+import server/store
+import ../share/years { Death, Span }
 
 // A range that waits for the officer. Its source is in the history.
-pub data Proposal { death: Span, author_id: Text }
+pub type Proposal { pub readonly death: Span, pub readonly author_id: Text }
+  claim @death.has_four_digits()
 
-pub data Dating {
-  approved: Span = Span {},
-  proposal: Proposal? = none,
-  was_sent_back: Bool = false,
+pub Proposal is store.Row
+
+pub fn Proposal.new(death: Death, author_id: Str) -> Proposal { Proposal { death, author_id } }
+
+pub type Dating {
+  pub readonly approved: Span = Span {},
+  pub readonly proposal: Proposal? = none,
+  pub readonly was_sent_back: Bool = false,
 
   // This goes up with each change, so a range that's changed and changed back isn't the same one.
-  revision: Int = 0,
+  pub readonly revision: Int = 0,
 }
+  claim @approved.has_four_digits()
+
+pub Dating is store.Row
+
+// Nothing is known of a new maker.
+pub fn Dating.new() -> Dating { Dating {} }
 
 // The death years that the calendar goes by. While a proposal waits, nobody has decided whether it
 // or the approved range is right, so both count.
-pub fn Dating.possible(self) -> Span {
+pub fn Dating.possible(self) -> Death {
+  claim never panics
   claim @approved.is_within(result)
   claim if @proposal is some(waiting) {
     waiting.death.is_within(result)

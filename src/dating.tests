@@ -1,5 +1,10 @@
 import ../share/years { span }
 
+// Makes a Dating that no series of changes need have led to.
+pub fn forged(approved: Death, proposal: Proposal?, revision: Int) -> Dating {
+  Dating { approved, proposal, revision }
+}
+
 fn fifties_with_proposal(death: Span) -> Dating {
   Dating { approved: span(1950, 1959) }.with_proposal(Proposal { death, author_id: "cas" })
 }

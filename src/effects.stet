@@ -3,7 +3,7 @@ import fields
 import extra/text_order
 import server/backend { Now, User }
 import ../share/copyright { Status, release_years, status }
-import ../share/years { Span, dutch_year }
+import ../share/years { Death, Span, dutch_year }
 import ./access
 import ./collection
 import ./collection { WorkRow }
@@ -33,7 +33,7 @@ export query of_proposal(user: User, db: State, now: Now, id: Text) -> List<Effe
 }
 
 // The work's release years if one of its makers had this range.
-fn release_if(db: State, work: Work, maker_id: Str, death: Span) -> Span {
+fn release_if(db: State, work: Work, maker_id: Str, death: Death) -> Span {
   var deaths = rights.deaths(db, work)
   if work.details.maker_ids.find(maker_id) is some(at) { deaths[at] = death }
   release_years(deaths, db.term)

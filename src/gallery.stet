@@ -2,13 +2,13 @@
 import extra/text_order
 import server/backend { Now }
 import ../share/copyright
-import ../share/years { Span, dutch_year }
+import ../share/years { Death, dutch_year }
 import ./access
 import ./rights
 import ./search
 import ./state { Kind, State, Work, WorkDetails }
 
-pub data Artist { name: Text, about: Text, death: Span }
+pub data Artist { name: Text, about: Text, death: Death }
 
 // A waiting range may put `free_since` later, and nothing else here may depend on one. So
 // `is_exact` says only that the approved ranges rule out an earlier year.

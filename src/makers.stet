@@ -2,7 +2,7 @@
 import calls { Edit, Seen }
 import fields
 import server/backend { Tx, User }
-import ../share/years { Span }
+import ../share/years { Death, Span }
 import ./access
 import ./history { Change }
 import ./state { Maker, State }
@@ -33,7 +33,7 @@ pub fn profile(id: Str, maker: Maker) -> Profile {
 }
 
 // A maker as one of a work's makers. `death` is the years that the calendar goes by.
-pub data Credit { key id: Text, name: Text, about: Text, death: Span, is_waiting: Bool }
+pub data Credit { key id: Text, name: Text, about: Text, death: Death, is_waiting: Bool }
 
 pub Credit is fields.Fields
 

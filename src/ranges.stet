@@ -1,7 +1,7 @@
 // A cataloger proposes a range of death years for a maker, and may withdraw it.
 import calls { Seen }
 import server/backend { Tx, User }
-import ../share/years { Span, Year, are_in_order, dutch_year }
+import ../share/years { Death, Span, Year, are_in_order, dutch_year }
 import ./access
 import ./dating { Proposal }
 import ./history
@@ -28,12 +28,12 @@ export mutation propose(
     fail calls.invalid("Those are the years that the catalog already has.")
   }
 
-  dating = maker.dating.with_proposal(Proposal { death, author_id: user.id })
+  dating = maker.dating.with_proposal(Proposal(death, user.id))
   db.makers.put(id, Maker { ..maker, dating })
   history.record(edit db, edit tx, id, maker.details.name, :proposed(death), source)
 }
 
-fn checked_range(earliest: Year?, latest: Year?, this_year: Int) -> Span {
+fn checked_range(earliest: Year?, latest: Year?, this_year: Int) -> Death {
   if not are_in_order(earliest, latest) {
     fail calls.invalid("The latest year can't be before the earliest.", field: "latest")
   }

@@ -1,6 +1,6 @@
 // Applies the rules of copyright to the saved catalog.
 import ../share/copyright
-import ../share/years { Span }
+import ../share/years { Death, Span }
 import ./state { Maker, State, Work }
 
 pub fn credited_maker(db: State, id: Str) -> Maker {
@@ -8,7 +8,7 @@ pub fn credited_maker(db: State, id: Str) -> Maker {
 }
 
 // The possible death years of each of the work's makers, in the order that they're credited.
-pub fn deaths(db: State, work: Work) -> List<Span> {
+pub fn deaths(db: State, work: Work) -> List<Death> {
   work.details.maker_ids.map(id => credited_maker(db, id).dating.possible())
 }
 

@@ -15,7 +15,7 @@ fn all_redated(
 ) -> Bool {
   after.makers.all_changes(before.makers, (id, old_maker, new_maker) => {
     dating = new_maker?.dating else return true
-    previous = old_maker?.dating else Dating {}
+    previous = old_maker?.dating else Dating()
     dating == previous or is_allowed(id, previous, dating)
   })
 }

@@ -23,7 +23,7 @@ pub type Reason = Text
   where not it.is_blank() and it.char_count() <= 2_000, "Explain this, in up to 2,000 characters."
 
 pub data MakerDetails { name: Name, about: Line = "" }
-pub data Maker { details: MakerDetails, dating: Dating = Dating {} }
+pub data Maker { details: MakerDetails, dating: Dating = Dating() }
 
 pub type Title = Text
   where not it.is_blank() and it.char_count() <= 300, "Enter a title of up to 300 characters."

@@ -1,13 +1,13 @@
 // These tests break each rule on purpose. The mutations never do, so nothing else would notice if a
 // rule were weakened or removed.
 import ../share/years { span }
-import ./dating { Proposal }
+import ./dating { Proposal, forged }
 
 // Cas has proposed a range for Toorop, and Ann has proposed one for Israels.
 fn sample_state() -> State {
   var sample = State {}
   for (id, author_id) in [("toorop", "cas"), ("israels", "ann")] {
-    dating = Dating {}.with_proposal(Proposal { death: span(1928, 1934), author_id })
+    dating = Dating().with_proposal(Proposal(span(1928, 1934), author_id))
     sample.makers.insert(id, Maker { details: MakerDetails { name: "A painter" }, dating })
     sample.history.insert((id, "1"), entry_by(author_id))
   }
@@ -49,7 +49,7 @@ test "only an admin can set someone else's name" {
 
 test "only a cataloger adds, edits or removes a maker" {
   id = each("toorop", "new")
-  dating = sample_state().makers.get(id)?.dating else Dating {}
+  dating = sample_state().makers.get(id)?.dating else Dating()
   maker = Maker { details: MakerDetails { name: "Charley Toorop" }, dating }
   expect is_allowed(:cataloger, db => db.makers.put(id, maker))
   expect not is_allowed(each(:reader, :officer), db => db.makers.put(id, maker))
@@ -58,7 +58,7 @@ test "only a cataloger adds, edits or removes a maker" {
 }
 
 fn propose_as(edit db: State, author_id: Str) {
-  redate(edit db, "toorop", it => it.with_proposal(Proposal { death: span(1928, 1928), author_id }))
+  redate(edit db, "toorop", it => it.with_proposal(Proposal(span(1928, 1928), author_id)))
 }
 
 test "a range is proposed by a cataloger, in their own name" {
@@ -78,7 +78,7 @@ test "an officer approves just what someone else proposed" {
   expect not is_allowed(:cataloger, db => redate(edit db, "toorop", it => it.with_approval()))
   expect not is_allowed(:admin, db => redate(edit db, "israels", it => it.with_approval()))
 
-  never_proposed = Dating { approved: span(1900, 1900), revision: 2 }
+  never_proposed = forged(span(1900, 1900), none, revision: 2)
   expect not is_allowed(:officer, db => redate(edit db, "toorop", _ => never_proposed))
   expect not is_allowed(:admin, db => {
     db.makers.put("new", Maker { details: MakerDetails { name: "A potter" } })
@@ -87,11 +87,11 @@ test "an officer approves just what someone else proposed" {
 }
 
 test "a changed range has a new revision" {
-  proposal = Proposal { death: span(1928, 1928), author_id: "ann" }
-  expect not is_allowed(:cataloger, db => redate(edit db, "toorop", it => Dating {
-    ..it,
-    proposal,
-  }))
+  proposal = Proposal(span(1928, 1928), "ann")
+  expect not is_allowed(
+    :cataloger,
+    db => redate(edit db, "toorop", it => forged(it.approved, proposal, it.revision)),
+  )
 }
 
 test "changes are in the history" {
