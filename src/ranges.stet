@@ -6,6 +6,7 @@ import ./access
 import ./dating { Proposal }
 import ./history
 import ./makers { Profile, profile }
+import ./rights
 import ./state { Maker, Reason, State }
 
 const changed_meanwhile =
@@ -20,6 +21,14 @@ export mutation propose(
   latest: Year?,
   source: Reason,
 ) {
+  // A range that's within the approved one, or the one that was waiting, widens no work's years.
+  claim if succeeds
+      and (old db).makers.row(seen.value.id) is some(saved)
+      and are_in_order(earliest, latest)
+      and Span { earliest, latest }.is_within(saved.dating.possible()) {
+    rights.no_work_widens(old db, db)
+  }
+
   id = seen.value.id
   maker = access.maker(db, user, id, :catalog)
   seen.check_unchanged(profile(id, maker), changed_meanwhile)
@@ -46,6 +55,8 @@ fn checked_range(earliest: Year?, latest: Year?, this_year: Int) -> Death {
 }
 
 export mutation withdraw(user: User, edit db: State, edit tx: Tx, seen: Seen<Profile>) {
+  claim rights.no_work_widens(old db, db)
+
   id = seen.value.id
   maker = access.maker(db, user, id, :catalog)
   seen.check_unchanged(profile(id, maker), changed_meanwhile)

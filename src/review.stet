@@ -6,6 +6,7 @@ import ./dating { Proposal }
 import ./history
 import ./history { Change }
 import ./makers { Profile, profile }
+import ./rights
 import ./state { Maker, Reason, State }
 
 pub data Waiting { maker: Profile, proposal: Change }
@@ -34,6 +35,8 @@ export mutation approve(user: User, edit db: State, edit tx: Tx, seen: Seen<Prof
       and db.makers.row(seen.value.id)?.dating.approved == seen.value.proposed
   }
 
+  claim rights.no_work_widens(old db, db)
+
   id = seen.value.id
   maker = access.maker(db, user, id, :decide)
   proposal = opened_proposal(maker, seen)
@@ -52,6 +55,8 @@ export mutation send_back(
   seen: Seen<Profile>,
   reason: Reason,
 ) {
+  claim rights.no_work_widens(old db, db)
+
   id = seen.value.id
   maker = access.maker(db, user, id, :decide)
   proposal = opened_proposal(maker, seen)
