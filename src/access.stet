@@ -5,10 +5,18 @@ import server/backend { User }
 import server/private_rows { Private }
 import ./rights
 import ./roles
-import ./roles { Duty }
+import ./roles { Duty, Role }
 import ./state { Entry, Maker, State, Work }
 
-pub fn may(user: User, duty: Duty) -> Bool { roles.with_rank(user.role).may(duty) }
+pub fn may(user: User, duty: Duty) -> Bool {
+  claim result == match duty {
+    :read => true
+    :catalog => user.role == Role.cataloger.rank() or user.role == Role.admin.rank()
+    :decide => user.role == Role.officer.rank() or user.role == Role.admin.rank()
+  }
+
+  roles.with_rank(user.role).may(duty)
+}
 
 pub fn permit(user: User, duty: Duty) {
   if not may(user, duty) { fail calls.forbidden(refusal(duty)) }

@@ -40,7 +40,7 @@ pub fn Dating.possible(self) -> Death {
 }
 
 pub fn Dating.with_proposal(self, proposal: Proposal) -> Dating {
-  claim result.approved == @approved
+  claim result.approved == @approved and result.proposal == proposal
   claim if proposal.death.is_within(@possible()) { result.possible().is_within(@possible()) }
 
   Dating { approved: @approved, proposal, revision: @revision + 1 }

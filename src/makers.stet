@@ -32,6 +32,31 @@ pub fn profile(id: Str, maker: Maker) -> Profile {
   }
 }
 
+// Whether the saved maker is just what someone opened, down to the revision.
+pub spec fn is_as_opened(db: State, opened: Profile) -> Bool {
+  db.makers.row(opened.id) is some(saved)
+    and saved.dating.revision == opened.revision
+    and saved.dating.approved == opened.approved
+    and saved.dating.proposal?.death == opened.proposed
+    and saved.dating.was_sent_back == opened.was_sent_back
+    and saved.details == opened.details
+}
+
+// Whether the maker who was opened, and no other, now has these ranges, as their next revision.
+pub spec fn is_redated(
+  before: State,
+  after: State,
+  opened: Profile,
+  approved: Span?,
+  proposed: Span?,
+) -> Bool {
+  after.makers.differs_only_at(before.makers, opened.id)
+    and after.makers.row(opened.id) is some(saved)
+    and saved.dating.revision == opened.revision + 1
+    and saved.dating.approved == approved
+    and saved.dating.proposal?.death == proposed
+}
+
 // A maker as one of a work's makers. `death` is the years that the calendar goes by.
 pub data Credit { key id: Text, name: Text, about: Text, death: Death, is_waiting: Bool }
 
@@ -50,6 +75,9 @@ pub fn credit(id: Str, maker: Maker) -> Credit {
 pub data MakerPage { maker: Profile, may_approve: Bool, history: List<Change> }
 
 export query page(user: User, db: State, id: Text) -> MakerPage {
+  claim succeeds == (db.makers.row(id) is not none)
+  claim if succeeds { result.maker.id == id and is_as_opened(db, result.maker) }
+
   maker = access.maker(db, user, id, :read)
   MakerPage {
     maker: profile(id, maker),

@@ -5,7 +5,7 @@ import ../share/years { Death, Span, Year, are_in_order, dutch_year }
 import ./access
 import ./dating { Proposal }
 import ./history
-import ./makers { Profile, profile }
+import ./makers { Profile, is_as_opened, is_redated, profile }
 import ./rights
 import ./state { Maker, Reason, State }
 
@@ -21,10 +21,23 @@ export mutation propose(
   latest: Year?,
   source: Reason,
 ) {
-  // A range that's within the approved one, or the one that was waiting, widens no work's years.
+  spec could_be_true = if earliest is some(year) {
+    year <= dutch_year(old tx.now) and year <= (latest else year)
+  }
+
+  spec is_new = earliest != seen.value.approved.earliest or latest != seen.value.approved.latest
+  claim succeeds
+    == (access.may(user, :catalog)
+      and is_as_opened(old db, seen.value)
+      and could_be_true
+      and is_new)
+  claim if succeeds {
+    is_redated(old db, db, seen.value, seen.value.approved, proposed: Span { earliest, latest })
+  }
+
+  // A range that's within the years that already counted widens no work's.
   claim if succeeds
       and (old db).makers.row(seen.value.id) is some(saved)
-      and are_in_order(earliest, latest)
       and Span { earliest, latest }.is_within(saved.dating.possible()) {
     rights.no_work_widens(old db, db)
   }
@@ -55,6 +68,14 @@ fn checked_range(earliest: Year?, latest: Year?, this_year: Int) -> Death {
 }
 
 export mutation withdraw(user: User, edit db: State, edit tx: Tx, seen: Seen<Profile>) {
+  claim succeeds
+    == (access.may(user, :catalog)
+      and is_as_opened(old db, seen.value)
+      and seen.value.proposed is not none)
+  claim if succeeds {
+    is_redated(old db, db, seen.value, seen.value.approved, proposed: none)
+  }
+
   claim rights.no_work_widens(old db, db)
 
   id = seen.value.id

@@ -5,7 +5,7 @@ import ./access
 import ./dating { Proposal }
 import ./history
 import ./history { Change }
-import ./makers { Profile, profile }
+import ./makers { Profile, is_as_opened, is_redated, profile }
 import ./rights
 import ./state { Maker, Reason, State }
 
@@ -28,11 +28,18 @@ export query count(user: User, db: State) -> Int {
   access.makers(db, user).count((_, maker) => maker.dating.proposal is not none)
 }
 
+spec fn can_decide(db: State, user: User, opened: Profile) -> Bool {
+  access.may(user, :decide) and is_as_opened(db, opened) and opened.proposed is not none
+}
+
 export mutation approve(user: User, edit db: State, edit tx: Tx, seen: Seen<Profile>) {
-  // This only succeeds on the revision that she opened, and approves the years that she saw.
+  // She can approve someone else's range just when it's the revision that she opened, and that
+  // saves the years that she saw.
+  claim succeeds
+    == (can_decide(old db, user, seen.value)
+      and (old db).makers.row(seen.value.id)?.dating.proposal?.author_id != user.id)
   claim if succeeds {
-    (old db).makers.row(seen.value.id)?.dating.revision == seen.value.revision
-      and db.makers.row(seen.value.id)?.dating.approved == seen.value.proposed
+    is_redated(old db, db, seen.value, approved: seen.value.proposed, proposed: none)
   }
 
   claim rights.no_work_widens(old db, db)
@@ -55,6 +62,11 @@ export mutation send_back(
   seen: Seen<Profile>,
   reason: Reason,
 ) {
+  claim succeeds == can_decide(old db, user, seen.value)
+  claim if succeeds {
+    is_redated(old db, db, seen.value, seen.value.approved, proposed: none)
+  }
+
   claim rights.no_work_widens(old db, db)
 
   id = seen.value.id

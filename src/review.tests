@@ -93,6 +93,7 @@ test "a range that was changed and changed back can't be decided on either" {
     expect olga.send(Server.review.approve(opened)) fails e and e.code == "changed_elsewhere"
     expect olga.send(Server.review.send_back(opened, "No")) fails e
       and e.code == "changed_elsewhere"
+    expect cas.send(Server.ranges.withdraw(opened)) fails e and e.code == "changed_elsewhere"
   })
 }
 
@@ -108,6 +109,23 @@ test "when an approval and a new range race, just one is saved" {
     expect replies.count(reply => reply.status() == 200) == 1
     approved = if replies[0].status() == 200 { span(1940, 1955) } else { span(none, none) }
     expect seen_maker(olga, id).value.approved == approved
+  })
+}
+
+test "when a range is dropped just as a later death is proposed, the later one isn't dropped unseen" {
+  play(() => {
+    (cas, olga, id) = with_waiting_range()
+    (dirk, seen) = (invited("dirk", :cataloger), seen_maker(olga, id))
+    racers = [
+      dirk.new_call(Server.ranges.propose(seen, 1940, 1975, "Her passport")),
+      olga.new_call(Server.review.send_back(seen, "No")),
+      cas.new_call(Server.ranges.withdraw(seen)),
+    ]
+    replies = simulate(only: [], () => tasks.map_index(3, i => racers[i].send()))
+    expect replies.count(reply => reply.status() == 200) == 1
+    expect replies.count(reply => reply.contains("changed_elsewhere")) == 2
+    waiting = if replies[0].status() == 200 { some(span(1940, 1975)) } else { none }
+    expect seen_maker(olga, id).value.proposed == waiting
   })
 }
 
