@@ -69,4 +69,12 @@ pub fn Span.label(self) -> Text {
 }
 
 // At New Year, Dutch clocks are always one hour ahead of UTC.
-pub fn dutch_year(now: Moment) -> Int { time.date(now + 1h).year }
+pub fn dutch_year(now: Moment) -> Int {
+  claim every day: time.Date {
+    if day.year > 0 and day.month == 1 and day.day == 1 {
+      (result >= day.year) == (now >= day.start_of_day() - 1h)
+    }
+  }
+
+  time.date(now + 1h).year
+}

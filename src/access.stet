@@ -59,18 +59,31 @@ pub fn entry(_user: User, stored: Private<Entry>) -> Entry {
 
 // ## Visitors
 
-pub fn free_works(db: State, this_year: Int) -> Map<Text, Work> {
-  claim every _, shown in result { rights.every_term_has_passed(db, shown, this_year) }
+pub spec fn has_free_work(db: State, id: Str, this_year: Int) -> Bool {
+  db.works.row(id) is some(saved) and rights.every_term_has_passed(db, saved, this_year)
+}
 
-  var free = db.works.all().to_map()
-  free.retain((_, saved) => rights.is_free(db, saved, this_year))
+// The free works and their ids, in the order of those.
+pub spec fn free_rows(db: State, this_year: Int) -> List<(Text, Work)> {
+  db.works.entries().filter(((_, saved)) => rights.every_term_has_passed(db, saved, this_year))
+}
+
+pub fn free_works(db: State, this_year: Int) -> List<(Text, Work)> {
+  claim identical(result, free_rows(db, this_year))
+  claim every id: Text {
+    if has_free_work(db, id, this_year) {
+      any row in result { row.0 == id }
+    }
+  }
+
+  var free = db.works.all().to_list()
+  free.retain(((_, saved)) => rights.is_free(db, saved, this_year))
   free
 }
 
 // A work that isn't free is refused just as one that doesn't exist is.
 pub fn free_work(db: State, id: Str, this_year: Int) -> Work {
-  claim succeeds
-    == (db.works.row(id) is some(asked) and rights.every_term_has_passed(db, asked, this_year))
+  claim succeeds == has_free_work(db, id, this_year)
   claim if succeeds { db.works.row(id) == result }
 
   if db.works.get(id) is some(saved) and rights.is_free(db, saved, this_year) { return saved }

@@ -26,6 +26,8 @@ pub data Exhibit {
 }
 
 fn exhibit(db: State, id: Str, work: Work) -> Exhibit {
+  claim result.id == id and describes(result, db, work)
+
   WorkDetails { number, title, kind, dated, description, maker_ids } = work.details
   makers = maker_ids.map(maker_id => {
     maker = rights.credited_maker(db, maker_id)
@@ -63,11 +65,55 @@ pub data Wall {
 const page_size = 24
 
 export query browse(db: State, now: Now, wanted: Wanted) -> Wall by anyone {
+  claim succeeds and every shown in result.works { is_of_free_work(shown, db, now) }
+  claim succeeds and result.free == access.free_rows(db, dutch_year(now)).size
+
+  // A visitor who only turns the pages comes to each free work.
+  claim succeeds and every id: Text {
+    if access.has_free_work(db, id, dutch_year(now))
+        and wanted == Wanted { page: page_of(exhibits(db, dutch_year(now)), id) } {
+      shows(result.works, id) and 1 <= wanted.page <= result.page_count
+    }
+  }
+
   this_year = dutch_year(now)
-  all = access.free_works(db, this_year).map((id, work) => exhibit(db, id, work))
-  var found = all.filter(work => is_wanted(work, wanted, this_year))
-  text_order.sort_by(edit found, work => work.title)
-  found.sort_by(work => -work.free_since)
+  wall(exhibits(db, this_year), wanted, this_year)
+}
+
+fn exhibits(db: State, this_year: Int) -> List<Exhibit> {
+  spec rows = access.free_rows(db, this_year)
+  claim result.size == rows.size
+  claim every i in 0..rows.size {
+    result[i].id == rows[i].0 and describes(result[i], db, rows[i].1)
+  }
+
+  claim every id: Text {
+    if access.has_free_work(db, id, this_year) { shows(result, id) }
+  }
+
+  access.free_works(db, this_year).map(((id, work)) => exhibit(db, id, work))
+}
+
+// This isn't given the catalog, so its counts and its order can't depend on anything that's hidden.
+fn wall(all: [Exhibit], wanted: Wanted, this_year: Int) -> Wall {
+  spec listed = newest_first(all.filter(work => is_wanted(work, wanted, this_year)))
+  claim every shown in result.works { all.has(shown) }
+  claim every i in 0..listed.size {
+    if wanted.page == i / page_size + 1 { result.works.get(i % page_size) == listed[i] }
+  }
+
+  claim every id: Text {
+    if shows(all, id) and wanted == Wanted { page: page_of(all, id) } {
+      shows(result.works, id) and 1 <= wanted.page <= result.page_count
+    }
+  }
+
+  claim result.free == all.size
+
+  found = newest_first(all.filter(work => is_wanted(work, wanted, this_year)))
+  prove if wanted == Wanted { page: wanted.page } {
+    identical(all.filter(work => is_wanted(work, wanted, this_year)), all)
+  }
 
   page_count = max(1, found.size.ceil_div(page_size))
   page = wanted.page.clamp(1, page_count)
@@ -81,7 +127,17 @@ export query browse(db: State, now: Now, wanted: Wanted) -> Wall by anyone {
   }
 }
 
+// Works that were freed in the same year are in the order of their titles.
+fn newest_first(take works: List<Exhibit>) -> List<Exhibit> {
+  claim is_permutation(result, old works)
+
+  works.sort_by(work => (-work.free_since, text_order.sort_key(work.title)))
+  works
+}
+
 fn is_wanted(work: Exhibit, wanted: Wanted, this_year: Int) -> Bool {
+  claim if wanted == Wanted { page: wanted.page } { result }
+
   names = work.makers.map(maker => maker.name).join(" ")
   (wanted.kind is none or wanted.kind == work.kind)
     and (not wanted.only_new or work.free_since == this_year)
@@ -89,5 +145,46 @@ fn is_wanted(work: Exhibit, wanted: Wanted, this_year: Int) -> Bool {
 }
 
 export query one(db: State, now: Now, id: Text) -> Exhibit by anyone {
+  claim succeeds == access.has_free_work(db, id, dutch_year(now))
+  claim if succeeds { result.id == id and is_of_free_work(result, db, now) }
+
   exhibit(db, id, access.free_work(db, id, dutch_year(now)))
+}
+
+// ## The words that those claims use
+
+// Whether each part of an exhibit, apart from its id, is true of this work.
+pub spec fn describes(shown: Exhibit, db: State, work: Work) -> Bool {
+  WorkDetails { number, title, kind, dated, description, maker_ids } = work.details
+  (shown.number, shown.title, shown.kind) == (number, title, kind)
+    and (shown.dated, shown.description) == (dated, description)
+    and shown.picture_id == work.picture?.id
+    and shown.makers.size == maker_ids.size
+    and (every i in 0..maker_ids.size {
+      db.makers.row(maker_ids[i]) is some(maker)
+        and shown.makers[i] == Artist {
+          name: maker.details.name,
+          about: maker.details.about,
+          death: maker.dating.approved,
+        }
+    })
+    and rights.every_term_has_passed(db, work, shown.free_since)
+    and not rights.every_term_has_passed(db, work, shown.free_since - 1)
+    and shown.is_exact == (any maker in shown.makers {
+      maker.death.earliest is some(died) and died + db.term + 1 == shown.free_since
+    })
+}
+
+spec fn is_of_free_work(shown: Exhibit, db: State, now: Now) -> Bool {
+  db.works.row(shown.id) is some(work)
+    and rights.every_term_has_passed(db, work, dutch_year(now))
+    and describes(shown, db, work)
+}
+
+spec fn shows(works: [Exhibit], id: Str) -> Bool {
+  any shown in works { shown.id == id }
+}
+
+spec fn page_of(all: [Exhibit], id: Str) -> Int {
+  (newest_first(all).find_where(shown => shown.id == id) else 0) / page_size + 1
 }

@@ -6,6 +6,8 @@ const max_bytes = 200
 
 // Whether `text` has each word that was typed, in any order, whatever its case and accents.
 pub fn matches(text: Str, typed: Str) -> Bool {
+  claim if typed.is_empty() { result }
+
   for word in typed.first_bytes(max_bytes).words() {
     if not text_search.contains(text, word) { return false }
   }
