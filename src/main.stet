@@ -5,6 +5,7 @@ import cores
 import settings
 import system
 import server/backend
+import server/backend_uploads
 import server/built_page
 import server/compression
 import server/config
@@ -14,11 +15,19 @@ import server/private_rows
 import server/saved_state
 import ./access
 import ./people
+import ./pictures
 import ./routes
 import ./state { database }
 
 // Nothing else can look inside the history.
 claim never uses private_rows.read_as except [access.entry]
+
+// No other route sends an upload to a visitor. `backend_uploads.send` takes someone who is signed
+// in.
+claim never uses backend_uploads.send_unchecked except [
+  backend_uploads.send,
+  pictures.send_to_visitor,
+]
 
 fn main() {
   system.private_file_modes()  // so that this machine's other users can't read what it saves

@@ -59,6 +59,15 @@ pub fn send_to_staff(
 }
 
 pub fn send_to_visitor(_: http.Anyone, edit out: http.Stream, request: Request, id: Str) {
+  // It sends only the picture of the work that was asked for, if that's free at this time.
+  claim before backend_uploads.send_unchecked(_, _, file, _) {
+    any free_picture(_, asked, year) returned some(picture) {
+      asked == id
+        and file == picture.file
+        and any Clock.now returned now { year == dutch_year(now) }
+    }
+  }
+
   this_year = dutch_year(Clock.now())
   picture =
     database.read(request, db => free_picture(db, id, this_year)) else fail error.not_found()
@@ -66,6 +75,9 @@ pub fn send_to_visitor(_: http.Anyone, edit out: http.Stream, request: Request, 
 }
 
 fn free_picture(db: State, id: Str, this_year: Int) -> Picture? {
+  claim result
+    == if access.has_free_work(db, id, this_year) { db.works.row(id)?.picture } else { none }
+
   work = access.free_work(db, id, this_year) catch _ { return none }
   work.picture
 }

@@ -1,5 +1,6 @@
 import test_tabs { css, open_tab }
-import server/scenarios { TestClient, anonymous }
+import time
+import server/scenarios { TestClient, anonymous, move_clock, wait }
 import ./main { play }
 import ./museum { open_museum }
 import ./ranges { propose_range }
@@ -60,6 +61,31 @@ test "a visitor gets a picture only while its work is free" {
     expect anonymous().get("/pictures/free/{id}").body == gif
     propose_range(museum.cas, museum.vos, 1940, 1957)
     expect anonymous().get("/pictures/free/{id}").status() == 404
+  })
+}
+
+test "a hidden picture is refused just as one of a work that doesn't exist is" {
+  play(() => {
+    museum = open_museum()
+    add_picture(museum.cas, museum.works["Dunes"])
+    hidden = anonymous().get("/pictures/free/{museum.works["Dunes"]}")
+    missing = anonymous().get("/pictures/free/{museum.vos}")
+    expect hidden.status() == missing.status() and hidden.body == missing.body
+  })
+}
+
+test "a picture is sent from midnight on New Year's Eve, and no cache may serve it unasked" {
+  play(() => {
+    museum = open_museum()
+    add_picture(museum.cas, museum.works["Ferry"])
+    address: Text = "/pictures/free/{museum.works["Ferry"]}"
+    midnight = time.parse("2028-01-01T00:00:00+01:00") else panic("that's a time")
+    move_clock(midnight - Clock.now() - 5s)
+    expect anonymous().get(address).status() == 404
+    wait(6s)
+    sent = anonymous().get(address)
+    expect sent.body == gif
+    expect sent.header("cache-control") == "private, no-cache"
   })
 }
 
