@@ -85,7 +85,10 @@ pub fn free_works(db: State, this_year: Int) -> List<(Text, Work)> {
 pub fn free_work(db: State, id: Str, this_year: Int) -> Work {
   claim succeeds == has_free_work(db, id, this_year)
   claim if succeeds { db.works.row(id) == result }
+  claim if fails problem { identical(problem, not_free()) }
 
   if db.works.get(id) is some(saved) and rights.is_free(db, saved, this_year) { return saved }
-  fail calls.not_found("That isn't one of our free works.")
+  fail not_free()
 }
+
+pub fn not_free() -> calls.CallError { calls.not_found("That isn't one of our free works.") }

@@ -1,4 +1,5 @@
 // What visitors see: the works that are free.
+import calls
 import extra/text_order
 import server/backend { Now }
 import ../share/copyright
@@ -67,6 +68,7 @@ const page_size = 24
 export query browse(db: State, now: Now, wanted: Wanted) -> Wall by anyone {
   claim succeeds and every shown in result.works { is_of_free_work(shown, db, now) }
   claim succeeds and result.free == access.free_rows(db, dutch_year(now)).size
+  claim succeeds and identical(result, wall(exhibits(db, dutch_year(now)), wanted, dutch_year(now)))
 
   // A visitor who only turns the pages comes to each free work.
   claim succeeds and every id: Text {
@@ -80,7 +82,7 @@ export query browse(db: State, now: Now, wanted: Wanted) -> Wall by anyone {
   wall(exhibits(db, this_year), wanted, this_year)
 }
 
-fn exhibits(db: State, this_year: Int) -> List<Exhibit> {
+pub fn exhibits(db: State, this_year: Int) -> List<Exhibit> {
   spec rows = access.free_rows(db, this_year)
   claim result.size == rows.size
   claim every i in 0..rows.size {
@@ -147,6 +149,9 @@ fn is_wanted(work: Exhibit, wanted: Wanted, this_year: Int) -> Bool {
 export query one(db: State, now: Now, id: Text) -> Exhibit by anyone {
   claim succeeds == access.has_free_work(db, id, dutch_year(now))
   claim if succeeds { result.id == id and is_of_free_work(result, db, now) }
+  claim if fails problem {
+    problem is calls.CallError(refusal) and identical(refusal, access.not_free())
+  }
 
   exhibit(db, id, access.free_work(db, id, dutch_year(now)))
 }

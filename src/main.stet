@@ -16,6 +16,7 @@ import server/saved_state
 import ./access
 import ./people
 import ./pictures
+import ./privacy
 import ./routes
 import ./state { database }
 
