@@ -26,7 +26,8 @@
 - Every work has at least one maker, and a maker who has works can't be removed.
 - No two works have the same object number.
 - A range never ends before it begins, and each year that's saved for a maker has four digits.
-- Every change to a maker's years or to the term is in the history, under the name of whoever made it. The history is never rewritten.
+- Every change to a work, a maker or the term is in the history, under the name of whoever made it. The history is never rewritten.
+- When a work is added or its makers change, its entry names them, as they were and as they are.
 
 ## Other rules that a user would notice
 - The term is 70 years until an officer sets another, from 1 to 200.

@@ -1,9 +1,10 @@
 // How saved data may change. `State.rules` holds every change to each of these.
+import server/private_rows { Private }
 import server/saved_state { Tx }
 import ./dating { Dating }
 import ./roles
 import ./roles { Duty }
-import ./state { State, term_id }
+import ./state { Entry, Event, State, Work, term_id }
 
 fn may(tx: Tx, duty: Duty) -> Bool { roles.with_rank(tx.role).may(duty) }
 
@@ -53,12 +54,35 @@ pub fn only_officers_set_term(before: State, after: State, tx: Tx) -> Bool {
 }
 
 pub fn changes_are_recorded(before: State, after: State) -> Bool {
-  all_redated(before, after, (id, _, _) => has_new_entry(before, after, id))
+  after.makers.all_changes(before.makers, (id, _, _) => has_new_entry(before, after, id))
+    and after.works.all_changes(before.works, (id, _, _) => has_new_entry(before, after, id))
     and (after.term == before.term or has_new_entry(before, after, term_id))
 }
 
 fn has_new_entry(before: State, after: State, subject_id: Str) -> Bool {
   after.history.count_under(subject_id) > before.history.count_under(subject_id)
+}
+
+// A change of makers can free a work with no officer's approval, so its entry has to spell it out.
+pub fn attributions_are_recorded(before: State, after: State, tx: Tx) -> Bool {
+  after.works.all_changes(before.works, (id, old_work, new_work) => {
+    work = new_work else return true
+    if old_work?.details.maker_ids == work.details.maker_ids { return true }
+
+    (event, note): (Event, Text) = match old_work {
+      some(was) => (:edited, "It was by {names(before, was)}, and is now by {names(after, work)}.")
+      none => (:added, "By {names(after, work)}.")
+    }
+
+    needed = Private(tx.user_id, Entry { at: tx.now, subject: work.details.title, event, note })
+    is_missing =
+      after.history.all_changes(before.history, (key, _, entry) => key.0 != id or entry != needed)
+    not is_missing
+  })
+}
+
+fn names(db: State, work: Work) -> Text {
+  work.details.maker_ids.map(id => Text(db.makers.get(id)?.details.name else "nobody")).join(", ")
 }
 
 pub fn history_is_honest(before: State, after: State, tx: Tx) -> Bool {

@@ -175,6 +175,12 @@ pub State is saved_state.Stored {
       tx.keeps_rule("changes are in the history", rules.changes_are_recorded(before, after))
     proved require kept_record
 
+    kept_attributions = tx.keeps_rule(
+      "the history names a work's old and new makers",
+      rules.attributions_are_recorded(before, after, tx),
+    )
+    proved require kept_attributions
+
     kept_history = tx.keeps_rule(
       "the history is signed, and never rewritten",
       rules.history_is_honest(before, after, tx),

@@ -8,7 +8,7 @@ fn sample_state() -> State {
   var sample = State {}
   for (id, author_id) in [("toorop", "cas"), ("israels", "ann")] {
     dating = Dating().with_proposal(Proposal(span(1928, 1934), author_id))
-    sample.makers.insert(id, Maker { details: MakerDetails { name: "A painter" }, dating })
+    sample.makers.insert(id, Maker { details: MakerDetails { name: id }, dating })
     sample.history.insert((id, "1"), entry_by(author_id))
   }
 
@@ -32,6 +32,37 @@ fn redate(edit db: State, id: Str, change: fn(Dating) -> Dating) {
   db.history.insert((id, "2"), entry_by("ann"))
 }
 
+// Records that Ann changed something.
+fn record(edit db: State, id: Str, event: Event = :edited, note: Str = "") {
+  entry = Entry { at: Moment.epoch(), subject: "A painting", event, note }
+  db.history.insert((id, "3"), Private("ann", entry))
+}
+
+fn put_maker(edit db: State, id: Str, maker: Maker) {
+  db.makers.put(id, maker)
+  record(edit db, id)
+}
+
+fn remove_maker(edit db: State, id: Str) {
+  db.makers.remove(id)
+  record(edit db, id)
+}
+
+fn add_work_by(edit db: State, maker_id: Str, note: Str) {
+  db.works.put("new", work_by(maker_id))
+  record(edit db, "new", :added, note)
+}
+
+fn credit_toorop(edit db: State, note: Str = "It was by israels, and is now by toorop.") {
+  db.works.put("donkeys", work_by("toorop"))
+  record(edit db, "donkeys", :edited, note)
+}
+
+fn remove_work(edit db: State) {
+  db.works.remove("donkeys")
+  record(edit db, "donkeys")
+}
+
 // Returns whether the rules let Ann, in this role, make this edit to the sample.
 fn is_allowed(role: Role, make_edit: fn(edit State)) -> Bool {
   before = sample_state()
@@ -51,10 +82,10 @@ test "only a cataloger adds, edits or removes a maker" {
   id = each("toorop", "new")
   dating = sample_state().makers.get(id)?.dating else Dating()
   maker = Maker { details: MakerDetails { name: "Charley Toorop" }, dating }
-  expect is_allowed(:cataloger, db => db.makers.put(id, maker))
-  expect not is_allowed(each(:reader, :officer), db => db.makers.put(id, maker))
-  expect is_allowed(:cataloger, db => db.makers.remove("toorop"))
-  expect not is_allowed(:officer, db => db.makers.remove("toorop"))
+  expect is_allowed(:cataloger, db => put_maker(edit db, id, maker))
+  expect not is_allowed(each(:reader, :officer), db => put_maker(edit db, id, maker))
+  expect is_allowed(:cataloger, db => remove_maker(edit db, "toorop"))
+  expect not is_allowed(:officer, db => remove_maker(edit db, "toorop"))
 }
 
 fn propose_as(edit db: State, author_id: Str) {
@@ -101,6 +132,26 @@ test "changes are in the history" {
   })
 }
 
+test "no work or maker is added, edited or removed without an entry of its own" {
+  expect not is_allowed(:cataloger, db => {
+    record(edit db, "something else")
+    match each(0..6) {
+      0 => db.works.put("new", work_by("toorop"))
+      1 => _ = db.works.update("donkeys", work => { work.details.title = "Donkey Rides" })
+      2 => db.works.remove("donkeys")
+      3 => db.makers.put("new", Maker { details: MakerDetails { name: "A potter" } })
+      4 => _ = db.makers.update("toorop", maker => { maker.details.name = "Jan Toorop" })
+      else => db.makers.remove("toorop")
+    }
+  })
+}
+
+test "the history names a work's old and new makers" {
+  note = each("", "By israels.", "It was by toorop, and is now by israels.")
+  expect not is_allowed(:cataloger, db => credit_toorop(edit db, note))
+  expect not is_allowed(:cataloger, db => add_work_by(edit db, "toorop", note))
+}
+
 test "the history is signed, and never rewritten" {
   expect not is_allowed(:admin, db => db.history.put(("toorop", "2"), entry_by("cas")))
   expect not is_allowed(:admin, db => db.history.put(("israels", "1"), entry_by("ann", "Revised")))
@@ -110,14 +161,14 @@ test "the history is signed, and never rewritten" {
 test "only a cataloger adds, edits or removes a work" {
   role = each(Role.all)
   is_cataloger = role is :cataloger | :admin
-  expect is_allowed(role, db => db.works.put(each("donkeys", "new"), work_by("toorop")))
-    == is_cataloger
-  expect is_allowed(role, db => db.works.remove("donkeys")) == is_cataloger
+  expect is_allowed(role, db => add_work_by(edit db, "toorop", "By toorop.")) == is_cataloger
+  expect is_allowed(role, db => credit_toorop(edit db)) == is_cataloger
+  expect is_allowed(role, db => remove_work(edit db)) == is_cataloger
 }
 
 test "a work never has a maker who isn't in the catalog" {
-  expect not is_allowed(:cataloger, db => db.works.put("new", work_by("nobody")))
-  expect not is_allowed(:cataloger, db => db.makers.remove("israels"))
+  expect not is_allowed(:cataloger, db => add_work_by(edit db, "nobody", "By nobody."))
+  expect not is_allowed(:cataloger, db => remove_maker(edit db, "israels"))
 }
 
 test "only an officer sets the term, and that goes in the history" {
