@@ -55,6 +55,9 @@ fn later_of(a: Death, b: Death) -> Death {
 }
 
 pub fn status(release: Span, this_year: Int) -> Status {
+  claim (result is :free) == (release.latest is some(last) and last <= this_year)
+  claim (result is :protected) == (release.earliest is some(first) and first > this_year)
+
   if release.latest is some(year) and year <= this_year { return :free }
   if release.earliest is some(year) and year > this_year { return :protected }
   :uncertain

@@ -24,6 +24,9 @@ pub data WorkRow {
 pub WorkRow is fields.Fields
 
 pub fn row(db: State, id: Str, work: Work, this_year: Int) -> WorkRow {
+  claim rights.are_release_years(result.release, db, work)
+  claim (result.status is :free) == rights.every_term_has_passed(db, work, this_year)
+
   (details, release) = (work.details, rights.release_years(db, work))
   WorkRow {
     id,

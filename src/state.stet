@@ -197,12 +197,14 @@ pub State is saved_state.Stored {
       work => work.details.maker_ids,
       ids => ids.all(id => makers.has(id)),
     )
-    checks.guard_rule("a work's makers exist", makers_exist)
+    kept_makers = checks.keeps_rule("a work's makers exist", makers_exist)
+    proved require kept_makers
 
     no_works_left = makers.all_changes(before.makers, (id, _, _) => {
       makers.has(id) or works.count_by(it => it.maker, id) == 0
     })
 
-    checks.guard_rule("a maker who has works isn't removed", no_works_left)
+    kept_works = checks.keeps_rule("a maker who has works isn't removed", no_works_left)
+    proved require kept_works
   }
 }

@@ -28,6 +28,12 @@ pub data WorkPage {
 }
 
 export query page(user: User, db: State, now: Now, id: Text) -> WorkPage {
+  claim succeeds == (db.works.row(id) is not none)
+  claim if succeeds and db.works.row(id) is some(saved) {
+    rights.are_release_years(result.release, db, saved)
+      and (result.status is :free) == rights.every_term_has_passed(db, saved, dutch_year(now))
+  }
+
   work = access.work(db, user, id, :read)
   release = rights.release_years(db, work)
   WorkPage {
