@@ -1,0 +1,256 @@
+// Runs generated actions on the server and on a plain model, and compares all that's worked out
+// from the catalog after each one. The model uses none of the program's arithmetic.
+import calls { Edit }
+import extra/data_table { Query }
+import server/scenarios { TestClient, anonymous }
+import ../share/copyright { Status, Term }
+import ../share/years { Span, Year }
+import ./calendar
+import ./collection
+import ./effects
+import ./gallery { Wanted }
+import ./history { Event }
+import ./main { play }
+import ./makers { add_maker, seen_maker }
+import ./people { invited }
+import ./ranges
+import ./research
+import ./review
+import ./term
+import ./works { add_work, poster }
+
+with scenarios
+
+// A scene is in 2027, so with a term of about 70, these years tie, and fall on both sides of the
+// line.
+type NearYear = Int where 1955 <= it <= 1958
+type NearTerm = Int where 69 <= it <= 71
+type Which = Int where 0 <= it <= 2
+
+type Action =
+  | propose(maker: Which, earliest: NearYear?, latest: NearYear?)
+  | approve(Which)
+  | send_back(Which)
+  | withdraw(Which)
+  | toggle_credit(work: Which, maker: Which)
+  | set_term(NearTerm)
+
+type Actions = List<Action> where it.size <= 16
+
+// ## The model
+
+data ModelMaker { id: Text, approved: Span = Span {}, waiting: Span? = none }
+data ModelWork { id: Text, title: Text, makers: List<Int> }
+
+data Model {
+  makers: List<ModelMaker> = [],
+  works: List<ModelWork> = [],
+  term: Term = 70,
+  history: List<(Text, Event)> = [],  // who did what, newest first
+}
+
+// These stand for an end that's unknown.
+const long_ago = 0
+const far_ahead = 100_000
+
+fn ModelMaker.first(self) -> Int {
+  min(@approved.earliest else long_ago, (@waiting else @approved).earliest else long_ago)
+}
+
+fn ModelMaker.last(self) -> Int {
+  max(@approved.latest else far_ahead, (@waiting else @approved).latest else far_ahead)
+}
+
+// The first and last years in which the work's last maker may have died.
+fn Model.last_death(self, work: ModelWork) -> (Int, Int) {
+  var first = long_ago, last = long_ago
+  for maker in work.makers {
+    first = max(first, @makers[maker].first())
+    last = max(last, @makers[maker].last())
+  }
+
+  (first, last)
+}
+
+fn Model.release(self, work: ModelWork) -> Span {
+  (first, last) = @last_death(work)
+  Span {
+    earliest: if first == long_ago { none } else { first + @term + 1 },
+    latest: if last == far_ahead { none } else { last + @term + 1 },
+  }
+}
+
+fn Model.status(self, work: ModelWork) -> Status {
+  (first, last) = @last_death(work)
+  if last + @term < 2027 { :free } else if first + @term < 2027 { :uncertain } else { :protected }
+}
+
+fn Model.count(self, status: Status) -> Int { @works.count(work => @status(work) == status) }
+
+fn Model.held_by(self, maker: Int) -> List<ModelWork> {
+  @works.filter(work => {
+    (first, last) = @last_death(work)
+    work.makers.has(maker)
+      and @makers[maker].last() == last
+      and first < last
+      and @status(work) is not :free
+  })
+}
+
+// Returns who did what, or none if the action should be refused.
+fn Model.apply(edit self, action: Action) -> (Text, Event)? {
+  match action {
+    :propose(maker, earliest, latest) => {
+      if (earliest else long_ago) > (latest else far_ahead) { return none }
+      range = Span { earliest, latest }
+      if range == @makers[maker].approved { return none }
+      @makers[maker].waiting = range
+      ("cas", :proposed(range))
+    }
+    :approve(maker) => {
+      range = try @makers[maker].waiting.take()
+      @makers[maker].approved = range
+      ("olga", :approved(range))
+    }
+    :send_back(maker) => ("olga", :sent_back(try @makers[maker].waiting.take()))
+    :withdraw(maker) => ("cas", :withdrew(try @makers[maker].waiting.take()))
+    :toggle_credit(work, maker) => {
+      credited = toggled(@works[work].makers, maker)
+      if credited.is_empty() { return none }
+      @works[work].makers = credited
+      ("cas", :edited)
+    }
+    :set_term(years) => {
+      if years == @term { return none }
+      ("olga", :set_term(replace(edit @term, years), years))
+    }
+  }
+}
+
+fn toggled(credited: List<Int>, maker: Int) -> List<Int> {
+  if credited.has(maker) { credited.filter(it => it != maker) } else { credited + [maker] }
+}
+
+// ## The server
+
+data Office { cas: TestClient, olga: TestClient }
+
+// Returns whether the server accepted the action.
+fn Office.send(self, model: Model, action: Action) -> Bool {
+  seen = model.makers.map(maker => seen_maker(@cas, maker.id))
+  reply = match action {
+    :propose(maker, earliest, latest) => @cas.post_call(
+      Server.ranges.propose(
+        seen[maker],
+        earliest.map(it => Year(it)),
+        latest.map(it => Year(it)),
+        "A letter",
+      )
+    )
+    :approve(maker) => @olga.post_call(Server.review.approve(seen[maker]))
+    :send_back(maker) => @olga.post_call(Server.review.send_back(seen[maker], "No"))
+    :withdraw(maker) => @cas.post_call(Server.ranges.withdraw(seen[maker]))
+    :toggle_credit(which, maker) => {
+      work = model.works[which]
+      was = poster(work.title, work.makers.map(it => model.makers[it].id))
+      now = poster(work.title, toggled(work.makers, maker).map(it => model.makers[it].id))
+      @cas.post_call(Server.works.update(work.id, Edit.of(was, now)))
+    }
+    :set_term(years) =>
+      @olga.post_call(Server.term.set(Edit.of(model.term, Term(years)), "A new law"))
+  }
+
+  expect reply.status() is 200 | 400
+  reply.status() == 200
+}
+
+fn compare_lists(reader: TestClient, model: Model) {
+  rows = reader.send(Server.collection.list(Query {})).rows
+  expect rows.map(row => (row.release, row.status))
+    == model.works.map(work => (model.release(work), model.status(work)))
+
+  shown = anonymous().send(Server.gallery.browse(Wanted {})).works
+  free = model.works
+    .filter(work => model.status(work) is :free)
+    .sorted_by(work => -model.last_death(work).1)
+  expect shown.map(it => (it.id, some(it.free_since)))
+    == free.map(work => (work.id, model.release(work).latest))
+
+  ahead = reader.send(Server.calendar.around(none))
+  expect (ahead.free, ahead.possibly_free, ahead.in_copyright)
+    == (model.count(:free), model.count(:uncertain), model.count(:protected))
+  for new_year in ahead.years {
+    freed = model.works.filter(work => model.release(work).latest == new_year.year)
+    exact = freed.count(work => model.release(work).earliest == new_year.year)
+    expect new_year.exact == exact and new_year.at_the_latest == freed.size - exact
+  }
+
+  changes = reader.send(Server.history.recent(none)).changes
+  expect changes.map(change => (change.author, change.event)) == model.history
+}
+
+fn compare_ranking(reader: TestClient, model: Model) {
+  ranked = reader.send(Server.research.ranking(Query {})).page.rows
+  expect ranked.map(row => row.held) == ranked.map(row => row.held).sorted().reversed()
+  for i, maker in model.makers {
+    (row, held) = (ranked.first_where(it => it.maker.id == maker.id), model.held_by(i))
+    expect (row is none) == held.is_empty() and (row?.held else 0) == held.size
+    expect (row?.possibly_free else 0) == held.count(work => model.status(work) is :uncertain)
+  }
+}
+
+// What the officer is told that a decision would do is what it does in the model.
+fn compare_previews(reader: TestClient, model: Model) {
+  for years in [69, 71] {
+    gained = Model { ..model, term: Term(years) }.count(:free) - model.count(:free)
+    expect reader.send(Server.term.preview(Term(years))) == gained
+  }
+
+  for i, maker in model.makers {
+    if maker.waiting is none { continue }
+    var approved = copy model, sent_back = copy model
+    _ = approved.apply(:approve(Which(i)))
+    _ = sent_back.apply(:send_back(Which(i)))
+    told = reader.send(Server.effects.of_proposal(maker.id))
+    theirs = model.works.filter(work => work.makers.has(i))
+    expect told.map(it => (it.release, it.status, it.status_if_sent_back))
+      == theirs.map(work => (approved.release(work), approved.status(work), sent_back.status(work)))
+  }
+}
+
+// So that even a short run has ranges to decide on, and a work that's free.
+const opening: List<Action> = [
+  :propose(0, 1955, 1956),
+  :approve(0),
+  :propose(1, 1955, 1957),
+  :approve(1),
+  :propose(1, 1956, 1956),
+  :propose(2, none, 1955),
+]
+
+test "the server agrees with a plain model after each action" (actions: Actions) {
+  set_time_limit(5m)
+  play(() => {
+    office = Office { cas: invited("cas", :cataloger), olga: invited("olga", :officer) }
+    var model = Model { history: List.filled(6, ("cas", Event.added)) }
+    for name in ["Roos", "Smit", "Vos"] {
+      model.makers.push(ModelMaker { id: add_maker(office.cas, name) })
+    }
+
+    credits: List<(Text, List<Int>)> = [("Almanac", [0]), ("Dunes", [0, 1]), ("Ferry", [2, 1])]
+    for (title, credited) in credits {
+      id = add_work(office.cas, title, credited.map(it => model.makers[it].id))
+      model.works.push(ModelWork { id, title, makers: credited })
+    }
+
+    for action in opening + actions {
+      is_accepted = office.send(model, action)
+      entry = model.apply(action)
+      expect is_accepted == (entry is not none)
+      if entry is some(done) { model.history.insert(0, done) }
+      compare_lists(office.olga, model)
+      compare_ranking(office.olga, model)
+      compare_previews(office.olga, model)
+    }
+  })
+}
