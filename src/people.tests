@@ -1,5 +1,5 @@
 import test_tabs { css }
-import server/scenarios { TestClient, anonymous, checkpoint }
+import server/scenarios { TestClient, anonymous, checkpoint, wait }
 import ./account { mailed_code, signed_in }
 import ./main { play }
 import ./people
@@ -58,5 +58,27 @@ test "an admin can disable another, even the first, but not themselves" with sce
     expect first.send(Server.people.list()) fails e and e.kind is :signed_out
     expect ann.send(Server.people.set_disabled(id_of(ann, "ann"), true)) fails e
       and e.kind is :forbidden
+  })
+}
+
+test "a stranger who asks for a link gets no mail and no account" with scenarios {
+  play(() => {
+    since = checkpoint()
+    anonymous().send(Server.reset.send_link("eve@example.com"))
+    wait(1m)
+    expect since.outgoing_calls("MAIL eve@example.com").is_empty()
+    expect signed_in("admin").send(Server.people.list()).map(it => it.email)
+      == ["admin@example.com"]
+  })
+}
+
+test "an invitation that has been withdrawn lets nobody in" with scenarios {
+  play(() => {
+    (admin, since) = (signed_in("admin"), checkpoint())
+    admin.send(Server.people.invite("Eve", "eve@example.com", :officer))
+    code = mailed_code("eve", since)
+    admin.send(Server.people.withdraw(id_of(admin, "eve")))
+    expect anonymous().send(Server.reset.set_password(code, "a-password")) fails _
+    expect admin.send(Server.people.list()).map(it => it.email) == ["admin@example.com"]
   })
 }
