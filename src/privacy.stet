@@ -40,13 +40,13 @@ pub fn browsing_is_the_same(a: State, b: State, now: Now, wanted: Wanted) -> Pro
   first = outcome(() => gallery.browse(a, now, wanted))
   second = outcome(() => gallery.browse(b, now, wanted))
 
+  // A reply is made from the exhibits alone, and those are the same in both catalogs.
   (_in_a, _in_b) = (gallery.exhibits(a, dutch_year(now)), gallery.exhibits(b, dutch_year(now)))
   spec rows = access.free_rows(a, dutch_year(now))
   prove every i in 0..rows.size { identical(_in_a[i], _in_b[i]) } by {
     exhibits_agree(a, b, rows[i].1, _in_a[i], _in_b[i])
   }
 
-  prove identical(_in_a, _in_b)
   proof_only(identical(first, second))
 }
 
@@ -68,15 +68,11 @@ pub fn one_work_is_the_same(a: State, b: State, now: Now, id: Text) -> ProofOnly
   proof_only(identical(first, second))
 }
 
+// This fails if Exhibit gets a field that `describes` doesn't tie to what's public.
 proof fn exhibits_agree(a: State, b: State, work: Work, in_a: Exhibit, in_b: Exhibit) {
   require a.term == b.term and agree_on(a, b, work)
   require in_a.id == in_b.id and describes(in_a, a, work) and describes(in_b, b, work)
   claim identical(in_a, in_b)
-
-  prove identical(in_a.makers, in_b.makers)
-  prove rights.every_term_has_passed(b, work, in_a.free_since)
-  prove rights.every_term_has_passed(a, work, in_b.free_since)
-  prove in_a.free_since == in_b.free_since
 }
 
 proof fn free_in_both(a: State, b: State, id: Text, this_year: Int) {
@@ -87,6 +83,5 @@ proof fn free_in_both(a: State, b: State, id: Text, this_year: Int) {
 
   if access.has_free_work(a, id, this_year) {
     prove any row in a.works.entries() { row.0 == id }
-    prove any row in access.free_rows(a, this_year) { row.0 == id }
   }
 }
