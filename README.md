@@ -8,24 +8,41 @@ A museum's copyright calendar. Catalogers enter works and makers, and propose a 
 Open http://127.0.0.1:8080, choose "For staff", and invite a cataloger and a rights officer under People. `SMTP=log` prints their links instead of mailing them. You'll need a second account to free a work, since nobody approves their own range. Admins can demote or disable each other. With no settings, the server starts with an empty gallery and no accounts.
 
 ## What's proved
-- A work is judged free exactly when the term has passed for every maker's approved latest year, and for any range that's waiting. The functions that fetch works for visitors return no others. Working out the Dutch year from the clock is only tested.
-- The earliest and latest release years are exactly those that the makers' ranges allow. In whichever year of their range a maker died, their heirs get the whole term.
-- Narrowing a range never widens the release years.
-- An approval succeeds only for the revision that the officer's page sent, and saves just the years in it. Every change to a range makes a new revision. That the page sends the revision that she opened is only tested.
-- In every mutation, only a cataloger or an admin changes works or makers or proposes a range, and only an officer or an admin approves one or sets the term. Nobody approves their own.
-- Every change to a maker's years or to the term adds to the history under its author's name, and no entry is ever changed. What an entry says is only tested.
+Each proof is about calls that don't panic, and takes Stet's store and server library on trust. Nothing about the page is proved.
+
+**Release years**
+- A work is judged free exactly when the term has passed for every maker's approved latest year, and for any range that's waiting. The year turns at midnight in the Netherlands, which is taken to be UTC+1.
+- The earliest and latest release years are exactly those that the makers' saved ranges allow. That covers what's sent for a work's page, and each row that's made for a list. Which rows a staff list has, and that it goes by this year, are only tested.
+- In whichever year of their range a maker died, their heirs get the whole term.
+- Narrowing a range never widens the release years. No saved work's are widened by an approval, a sending back or a withdrawal, or by a proposal that's within the years that already counted.
+- A maker's saved years have four digits, and working out release years from them can't overflow.
 - A maker whose year is known never holds a work back, and a work that's delayed by doubt always has a maker who does. Counting and ranking those works is only tested.
 
+**Visitors**
+- The gallery shows only works that are free at the time of the request, with their saved details and the right "free since" year. It counts them all, and a visitor who turns the pages comes to each one. What a search or a filter finds, the order, and the count of new works are only tested.
+- A visitor can open a work exactly when it's free.
+- The visitors' picture route sends only the picture of the work that was asked for, and only while that's free. No other route sends them an upload. That the picture does arrive, and that a hidden one is refused like a missing one, are only tested.
+- Browsing and opening a work give the same replies and refusals whatever the hidden works, the history and the staff are. They're also the same for any waiting ranges that leave the same works free since the same years. That says nothing of timing or of how ids are made, and the visitors' other routes are only tested.
+
+**Changes**
+- Approving, sending back, withdrawing and proposing each succeed exactly when the caller has the role, the maker is still as the page sent them, down to the revision, and the request makes sense. For a decision or a withdrawal, a range has to be waiting, and to be approved it has to be someone else's. A proposal has to be in order, differ from the approved range, and not begin in the future.
+- Each of those makes a new revision, and changes no other maker. An approval saves just the years that were sent. That the page sends the revision that she opened is only tested.
+- In every mutation, only a cataloger or an admin changes works or makers or proposes a range, and only an officer or an admin approves one or sets the term. Nobody approves their own. That a valid change to a work, a maker's details or the term is accepted is only tested.
+- Every change to a work, a maker or the term adds to its history under its author's name, and no entry is ever changed. When a work is added or its makers change, the entry names the new makers and any old ones. What other entries say is only tested.
+- No mutation gives a work a maker who doesn't exist, or removes a maker who has works.
+
 ## What's checked or tested
-- Every save checks that a work has makers, that they exist, and that its number is its own.
-- Scenes use each screen as each kind of person, and read its figures and drawings back against a museum that was worked out by hand (src/museum.tests). They include screens that are out of date, races, lost replies, crashes and midnight on New Year's Eve. Nothing about the page is proved.
-- Every route is tried with every role. Other tests compare all that a visitor is sent, with and without a hidden work or source.
-- test/large_collection.py compares the built server with a plain model, on 10,000 works. Each list reads the whole catalog, which takes some 20 ms at that size.
+- Every save checks that a work has a maker, that its number is its own, that a range doesn't end before it begins, and that only an admin sets another person's name. It checks the proved rules in `State.rules` again too.
+- Scenes use each screen as each kind of person, and read its figures and drawings back against a museum that was worked out by hand (src/museum.tests). They include screens that are out of date, races, lost replies, crashes and midnight on New Year's Eve.
+- src/model.tests runs generated proposals, decisions, changes of makers and changes of term. After each, it compares the works, the gallery, the calendar, the ranking, the officer's previews and the history with a plain model.
+- Every route is tried with every role, and tests cover who may join. Others compare all that a visitor is sent, with and without a hidden work, a source or a waiting range.
+- The one-line definitions in share/years.stet, such as what four digits or an exact year is, are used by both the code and the claims, and are only tested.
+- test/large_collection.py compares the built server with a plain model, on 10,000 works. Each list reads the whole catalog, which takes 15 to 40 ms at that size.
 
 Run `stet prove` and `stet test --scripts`. They need Node 22.15 or later, and the scripts need Python 3 and Chromium.
 
 ## Finding your way
-Start with share/copyright.stet for the arithmetic, src/state.stet and src/rules.stet for what's saved and how it may change, and src/access.stet for who sees what. The other files in src/ export what the screens in site/src/ call.
+Start with share/copyright.stet for the arithmetic, src/state.stet and src/rules.stet for what's saved and how it may change, and src/access.stet for who sees what. src/privacy.stet proves that the gallery hides the rest. The other files in src/ export what the screens in site/src/ call.
 
 The page uses Stet's look, data tables, dialogs, toasts, menus, tooltips, multi-select, uploads and zooming. It leaves out the range slider, since a range may have an unknown end, and tabs and shortcuts, since each screen is short. The review queue, the people and a work's makers are plain lists, since they have nothing to sort. Stet has no part for charts, so those are drawn here.
 
