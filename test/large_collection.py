@@ -97,6 +97,11 @@ def check(officer, deaths, credits):
     assert [row["held"] for row in ranking] == sorted(held.values(), reverse=True)
 
 
+def check_long_filter(officer):
+    ticks = "kind:painting," + ",".join(f"kind:{number}" for number in range(150_000))
+    assert officer("collection/list", query={"filter": ticks})["total"] == WORKS
+
+
 def main():
     random.seed(1)
     deaths = [sorted(random.choices(range(1900, 2000, 4), k=2)) for _ in range(MAKERS)]
@@ -108,6 +113,7 @@ def main():
         admin, officer = sign_in_staff()
         fill(admin, officer, deaths, credits)
         check(officer, deaths, credits)
+        check_long_filter(officer)
     finally:
         server.terminate()
         server.wait()
