@@ -1,5 +1,6 @@
 #!/usr/bin/env python3
-"""Fills the built server with a large collection, and compares its figures with a plain model."""
+"""Fills the built server with a large collection, compares its figures with a plain model, and sees
+that no query can be made costly."""
 import collections
 import concurrent.futures
 import http.cookiejar
@@ -9,6 +10,7 @@ import random
 import re
 import subprocess
 import time
+import urllib.error
 import urllib.request
 
 MAKERS, WORKS, TERM = 1_000, 10_000, 70
@@ -62,8 +64,8 @@ def fill(admin, officer, deaths, credits):
 
     def add_work(number):
         makers = [ids[maker] for maker in credits[number]]
-        details = {"number": f"SK-{number}", "title": f"Study {number}", "maker_ids": makers}
-        admin("works/add", details=details)
+        title = f"Study {number} for a view of the Old Church in Delft, with skaters by a café"
+        admin("works/add", details={"number": f"SK-{number}", "title": title, "maker_ids": makers})
 
     with concurrent.futures.ThreadPoolExecutor(8) as pool:
         ids = list(pool.map(add_maker, range(MAKERS)))
@@ -102,6 +104,52 @@ def check_long_filter(officer):
     assert officer("collection/list", query={"filter": ticks})["total"] == WORKS
 
 
+def bloated_queries(maker):
+    """Yields each query that takes a text or a list, with each way of blowing that up."""
+    texts = ["- " * 200_000]  # Every object number has this word, so a search never stops early.
+    for start in ["", "kind:", "status:", "standing:"]:
+        texts.append(",".join(f"{start}{number}" for number in range(20_000)))
+    texts.append(",".join(f"{number}:free" for number in range(20_000)))
+
+    for text in texts:
+        for export in ["collection/list", "roster/list", "research/ranking"]:
+            for part in ["search", "filter", "sort"]:
+                yield export, {"query": {part: text}}
+        for export in ["gallery/one", "works/page", "makers/page", "collection/by_maker",
+                       "effects/of_proposal"]:
+            yield export, {"id": text}
+        yield "gallery/browse", {"wanted": {"search": text}}
+        yield "roster/suggest", {"typed": text}
+        yield "history/recent", {"before": text}
+    yield "roster/credits", {"ids": [maker] * 10_000}
+
+
+def check_costs(officer):
+    """No query takes much longer than listing every work, or sends back much more than it got."""
+
+    def ask(export, arguments):
+        try:
+            return officer(export, **arguments)
+        except urllib.error.HTTPError as refusal:
+            assert "id" in arguments and refusal.code == 404, f"{export}: {refusal}"
+
+    def seconds(export, arguments):
+        start = time.monotonic()
+        ask(export, arguments)
+        return time.monotonic() - start
+
+    def is_cheap(export, arguments):
+        if len(json.dumps(ask(export, arguments))) > len(json.dumps(arguments)) + 50_000:
+            return False
+        # The two are timed side by side, and more than once, since the machine may be busy.
+        listing = ("collection/list", {"query": {}})
+        return any(seconds(export, arguments) < 3 * seconds(*listing) for _ in range(5))
+
+    maker = officer("roster/suggest", typed="")[0]["id"]
+    costly = [str(query)[:60] for query in bloated_queries(maker) if not is_cheap(*query)]
+    assert not costly, "\n".join(costly)
+
+
 def main():
     random.seed(1)
     deaths = [sorted(random.choices(range(1900, 2000, 4), k=2)) for _ in range(MAKERS)]
@@ -113,6 +161,7 @@ def main():
         admin, officer = sign_in_staff()
         fill(admin, officer, deaths, credits)
         check(officer, deaths, credits)
+        check_costs(officer)
         check_long_filter(officer)
     finally:
         server.terminate()
