@@ -9,6 +9,7 @@ import ./access
 import ./rights
 import ./search
 import ./state { Kind, State, Work }
+import ./table_query
 import ./works { maker_names }
 
 pub data WorkRow {
@@ -47,13 +48,13 @@ pub fn rows(db: State, works: Map<Text, Work>, this_year: Int) -> List<WorkRow> 
 }
 
 export query list(user: User, db: State, now: Now, query: Query) -> ServerPage<WorkRow> {
-  (statuses, kinds) = (query.filter_values("status"), query.filter_values("kind"))
+  (statuses, kinds) = (table_query.ticked(query, "status"), table_query.ticked(query, "kind"))
   var found = rows(db, access.works(db, user), dutch_year(now))
   found.retain(work => statuses.is_empty() or statuses.has(work.status.name))
   found.retain(work => kinds.is_empty() or kinds.has(work.kind.name))
   found.retain(work => search.matches("{work.title} {work.makers} {work.number}", query.search))
 
-  order = query.order("title")
+  order = table_query.order(query, "title")
   match order.field {
     "release" => found.sort_by(work => work.release.sort_key())
     "status" => found.sort_by(work => Int(work.status))

@@ -42,6 +42,15 @@ test "works can be searched, filtered, sorted and paged" {
   })
 }
 
+test "a filter with every box ticked is read to its end" {
+  play(() => {
+    var query = Query {}
+    for kind in Kind.all { query = query.with_filter("kind", kind.name, true) }
+    for shown in Status.all { query = query.with_filter("status", shown.name, true) }
+    expect open_museum().cas.send(Server.collection.list(query)).total == 8
+  })
+}
+
 // The scale runs from 1977 to 2077, so each year is one percent.
 test "a work's bar covers its release years, and runs off an end that's unknown" {
   play(() => {

@@ -4,6 +4,7 @@
 import cores
 import settings
 import system
+import extra/data_table { Query }
 import server/backend
 import server/backend_uploads
 import server/built_page
@@ -19,6 +20,7 @@ import ./pictures
 import ./privacy
 import ./routes
 import ./state { database }
+import ./table_query
 
 // Nothing else can look inside the history.
 claim never uses private_rows.read_as except [access.entry]
@@ -29,6 +31,10 @@ claim never uses backend_uploads.send_unchecked except [
   backend_uploads.send,
   pictures.send_to_visitor,
 ]
+
+// No export reads a filter or an order of whatever length it was sent.
+claim never uses Query.filter_values except [table_query.ticked]
+claim never uses Query.order except [table_query.order]
 
 fn main() {
   system.private_file_modes()  // so that this machine's other users can't read what it saves

@@ -9,6 +9,7 @@ import ./access
 import ./makers { Credit, credit }
 import ./rights
 import ./state { State }
+import ./table_query
 
 // `possibly_free` counts those of the held works that research might show to be free today.
 pub data Holdup { maker: Credit, held: Int = 0, possibly_free: Int = 0 }
@@ -20,7 +21,7 @@ pub data Ranking { page: ServerPage<Holdup>, most_held: Int }
 
 export query ranking(user: User, db: State, now: Now, query: Query) -> Ranking {
   var ranked = holdups(db, user, dutch_year(now))
-  order = query.order("-held")
+  order = table_query.order(query, "-held")
   sign = if order.is_descending { -1 } else { 1 }
   text_order.sort_by(edit ranked, it => it.maker.name)
   match order.field {

@@ -9,6 +9,7 @@ import ./dating { Dating }
 import ./makers { Credit, credit }
 import ./search
 import ./state { Maker, State }
+import ./table_query
 
 pub table Standing | title: Str {
   waiting          | "Waiting for approval"
@@ -48,12 +49,12 @@ fn row(db: State, id: Str, maker: Maker) -> MakerRow {
 }
 
 export query list(user: User, db: State, query: Query) -> ServerPage<MakerRow> {
-  standings = query.filter_values("standing")
+  standings = table_query.ticked(query, "standing")
   var found = access.makers(db, user).map((id, maker) => row(db, id, maker))
   found.retain(maker => standings.is_empty() or standings.has(maker.standing.name))
   found.retain(maker => search.matches("{maker.name} {maker.about}", query.search))
 
-  order = query.order("name")
+  order = table_query.order(query, "name")
   text_order.sort_by(edit found, maker => maker.name)
   match order.field {
     "death" => found.sort_by(maker => maker.death.sort_key())
@@ -75,7 +76,12 @@ export query suggest(user: User, db: State, typed: Text) -> List<Credit> {
   found
 }
 
-// Leaves out any maker who has been removed since they were chosen.
+// Gives each maker once, and leaves out any who has been removed since they were chosen.
 export query credits(user: User, db: State, ids: List<Text>) -> List<Credit> {
-  ids.filter(id => db.makers.has(id)).map(id => credit(id, access.maker(db, user, id, :read)))
+  var found = List<Credit>()
+  for id in Set.of(ids) {
+    if db.makers.has(id) { found.push(credit(id, access.maker(db, user, id, :read))) }
+  }
+
+  found
 }

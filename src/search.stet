@@ -8,8 +8,10 @@ const max_bytes = 200
 pub fn matches(text: Str, typed: Str) -> Bool {
   claim if typed.is_empty() { result }
 
-  for word in typed.first_bytes(max_bytes).words() {
-    if not text_search.contains(text, word) { return false }
+  if typed.is_empty() { return true }
+  folded = text_search.fold(text)
+  for word in text_search.fold(typed.first_bytes(max_bytes)).words() {
+    if not folded.contains(word) { return false }
   }
 
   true
