@@ -11,9 +11,9 @@ with scenarios
 // The server goes by a file's first bytes.
 const gif = "GIF89a, and then the pixels"
 
-pub fn add_picture(cataloger: TestClient, id: Str, bytes: Str = gif) {
+pub fn add_picture(cataloger: TestClient, id: Str, bytes: Str = gif, name: Str = "a.gif") {
   upload: PictureFile = calls.Upload {
-    client_file_name: "a.gif",
+    client_file_name: name,
     client_content_type: "image/gif",
     bytes: bytes.bytes,
   }
@@ -61,6 +61,17 @@ test "a visitor gets a picture only while its work is free" {
     expect anonymous().get("/pictures/free/{id}").body == gif
     propose_range(museum.cas, museum.vos, 1940, 1957)
     expect anonymous().get("/pictures/free/{id}").status() == 404
+  })
+}
+
+test "a visitor isn't told what a picture's file was called" {
+  play(() => {
+    museum = open_museum()
+    id = museum.works["Tulips"]
+    add_picture(museum.cas, id, name: "from her niece at Keizersgracht 12.gif")
+    sent = anonymous().get("/pictures/free/{id}")
+    naming = sent.header("content-disposition")
+    expect not naming.contains("niece") and naming.contains("{id}.gif") and sent.body == gif
   })
 }
 
