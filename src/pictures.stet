@@ -59,11 +59,12 @@ pub fn send_to_staff(
 }
 
 pub fn send_to_visitor(_: http.Anyone, edit out: http.Stream, request: Request, id: Str) {
-  // It sends only the picture of the work that was asked for, if that's free at this time.
+  // It sends only the picture of the work that was asked for, if that's free at this time. Its
+  // name is made from what the visitor knows already.
   claim before backend_uploads.send_unchecked(_, _, file, _) {
     any free_picture(_, asked, year) returned some(picture) {
       asked == id
-        and file == picture.file
+        and file == SavedFile { ..picture.file, name: public_name(id, file.media_type) }
         and any Clock.now returned now { year == dutch_year(now) }
     }
   }
@@ -73,6 +74,8 @@ pub fn send_to_visitor(_: http.Anyone, edit out: http.Stream, request: Request, 
     database.read(request, db => free_picture(db, id, this_year)) else fail error.not_found()
   backend_uploads.send_unchecked(request, database.upload_folder(), picture.file, edit out)
 }
+
+fn public_name(id: Str, media_type: Str) -> Text { "{id}.{media_type.replace("image/", "")}" }
 
 fn free_picture(db: State, id: Str, this_year: Int) -> Picture? {
   claim result
