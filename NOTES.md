@@ -41,5 +41,5 @@
 - The "free since" year that visitors see allows for a waiting range too. It's followed by "at the latest" unless the approved ranges rule out an earlier year.
 - The history gives a work's makers by name alone, so it doesn't tell two makers of the same name apart.
 - A change of term needs a reason, and applies to every work at once.
-- A work has at most one picture, of up to 3 MB. It's sent just as it was uploaded, with its file name and any camera data.
+- A work has at most one picture, of up to 3 MB. Its bytes are sent just as they were uploaded. Visitors get it under the work's id, and never learn the file's own name.
 - A search reads only its first 200 bytes.

@@ -21,7 +21,7 @@ Each proof is about calls that don't panic, and takes Stet's store and server li
 **Visitors**
 - The gallery shows only works that are free at the time of the request, with their saved details and the right "free since" year. It counts them all, and a visitor who turns the pages comes to each one. What a search or a filter finds, the order, and the count of new works are only tested.
 - A visitor can open a work exactly when it's free.
-- The visitors' picture route sends only the picture of the work that was asked for, and only while that's free. No other route sends them an upload. That the picture does arrive, and that a hidden one is refused like a missing one, are only tested.
+- The visitors' picture route sends only the picture of the work that was asked for, only while that's free, and without the name that its file had. No other route sends them an upload. That the picture does arrive, and that a hidden one is refused like a missing one, are only tested.
 - Browsing and opening a work give the same replies and refusals whatever the hidden works, the history and the staff are. They're also the same for any waiting ranges that leave the same works free since the same years. That says nothing of timing or of how ids are made, and the visitors' other routes are only tested.
 
 **Changes**

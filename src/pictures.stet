@@ -72,7 +72,8 @@ pub fn send_to_visitor(_: http.Anyone, edit out: http.Stream, request: Request, 
   this_year = dutch_year(Clock.now())
   picture =
     database.read(request, db => free_picture(db, id, this_year)) else fail error.not_found()
-  backend_uploads.send_unchecked(request, database.upload_folder(), picture.file, edit out)
+  renamed = SavedFile { ..picture.file, name: public_name(id, picture.file.media_type) }
+  backend_uploads.send_unchecked(request, database.upload_folder(), renamed, edit out)
 }
 
 fn public_name(id: Str, media_type: Str) -> Text { "{id}.{media_type.replace("image/", "")}" }
