@@ -67,6 +67,21 @@ test "a maker isn't removed while someone else gives them a work" {
   })
 }
 
+test "the history shows that a work was freed by crediting it to a namesake" {
+  play(() => {
+    museum = open_museum()
+    (cas, id) = (museum.cas, museum.works["Dunes"])
+    aunt = add_maker(cas, "Lena Vos")
+    museum.settle(aunt, 1901, 1901)
+    was = cas.send(Server.works.page(id)).work.details
+    _ = cas.send(Server.works.update(id, Edit.of(was, WorkDetails { ..was, maker_ids: [aunt] })))
+    freed = cas.send(Server.works.page(id))
+    expect freed.status is :free
+    expect freed.history[0].note
+      == "It was by Lena Vos († 1940–1960), and is now by Lena Vos († 1901)."
+  })
+}
+
 // ## Through the page
 
 test "a work's page shows its release years, and each maker's part in them" with test_tabs {
