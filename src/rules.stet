@@ -81,8 +81,14 @@ pub fn attributions_are_recorded(before: State, after: State, tx: Tx) -> Bool {
   })
 }
 
+// Makers may share a name, and it's their years that free a work, so an entry has to give both.
 fn names(db: State, work: Work) -> Text {
-  work.details.maker_ids.map(id => Text(db.makers.get(id)?.details.name else "nobody")).join(", ")
+  credits: List<Text> = work.details.maker_ids.map(id => match db.makers.get(id) {
+    some(maker) => "{maker.details.name} († {maker.dating.possible().label()})"
+    none => "nobody"
+  })
+
+  credits.join(", ")
 }
 
 pub fn history_is_honest(before: State, after: State, tx: Tx) -> Bool {

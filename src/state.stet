@@ -176,7 +176,7 @@ pub State is saved_state.Stored {
     proved require kept_record
 
     kept_attributions = tx.keeps_rule(
-      "the history names a work's old and new makers",
+      "the history names a work's old and new makers, with their years",
       rules.attributions_are_recorded(before, after, tx),
     )
     proved require kept_attributions

@@ -53,7 +53,9 @@ fn add_work_by(edit db: State, maker_id: Str, note: Str) {
   record(edit db, "new", :added, note)
 }
 
-fn credit_toorop(edit db: State, note: Str = "It was by israels, and is now by toorop.") {
+const recredited = "It was by israels († Unknown), and is now by toorop († Unknown)."
+
+fn credit_toorop(edit db: State, note: Str = recredited) {
   db.works.put("donkeys", work_by("toorop"))
   record(edit db, "donkeys", :edited, note)
 }
@@ -146,8 +148,14 @@ test "no work or maker is added, edited or removed without an entry of its own" 
   })
 }
 
-test "the history names a work's old and new makers" {
-  note = each("", "By israels.", "It was by toorop, and is now by israels.")
+test "the history names a work's old and new makers, with their years" {
+  note = each(
+    "",
+    "By israels († Unknown).",
+    "It was by toorop († Unknown), and is now by israels († Unknown).",
+    "By toorop.",
+    "It was by israels, and is now by toorop.",
+  )
   expect not is_allowed(:cataloger, db => credit_toorop(edit db, note))
   expect not is_allowed(:cataloger, db => add_work_by(edit db, "toorop", note))
 }
@@ -161,7 +169,8 @@ test "the history is signed, and never rewritten" {
 test "only a cataloger adds, edits or removes a work" {
   role = each(Role.all)
   is_cataloger = role is :cataloger | :admin
-  expect is_allowed(role, db => add_work_by(edit db, "toorop", "By toorop.")) == is_cataloger
+  expect is_allowed(role, db => add_work_by(edit db, "toorop", "By toorop († Unknown)."))
+    == is_cataloger
   expect is_allowed(role, db => credit_toorop(edit db)) == is_cataloger
   expect is_allowed(role, db => remove_work(edit db)) == is_cataloger
 }
