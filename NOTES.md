@@ -27,7 +27,7 @@
 - No two works have the same object number.
 - A range never ends before it begins, and each year that's saved for a maker has four digits.
 - Every change to a work, a maker or the term is in the history, under the name of whoever made it. The history is never rewritten.
-- When a work is added or its makers change, its entry names them, as they were and as they are.
+- When a work is added or its makers change, its entry names them, as they were and as they are, each with the death years that counted then.
 
 ## Other rules that a user would notice
 - The term is 70 years until an officer sets another, from 1 to 200.
@@ -39,7 +39,7 @@
 - Object numbers are compared without regard to case or the spaces around them.
 - The calendar counts each work under its latest release year, and the gallery calls it newly free in that year.
 - The "free since" year that visitors see allows for a waiting range too. It's followed by "at the latest" unless the approved ranges rule out an earlier year.
-- The history gives a work's makers by name alone, so it doesn't tell two makers of the same name apart.
+- A work's history doesn't tell two makers apart if they have both the same name and the same years.
 - A change of term needs a reason, and applies to every work at once.
 - A work has at most one picture, of up to 3 MB. Its bytes are sent just as they were uploaded. Visitors get it under the work's id, and never learn the file's own name.
 - A search reads only its first 200 bytes.

@@ -8,7 +8,7 @@ import ./history
 import ./history { Change }
 import ./makers { Credit, credit }
 import ./rights
-import ./state { State, Work, number_key }
+import ./state { Maker, State, Work, number_key }
 
 pub type WorkDetails = state.WorkDetails
 pub type Kind = state.Kind
@@ -49,7 +49,7 @@ export mutation add(user: User, edit db: State, edit tx: Tx, details: WorkDetail
   access.permit(user, :catalog)
   id = tx.new_id()
   check_details(db, id, details)
-  note: Text = "By {maker_names(db, details)}."
+  note: Text = "By {dated_names(db, details)}."
   db.works.insert(id, Work { details })
   history.record(edit db, edit tx, id, details.title, :added, note)
   id
@@ -102,5 +102,11 @@ pub fn maker_names(db: State, details: WorkDetails) -> Text {
 // A change of makers can free a work, so the history spells it out.
 fn describe_new_makers(db: State, before: WorkDetails, after: WorkDetails) -> Text {
   if before.maker_ids == after.maker_ids { return "" }
-  "It was by {maker_names(db, before)}, and is now by {maker_names(db, after)}."
+  "It was by {dated_names(db, before)}, and is now by {dated_names(db, after)}."
 }
+
+fn dated_names(db: State, details: WorkDetails) -> Text {
+  details.maker_ids.map(id => dated_name(rights.credited_maker(db, id))).join(", ")
+}
+
+fn dated_name(maker: Maker) -> Text { "{maker.details.name} († {maker.dating.possible().label()})" }

@@ -167,7 +167,9 @@ test "taking a maker off a work warns that it will be free, and goes in the hist
     expect tab.has_text(css(".outcome"), "check that no maker is missing")
     tab.click("Save")
     expect tab.is_visible("Free since 1 January 2015.")
-    expect tab.is_visible("It was by Piet Mondriaan, Lena Vos, and is now by Piet Mondriaan.")
+    expect tab.is_visible(
+      "It was by Piet Mondriaan († 1944), Lena Vos († 1940–1960), and is now by Piet Mondriaan († 1944)."
+    )
   })
 }
 
