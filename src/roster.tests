@@ -1,8 +1,9 @@
 import test_tabs { css }
 import server/scenarios
 import ./main { play }
-import ./makers { seen_maker }
+import ./makers { MakerDetails, seen_maker }
 import ./museum { open_museum }
+import ./people { invited }
 import ./ranges { propose_range }
 import ./review
 
@@ -26,5 +27,25 @@ test "the table gives each maker's approved years, works and standing" {
 
     tab.visit("/makers?filter=standing:approved&sort=-death")
     expect tab.texts(css("td strong")) == ["Wim Brands", "Bram Smit", "Anna Roos"]
+  })
+}
+
+test "a cataloger can tell many makers of one name apart, and credit the last of them" {
+  play(() => {
+    cas = invited("cas", :cataloger)
+    for number in 1..=21 {
+      _ = cas.send(Server.makers.add(MakerDetails { name: "Anonymous", about: "Potter {number}" }))
+    }
+
+    tab = cas.open_tab("/works/new")
+    tab.type("Title", "Vase")
+    tab.type("Object number", "BK-1")
+    (typed, offered) = each(("anonymous", 21), ("anon potter 21", 1))
+    tab.type(css("#makers"), typed)
+    expect tab.count(css("[role=option]")) == offered
+    tab.click(css("[role=option] small", text: "Potter 21"))
+    tab.click("Save")
+    tab.click("Anonymous")
+    expect tab.texts(css("hgroup p")) == ["Potter 21"]
   })
 }
