@@ -1,5 +1,6 @@
 // All the makers, to search, filter and sort, or to choose a work's makers from.
 import fields
+import unicode
 import extra/data_table { Query, ServerPage }
 import extra/text_order
 import server/backend { User }
@@ -69,6 +70,14 @@ export query list(user: User, db: State, query: Query) -> ServerPage<MakerRow> {
 
 // The first few makers whose names match what's being typed.
 export query suggest(user: User, db: State, typed: Text) -> List<Credit> {
+  // However many others match, typing a maker's name brings them up.
+  claim succeeds and every id: Text {
+    if db.makers.row(id) is some(maker)
+        and unicode.name_key(maker.details.name) == unicode.name_key(typed) {
+      any offered in result { offered.id == id }
+    }
+  }
+
   var found = access.makers(db, user).map((id, maker) => credit(id, maker))
   found.retain(maker => search.matches(maker.name, typed))
   text_order.sort_by(edit found, maker => maker.name)
