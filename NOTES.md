@@ -42,4 +42,5 @@
 - A work's history doesn't tell two makers apart if they have both the same name and the same years.
 - A change of term needs a reason, and applies to every work at once.
 - A work has at most one picture, of up to 3 MB. Its bytes are sent just as they were uploaded. Visitors get it under the work's id, and never learn the file's own name.
+- When a cataloger types a maker's name, the form offers everyone who has just that name, and then up to 20 others whose name or description matches.
 - A search reads only its first 200 bytes.

@@ -29,7 +29,7 @@ Each proof is about calls that don't panic, and takes Stet's store and server li
 - Each of those makes a new revision, and changes no other maker. An approval saves just the years that were sent. That the page sends the revision that she opened is only tested.
 - In every mutation, only a cataloger or an admin changes works or makers or proposes a range, and only an officer or an admin approves one or sets the term. Nobody approves their own. That a valid change to a work, a maker's details or the term is accepted is only tested.
 - Every change to a work, a maker or the term adds to its history under its author's name, and no entry is ever changed. When a work is added or its makers change, the entry names the new makers and any old ones, with their death years. What other entries say is only tested.
-- No mutation gives a work a maker who doesn't exist, or removes a maker who has works.
+- No mutation gives a work a maker who doesn't exist, or removes a maker who has works. Looking a maker up by their full name always finds them, however many others match.
 
 ## What's checked or tested
 - Every save checks that a work has a maker, that its number is its own, that a range doesn't end before it begins, and that only an admin sets another person's name. It checks the proved rules in `State.rules` again too.

@@ -68,7 +68,7 @@ export query list(user: User, db: State, query: Query) -> ServerPage<MakerRow> {
   query.page_of(found)
 }
 
-// The first few makers whose names match what's being typed.
+// Every maker who has the name that's being typed, and then the first few others who match it.
 export query suggest(user: User, db: State, typed: Text) -> List<Credit> {
   // However many others match, typing a maker's name brings them up.
   claim succeeds and every id: Text {
@@ -78,11 +78,29 @@ export query suggest(user: User, db: State, typed: Text) -> List<Credit> {
     }
   }
 
-  var found = access.makers(db, user).map((id, maker) => credit(id, maker))
-  found.retain(maker => search.matches(maker.name, typed))
-  text_order.sort_by(edit found, maker => maker.name)
-  found.truncate(20)
-  found
+  all = access.makers(db, user).map((id, maker) => credit(id, maker))
+  name = unicode.name_key(typed)
+  named = all.filter(maker => unicode.name_key(maker.name) == name)
+  others = all.filter(maker => {
+    unicode.name_key(maker.name) != name and search.matches("{maker.name} {maker.about}", typed)
+  })
+
+  best_first(named, typed) + best_first(others, typed)[..min(others.size, 20)]
+}
+
+// A match in the name comes before one that needs the description.
+fn best_first(take makers: List<Credit>, typed: Str) -> List<Credit> {
+  claim is_permutation(result, old makers)
+
+  makers.sort_by(it => {
+    (
+      not search.matches(it.name, typed),
+      text_order.sort_key(it.name),
+      text_order.sort_key(it.about),
+    )
+  })
+
+  makers
 }
 
 // Gives each maker once, and leaves out any who has been removed since they were chosen.

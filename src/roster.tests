@@ -49,3 +49,14 @@ test "a cataloger can tell many makers of one name apart, and credit the last of
     expect tab.texts(css("hgroup p")) == ["Potter 21"]
   })
 }
+
+test "the maker who has the typed name comes first, and those who only mention it come last" {
+  play(() => {
+    cas = invited("cas", :cataloger)
+    for (name, about) in [("Bol", "Pupil of Vos"), ("Vos", ""), ("Lena Vos", ""), ("Smit", "")] {
+      _ = cas.send(Server.makers.add(MakerDetails { name, about }))
+    }
+
+    expect cas.send(Server.roster.suggest("vos ")).map(it => it.name) == ["Vos", "Lena Vos", "Bol"]
+  })
+}

@@ -30,7 +30,14 @@ pub view MakerPicker(edit chosen: Draft<List<Text>>, on.new_maker) {
         @chosen.set(value.map(option => option.value))
         @picked = value
       }
-    />
+    >
+      view row(option) {
+        <span class="titled">
+          {option.label}
+          <small>{@matches?.first_where(it => it.id == option.value)?.about else ""}</small>
+        </span>
+      }
+    </combobox.MultiSelect>
     <small class="muted">
       "Name everyone who had a creative part in it. "
       <button type="button" class="link" on.click={on.new_maker()}>"Add a new maker"</button>
