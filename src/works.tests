@@ -54,6 +54,16 @@ test "a work needs makers who exist, each once, and a number of its own" {
   })
 }
 
+test "a pasted number is taken, even if it differs in a way that can't be seen" {
+  play(() => {
+    cas = invited("cas", :cataloger)
+    vos = add_maker(cas, "Lena Vos")
+    _ = add_work(cas, "Café 1", [vos])
+    pasted = each("Café 1\u{200b}", "Café\u{a0}1", "Cafe\u{301} 1")
+    expect add_work(cas, pasted, [vos]) fails e and e.message == "“Café 1” already has that number."
+  })
+}
+
 test "a maker isn't removed while someone else gives them a work" {
   play(() => {
     (cas, dirk) = (invited("cas", :cataloger), invited("dirk", :cataloger))
