@@ -190,3 +190,39 @@ test "only an officer sets the term, and that goes in the history" {
   expect is_set == (role is :officer | :admin)
   expect not is_allowed(role, db => { db.term = 50 })
 }
+
+// Each row has several ways to write what a reader takes for one character.
+const spellings: List<List<Text>> = [
+  ["e", "E"],
+  ["é", "É", "e\u{301}", "E\u{301}"],
+  ["1"],
+  ["-"],
+  [". .", ".  .", ".\u{a0}.", ".\u{202f}.", ".\t."],
+  [".."],
+]
+
+const invisible: List<Text> = ["", "\u{200b}", "\u{200e}", "\u{ad}", "\u{2060}", "\u{feff}"]
+
+data Keystroke { character: u8, spelling: u8, followed_by: u8 }
+
+fn as_read(keys: [Keystroke]) -> List<Int> { keys.map(it => Int(it.character) % spellings.size) }
+
+fn as_pasted(keys: [Keystroke]) -> Text {
+  var number = ""
+  for it in keys {
+    ways = spellings[Int(it.character) % spellings.size]
+    number += ways[Int(it.spelling) % ways.size] + invisible[Int(it.followed_by) % invisible.size]
+  }
+
+  number
+}
+
+test "two object numbers are the same just when they read the same" (
+  one: List<Keystroke>,
+  other: List<Keystroke>,
+) {
+  key = number_key(as_pasted(one))
+  plain = as_pasted(one.map(it => Keystroke { ..it, spelling: 0, followed_by: 0 }))
+  expect key == number_key(" {plain} ")
+  expect (key == number_key(as_pasted(other))) == (as_read(one) == as_read(other))
+}
