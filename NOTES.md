@@ -24,7 +24,7 @@
 
 ### The catalog
 - Every work has at least one maker, and a maker who has works can't be removed.
-- No two works have the same object number.
+- No work is given an object number that another has.
 - A range never ends before it begins, and each year that's saved for a maker has four digits.
 - Every change to a work, a maker or the term is in the history, under the name of whoever made it. The history is never rewritten.
 - When a work is added or its makers change, its entry names them, as they were and as they are, each with the death years that counted then.
@@ -36,7 +36,7 @@
 - Years have four digits, which catches a dropped one. For someone who died before 1000, give 1000 as the latest year. The earliest year can't be in the future.
 - A proposal needs a source, and replaces any that was waiting. Sending one back needs a reason. Any cataloger may withdraw one.
 - A maker holds back a work if it isn't free, its release year is uncertain, and their latest possible death is what sets its latest year. If makers tie, it counts for each.
-- Object numbers are compared without regard to case or the spaces around them.
+- Object numbers are compared without regard to case, invisible characters, the spaces around them, how wide a gap is or how an accent was typed. If two saved works already share one in that way, an edit of either's details has to change its number.
 - The calendar counts each work under its latest release year, and the gallery calls it newly free in that year.
 - The "free since" year that visitors see allows for a waiting range too. It's followed by "at the latest" unless the approved ranges rule out an earlier year.
 - A work's history doesn't tell two makers apart if they have both the same name and the same years.

@@ -32,7 +32,7 @@ Each proof is about calls that don't panic, and takes Stet's store and server li
 - No mutation gives a work a maker who doesn't exist, or removes a maker who has works. Looking a maker up by their full name always finds them, however many others match.
 
 ## What's checked or tested
-- Every save checks that a work has a maker, that its number is its own, that a range doesn't end before it begins, and that only an admin sets another person's name. It checks the proved rules in `State.rules` again too.
+- Every save checks that a work has a maker, that a new number is its own, that a range doesn't end before it begins, and that only an admin sets another person's name. It checks the proved rules in `State.rules` again too.
 - Scenes use each screen as each kind of person, and read its figures and drawings back against a museum that was worked out by hand (src/museum.tests). They include screens that are out of date, races, lost replies, crashes and midnight on New Year's Eve.
 - src/model.tests runs generated proposals, decisions, changes of makers and changes of term. After each, it compares the works, the gallery, the calendar, the ranking, the officer's previews and the history with a plain model.
 - Every route is tried with every role, and tests cover who may join. Others compare all that a visitor is sent, with and without a hidden work, a source or a waiting range.

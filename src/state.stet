@@ -67,12 +67,20 @@ pub data WorkIndexes { number: store.Index<Text>, maker: store.Index<Text> }
 
 pub WorkIndexes is store.Indexes<Text, Work> {
   fn add_keys(edit self, _id: Text, work: Work) {
-    @number.add_unique(number_key(work.details.number))
+    @number.add(number_key(work.details.number))
     for id in work.details.maker_ids { @maker.add(id) }
   }
 }
 
-pub fn number_key(number: Str) -> Text { unicode.lower(unicode.trim(number)) }
+// Numbers are often pasted, so two that read the same have the same key.
+pub fn number_key(number: Str) -> Text {
+  var visible = ""
+  for character in number.chars {
+    if not unicode.is_default_ignorable(character) { visible.push_char(character) }
+  }
+
+  unicode.name_key(unicode.words(visible).join(" "))
+}
 
 pub type Event =
   | added
@@ -135,13 +143,21 @@ pub State is saved_state.Stored {
   // This runs after every change, whichever mutation made it. If a rule is broken, nothing is
   // saved. Each `proved require` has the prover show that no mutation ever does break one.
   fn rules(before: State, after: State, edit tx: saved_state.Tx) {
-    State { names, makers: _, works: _, term: _, history: _ } = after
+    State { names, makers: _, works, term: _, history: _ } = after
 
     only_own_name = names.all_changes(before.names, (member_id, _, _) => member_id == tx.user_id)
     tx.guard_rule(
       "only an admin can set someone else's name",
       only_own_name or tx.role == Role.admin.rank(),
     )
+
+    // A unique index would keep the server from starting if two saved works already shared a key.
+    has_own_number = works.all_new_values(
+      before.works,
+      work => work.details.number,
+      number => works.count_by(it => it.number, number_key(number)) == 1,
+    )
+    tx.guard_rule("no work is given another's object number", has_own_number)
 
     kept_catalog = tx.keeps_rule(
       "only a cataloger changes the catalog",

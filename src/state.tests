@@ -175,6 +175,13 @@ test "only a cataloger adds, edits or removes a work" {
   expect is_allowed(role, db => remove_work(edit db)) == is_cataloger
 }
 
+test "no work is given another's object number" {
+  expect not is_allowed(
+    :cataloger,
+    db => add_work_by(edit db, "israels", "By israels († Unknown)."),
+  )
+}
+
 test "a work never has a maker who isn't in the catalog" {
   expect not is_allowed(:cataloger, db => add_work_by(edit db, "nobody", "By nobody."))
   expect not is_allowed(:cataloger, db => remove_maker(edit db, "israels"))

@@ -82,8 +82,10 @@ export mutation remove(user: User, edit db: State, edit tx: Tx, seen: Seen<Listi
 }
 
 fn check_details(db: State, id: Str, details: WorkDetails) {
-  if db.works.find(it => it.number, number_key(details.number)) is some((other_id, other))
-      and other_id != id {
+  for other_id, other in db.works
+      .all_with_key(it => it.number, number_key(details.number))
+      .to_map() {
+    if other_id == id { continue }
     fail calls.invalid("“{other.details.title}” already has that number.", field: "number")
   }
 

@@ -64,6 +64,16 @@ test "a pasted number is taken, even if it differs in a way that can't be seen" 
   })
 }
 
+test "of two catalogers who enter one number at once, just one succeeds" {
+  play(() => {
+    catalogers = ["cas", "dirk"].map(name => invited(name, :cataloger))
+    adding = Server.works.add(poster("Dunes", [add_maker(catalogers[0], "Lena Vos")]))
+    racers = catalogers.map(it => it.new_call(adding))
+    replies = simulate(only: [], () => tasks.map_index(2, i => racers[i].send()))
+    expect replies.map(reply => reply.status()).sorted() == [200, 400]
+  })
+}
+
 test "a maker isn't removed while someone else gives them a work" {
   play(() => {
     (cas, dirk) = (invited("cas", :cataloger), invited("dirk", :cataloger))
