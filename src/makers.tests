@@ -1,4 +1,4 @@
-import test_tabs { css }
+import test_tabs { BrowserTab, css }
 import server/scenarios { TestClient }
 import ./main { play }
 import ./people { invited }
@@ -12,6 +12,25 @@ pub fn add_maker(cataloger: TestClient, name: Str) -> Text {
 // The maker as this person's screen would show them now.
 pub fn seen_maker(colleague: TestClient, id: Str) -> Seen<Profile> {
   Seen.of(colleague.send(Server.makers.page(id)).maker)
+}
+
+pub fn click_beside_dialog(tab: BrowserTab) {
+  tab.point_at(css("dialog[open]"), -20.0, -20.0)
+  tab.pointer_down()
+  tab.pointer_up()
+}
+
+test "a stray click beside a maker's dialog doesn't throw away what was typed" with test_tabs {
+  play(() => {
+    cas = invited("cas", :cataloger)
+    id = add_maker(cas, "Lena Vos")
+    is_new = each(true, false)
+    tab = if is_new { cas.open_tab("/makers") } else { cas.open_tab("/makers/{id}") }
+    tab.click(if is_new { "Add a maker" } else { "Edit" })
+    tab.type("Description", "Painter of dunes")
+    click_beside_dialog(tab)
+    expect tab.value("Description") == "Painter of dunes"
+  })
 }
 
 test "a cataloger adds makers, who are listed by name" with test_tabs {

@@ -2,7 +2,7 @@ import tasks
 import test_tabs { BrowserTab, css }
 import server/scenarios { TestClient, wait }
 import ./main { play }
-import ./makers { add_maker, seen_maker }
+import ./makers { add_maker, click_beside_dialog, seen_maker }
 import ./people { invited }
 
 with scenarios
@@ -55,6 +55,16 @@ test "a range that can't be right is explained, and not saved" with test_tabs {
     tab.click("Send for approval")
     expect tab.is_visible(message) and tab.value("Latest year") == latest
     expect seen_maker(cas, id).value.proposed is none
+  })
+}
+
+test "a stray click beside the dialog doesn't throw away a source" with test_tabs {
+  play(() => {
+    cas = invited("cas", :cataloger)
+    tab = cas.open_tab("/makers/{add_maker(cas, "Lena Vos")}")
+    fill_in_range(tab, "1940", "1955", "Her last letter")
+    click_beside_dialog(tab)
+    expect tab.value("Source") == "Her last letter"
   })
 }
 

@@ -193,6 +193,32 @@ test "taking a maker off a work warns that it will be free, and goes in the hist
   })
 }
 
+test "a work's form keeps its makers through a reload, until it's saved or canceled"
+    with test_tabs {
+  play(() => {
+    museum = open_museum()
+    address: Text = if each(true, false) {
+      "/works/new"
+    } else {
+      "/works/{museum.works["Tulips"]}/edit"
+    }
+
+    tab = museum.cas.open_tab(address)
+    tab.type("Title", "Lighthouse")
+    tab.type("Object number", "SK-9")
+    tab.type(css("#makers"), "smit")
+    tab.click(css("[role=option]", text: "Bram Smit († 1957)"))
+    tab.reload()
+    expect tab.value("Title") == "Lighthouse" and tab.screen().contains("Bram Smit")
+
+    tab.click(each("Save", "Cancel"))
+    tab.visit(address)
+    tab.reload()
+    saved = museum.cas.send(Server.works.page(museum.works["Tulips"])).work.details.title
+    expect tab.value("Title") == if address == "/works/new" { "" } else { saved }
+  })
+}
+
 test "an edit from a screen that's out of date doesn't drop a maker whom a colleague added" {
   play(() => {
     (cas, dirk) = (invited("cas", :cataloger), invited("dirk", :cataloger))
