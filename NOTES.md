@@ -43,4 +43,5 @@
 - A change of term needs a reason, and applies to every work at once.
 - A work has at most one picture, of up to 3 MB. Its bytes are sent just as they were uploaded. Visitors get it under the work's id, and never learn the file's own name.
 - When a cataloger types a maker's name, the form offers everyone who has just that name, and then up to 20 others whose name or description matches.
+- What's entered in a work's form stays on that device, for that account, until it's saved or canceled. A dialog with a form ignores a click beside it, and Escape cancels it.
 - A search reads only its first 200 bytes.

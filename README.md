@@ -39,7 +39,7 @@ Each proof is about calls that don't panic, and takes Stet's store and server li
 - The one-line definitions in share/years.stet, such as what four digits or an exact year is, are used by both the code and the claims, and are only tested.
 - test/large_collection.py compares the built server with a plain model, on 10,000 works. Each list reads the whole catalog, which takes 15 to 40 ms at that size.
 
-Run `stet prove` and `stet test --scripts`. They need Node 22.15 or later, and the scripts need Python 3 and Chromium.
+Run `stet prove` and `stet test --scripts`. They need Node 22.15 or later and Chromium, and the scripts need Python 3.
 
 ## Finding your way
 Start with share/copyright.stet for the arithmetic, src/state.stet and src/rules.stet for what's saved and how it may change, and src/access.stet for who sees what. src/privacy.stet proves that the gallery hides the rest. The other files in src/ export what the screens in site/src/ call.

@@ -219,6 +219,24 @@ test "a work's form keeps its makers through a reload, until it's saved or cance
   })
 }
 
+test "a form that was kept doesn't drop a maker whom a colleague has added since" with test_tabs {
+  play(() => {
+    museum = open_museum()
+    (id, dirk) = (museum.works["Harbor"], invited("dirk", :cataloger))
+    tab = museum.cas.open_tab("/works/{id}/edit")
+    tab.press_in(css("#makers"), "backspace")
+    tab.click("Calendar")
+
+    seen = dirk.send(Server.works.page(id)).work.details
+    maker_ids = seen.maker_ids + [add_maker(dirk, "Els de Wit")]
+    _ = dirk.send(Server.works.update(id, Edit.of(seen, WorkDetails { ..seen, maker_ids })))
+    tab.visit("/works/{id}/edit")
+    tab.click("Save")
+    expect tab.is_visible("Use theirs")
+    expect dirk.send(Server.works.page(id)).work.details.maker_ids == maker_ids
+  })
+}
+
 test "an edit from a screen that's out of date doesn't drop a maker whom a colleague added" {
   play(() => {
     (cas, dirk) = (invited("cas", :cataloger), invited("dirk", :cataloger))

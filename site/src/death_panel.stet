@@ -61,7 +61,7 @@ view ProposalDialog(maker: Profile, on.close) {
   live decision = calls.deciding_on(maker)
   live current = maker.proposed else maker.approved
 
-  <dialog.Dialog aria-label="New range" on.close={on.close()}>
+  <dialog.AlertDialog aria-label="New range" on.close={on.close()}>
     <h2>"When did {maker.details.name} die?"</h2>
     <form
       on.submit={
@@ -103,7 +103,7 @@ view ProposalDialog(maker: Profile, on.close) {
         <button class="primary">"Send for approval"</button>
       </footer>
     </form>
-  </dialog.Dialog>
+  </dialog.AlertDialog>
 }
 
 fn year_text(year: Int?) -> Text { year.map(it => "{it}") else "" }

@@ -7,7 +7,7 @@ import ./layout { Field }
 pub view NewMakerDialog(on.add: Text, on.close) {
   var draft = Draft<MakerDetails>.blank()
 
-  <dialog.Dialog aria-label="New maker" on.close={on.close()}>
+  <dialog.AlertDialog aria-label="New maker" on.close={on.close()}>
     <h2>"New maker"</h2>
     <form
       edits={edit @draft}
@@ -24,13 +24,13 @@ pub view NewMakerDialog(on.add: Text, on.close) {
         <button class="primary">"Add"</button>
       </footer>
     </form>
-  </dialog.Dialog>
+  </dialog.AlertDialog>
 }
 
 pub view EditMakerDialog(maker: Profile, on.close) {
   var draft = Draft.of(maker.details)
 
-  <dialog.Dialog aria-label="Edit maker" on.close={on.close()}>
+  <dialog.AlertDialog aria-label="Edit maker" on.close={on.close()}>
     <h2>"Edit maker"</h2>
     <form
       edits={edit @draft}
@@ -46,7 +46,7 @@ pub view EditMakerDialog(maker: Profile, on.close) {
         <button class="primary">"Save"</button>
       </footer>
     </form>
-  </dialog.Dialog>
+  </dialog.AlertDialog>
 }
 
 view MakerFields(edit maker: Draft<MakerDetails>) {

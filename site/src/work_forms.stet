@@ -1,4 +1,5 @@
 // The screens on which a cataloger adds a work or edits one.
+import drafts
 import editing { Draft }
 import router
 import ../../src/account
@@ -31,8 +32,17 @@ view NewWorkScreen() at "/works/new" in ForCatalogers {
     }
   >
     <WorkFields work={edit @draft} on.new_maker={@is_adding_maker = true}/>
+    <drafts.Autosave name="work"/>
     <footer>
-      <button type="button" on.click={router.push("/works")}>"Cancel"</button>
+      <button
+        type="button"
+        on.click={
+          form.reset()
+          router.push("/works")
+        }
+      >
+        "Cancel"
+      </button>
       <button class="primary">"Save"</button>
     </footer>
   </form>
@@ -58,8 +68,17 @@ view EditWorkScreen(id: Text) at "/works/{id}/edit" in ForCatalogers {
     }
   >
     <WorkFields work={edit @draft} on.new_maker={@is_adding_maker = true}/>
+    <drafts.Autosave name="work"/>
     <footer>
-      <button type="button" on.click={router.push("/works/{id}")}>"Cancel"</button>
+      <button
+        type="button"
+        on.click={
+          form.reset()
+          router.push("/works/{id}")
+        }
+      >
+        "Cancel"
+      </button>
       <button class="primary">"Save"</button>
     </footer>
   </form>
