@@ -27,7 +27,9 @@ Each proof is about calls that don't panic, and takes Stet's store and server li
 **Changes**
 - Approving, sending back, withdrawing and proposing each succeed exactly when the caller has the role, the maker is still as the page sent them, down to the revision, and the request makes sense. For a decision or a withdrawal, a range has to be waiting, and to be approved it has to be someone else's. A proposal has to be in order, differ from the approved range, and not begin in the future.
 - Each of those makes a new revision, and changes no other maker. An approval saves just the years that were sent. That the page sends the revision that she opened is only tested.
-- In every mutation, only a cataloger or an admin changes works or makers or proposes a range, and only an officer or an admin approves one or sets the term. Nobody approves their own. That a valid change to a work, a maker's details or the term is accepted is only tested.
+- In every mutation, only a cataloger or an admin changes works or makers or proposes a range, and only an officer or an admin approves one or sets the term. Nobody approves their own.
+- Adding or editing a work saves just the details and makers that were sent, and changes no other work. Editing a maker's details leaves their approved and waiting years alone. That a valid one of these is accepted is only tested.
+- Setting the term succeeds exactly when an officer or an admin changes the one that they saw, and saves just what they sent.
 - Every change to a work, a maker or the term adds to its history under its author's name, and no entry is ever changed. When a work is added or its makers change, the entry names the new makers and any old ones, with their death years. What other entries say is only tested.
 - No mutation gives a work a maker who doesn't exist, or removes a maker who has works. Looking a maker up by their full name always finds them, however many others match.
 

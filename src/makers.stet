@@ -101,6 +101,14 @@ export mutation update(
   id: Text,
   change: Edit<MakerDetails>,
 ) -> MakerDetails {
+  // Their years stay as they were, and so does any range that's waiting.
+  claim if succeeds {
+    (old db).makers.row(id) is some(was)
+      and change.over(was.details) returns typed
+      and db.makers.row(id) == Maker { details: typed, dating: was.dating }
+      and db.makers.differs_only_at((old db).makers, id)
+  }
+
   saved = access.maker(db, user, id, :catalog)
   details = change.over(saved.details)
   if details != saved.details {

@@ -34,6 +34,14 @@ export mutation set(
   change: Edit<Term>,
   reason: Reason,
 ) -> Term {
+  // It saves just the term that she typed, as long as the old one is what she saw.
+  claim succeeds
+    == (access.may(user, :decide)
+      and change.over(old db.term) returns typed
+      and typed != old db.term)
+  claim if succeeds { change.over(old db.term) returns typed and db.term == typed }
+  claim identical(db.makers, old db.makers) and identical(db.works, old db.works)
+
   access.permit(user, :decide)
   (previous, term) = (db.term, change.over(db.term))
   if term == previous { fail calls.invalid("That's already the term.") }

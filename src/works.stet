@@ -45,7 +45,18 @@ export query page(user: User, db: State, now: Now, id: Text) -> WorkPage {
   }
 }
 
+// Whether this work now has these details, down to each maker, and no other work's years can
+// differ.
+spec fn is_saved(before: State, after: State, id: Text, details: WorkDetails) -> Bool {
+  after.works.row(id)?.details == details
+    and after.works.differs_only_at(before.works, id)
+    and identical(after.makers, before.makers)
+    and after.term == before.term
+}
+
 export mutation add(user: User, edit db: State, edit tx: Tx, details: WorkDetails) -> Text {
+  claim if succeeds { is_saved(old db, db, result, details) }
+
   access.permit(user, :catalog)
   id = tx.new_id()
   check_details(db, id, details)
@@ -62,6 +73,12 @@ export mutation update(
   id: Text,
   change: Edit<WorkDetails>,
 ) -> WorkDetails {
+  claim if succeeds {
+    (old db).works.row(id) is some(was)
+      and change.over(was.details) returns typed
+      and is_saved(old db, db, id, typed)
+  }
+
   saved = access.work(db, user, id, :catalog)
   details = change.over(saved.details)
   if details == saved.details { return details }
