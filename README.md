@@ -12,11 +12,11 @@ Each proof is about calls that don't panic, and takes Stet's store and server li
 
 **Release years**
 - A work is judged free exactly when the term has passed for every maker's approved latest year, and for any range that's waiting. The year turns at midnight in the Netherlands, which is taken to be UTC+1.
-- The earliest and latest release years are exactly those that the makers' saved ranges allow. That covers what's sent for a work's page, and each row that's made for a list. Which rows a staff list has, and that it goes by this year, are only tested.
+- The earliest and latest release years are exactly those that the makers' saved ranges allow, and a work is "in copyright" exactly when some maker's term runs however early they died. That covers what's sent for a work's page, and each row that's made for a list. Which rows a staff list has, and that it goes by this year, are only tested.
 - In whichever year of their range a maker died, their heirs get the whole term.
 - Narrowing a range never widens the release years. No saved work's are widened by an approval, a sending back or a withdrawal, or by a proposal that's within the years that already counted.
 - A maker's saved years have four digits, and working out release years from them can't overflow.
-- A maker whose year is known never holds a work back, and a work that's delayed by doubt always has a maker who does. Counting and ranking those works is only tested.
+- A maker whose year is known never holds a work back, and a work that's delayed by doubt always has a maker who does. Those who do are exactly the ones who may have died last, and nobody holds back a work that's free or whose year is certain. Counting and ranking those works is only tested.
 
 **Visitors**
 - The gallery shows only works that are free at the time of the request, with their saved details and the right "free since" year. It counts them all, and a visitor who turns the pages comes to each one. What a search or a filter finds, the order, and the count of new works are only tested.

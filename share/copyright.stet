@@ -110,3 +110,22 @@ pub proof fn only_uncertain_makers_hold_back(deaths: [Death], term: Term, this_y
     any death in deaths { holds_back(death, release, term, this_year) }
   }
 }
+
+// Nobody is blamed for a work that's free or whose year is certain, or while another of its makers
+// may have died later. Everyone else is.
+pub proof fn only_the_last_to_die_hold_back(
+  deaths: [Death],
+  maker: Size,
+  term: Term,
+  this_year: Int,
+) {
+  require maker < deaths.size
+
+  spec release = release_years(deaths, term)
+  spec may_be_last = if deaths[maker].latest is some(own) {
+    every other in deaths { other.latest is some(theirs) and theirs <= own }
+  }
+
+  claim holds_back(deaths[maker], release, term, this_year)
+    == (may_be_last and status(release, this_year) is not :free and not release.is_exact())
+}

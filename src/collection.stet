@@ -27,6 +27,7 @@ pub WorkRow is fields.Fields
 pub fn row(db: State, id: Str, work: Work, this_year: Int) -> WorkRow {
   claim rights.are_release_years(result.release, db, work)
   claim (result.status is :free) == rights.every_term_has_passed(db, work, this_year)
+  claim (result.status is :protected) == rights.is_surely_in_term(db, work, this_year)
 
   (details, release) = (work.details, rights.release_years(db, work))
   WorkRow {

@@ -42,6 +42,13 @@ spec fn has_passed(death: Span, term: Int, this_year: Int) -> Bool {
   death.latest is some(died) and this_year > died + term
 }
 
+// Whether some maker's term is still running, however early they died.
+pub spec fn is_surely_in_term(db: State, work: Work, this_year: Int) -> Bool {
+  any id in work.details.maker_ids {
+    earliest_death(db, id) is some(died) and this_year <= died + db.term
+  }
+}
+
 // At each end, the last maker to die sets the year. The latest is known once every maker's is, and
 // the earliest once any maker's is.
 pub spec fn are_release_years(release: Span, db: State, work: Work) -> Bool {

@@ -32,6 +32,7 @@ export query page(user: User, db: State, now: Now, id: Text) -> WorkPage {
   claim if succeeds and db.works.row(id) is some(saved) {
     rights.are_release_years(result.release, db, saved)
       and (result.status is :free) == rights.every_term_has_passed(db, saved, dutch_year(now))
+      and (result.status is :protected) == rights.is_surely_in_term(db, saved, dutch_year(now))
   }
 
   work = access.work(db, user, id, :read)
