@@ -1,3 +1,4 @@
+import tasks
 import test_tabs { css }
 import server/scenarios { TestClient, anonymous, checkpoint, wait }
 import ./account { mailed_code, signed_in }
@@ -58,6 +59,19 @@ test "an admin can disable another, even the first, but not themselves" with sce
     expect first.send(Server.people.list()) fails e and e.kind is :signed_out
     expect ann.send(Server.people.set_disabled(id_of(ann, "ann"), true)) fails e
       and e.kind is :forbidden
+  })
+}
+
+test "when two admins remove each other at once, one of them is left" with scenarios {
+  play(() => {
+    (ann, first) = (invited("ann", :admin), signed_in("admin"))
+    racers = [
+      ann.new_call(Server.people.set_role(id_of(ann, "admin"), :reader)),
+      first.new_call(Server.people.set_disabled(id_of(ann, "ann"), true)),
+    ]
+    replies = simulate(only: [], () => tasks.map_index(2, i => racers[i].send()))
+    expect replies.count(reply => reply.status() == 200) == 1
+    expect [ann, first].count(it => it.post_call(Server.people.list()).status() == 200) == 1
   })
 }
 
