@@ -1,10 +1,13 @@
 # Notes
 
 ## Open questions
-- **Should the officer also approve who made a work?** The brief has her approve only ranges, so a cataloger who leaves a maker off a work can make it free. The form warns before such a save, and the history names who made it.
-- **What counts while a new range waits for approval?** The brief doesn't say, so we chose the safe side: both the approved range and the proposed one. A later death takes a work out of the gallery at once, and an earlier one frees nothing until it's approved.
-- **Should "free since" allow for a waiting range?** It does, so that visitors are never told too early a year. But with 1900–1910 approved and 1890–1956 waiting, they see "free since 2027", and can work out the 1956. Going by approved ranges alone would hide that, and say 1981.
+- **Should the officer also approve who made a work?** The brief has her approve only ranges, so a cataloger who leaves a maker off a work can make it free. So can one who credits someone else, or renames an approved maker as another person. A work that's credited just as she approves a range is freed without having been in her preview. The work's form warns before a save that frees it, and the history names who made each change. The alternative is to keep a work hidden until she has approved its makers.
+- **What counts while a new range waits for approval?** The brief doesn't say, so we chose the safe side: both the approved range and the proposed one. A later death takes a work out of the gallery at once, and an earlier one frees nothing until it's approved. But any cataloger can withdraw or replace a colleague's later death, which puts the work back before she has seen it. Only she could be allowed to.
+- **Should "free since" allow for a waiting range?** It does, so that visitors are never told too early a year. But with 1900–1910 approved and 1890–1956 waiting, they see "free since 2027", and can work out the 1956. The work is also called "Newly free", and counted as new in 2027, which no officer has approved. Going by approved ranges alone would hide that, and say 1981.
 - **Anonymous and corporate works** run from publication in Dutch law, and the brief has only death years. For now they need a stand-in maker, such as "Unknown Delft potter", with a range.
+- **Should pictures lose their camera data?** Visitors get a picture's bytes as they were uploaded, so a photo that was taken at a lender's home may say where that is. This copy of Stet has no extra/exif to remove it, so for now catalogers have to do that first.
+- **Should living makers be in the ranking?** They have no latest year, so they count as uncertain, and one with many works tops a list that's meant for research. Leaving them out needs a way to mark a maker as alive.
+- **Is an admin trusted to be one person?** Nobody approves their own range, but an admin can invite a second account of their own, and approve it from there. The alternative is that admins can't propose.
 
 ## Rules that always hold
 ### Who may see and do what

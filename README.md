@@ -19,7 +19,7 @@ Each proof is about calls that don't panic, and takes Stet's store and server li
 - A maker whose year is known never holds a work back, and a work that's delayed by doubt always has a maker who does. Those who do are exactly the ones who may have died last, and nobody holds back a work that's free or whose year is certain. Counting and ranking those works is only tested.
 
 **Visitors**
-- The gallery shows only works that are free at the time of the request, with their saved details and the right "free since" year. It counts them all, and a visitor who turns the pages comes to each one. What a search or a filter finds, the order, and the count of new works are only tested.
+- The gallery shows only works that are free at the time of the request, with their saved details and a "free since" year that allows for approved and waiting ranges. It counts them all, and a visitor who turns the pages comes to each one. What a search or a filter finds, the order, and the count of new works are only tested.
 - A visitor can open a work exactly when it's free.
 - The visitors' picture route sends only the picture of the work that was asked for, only while that's free, and without the name that its file had. No other route sends them an upload. That the picture does arrive, and that a hidden one is refused like a missing one, are only tested.
 - Browsing and opening a work give the same replies and refusals whatever the hidden works, the history and the staff are. They're also the same for any waiting ranges that leave the same works free since the same years. That says nothing of timing or of how ids are made, and the visitors' other routes are only tested.
@@ -39,7 +39,7 @@ Each proof is about calls that don't panic, and takes Stet's store and server li
 - src/model.tests runs generated proposals, decisions, changes of makers and changes of term. After each, it compares the works, the gallery, the calendar, the ranking, the officer's previews and the history with a plain model.
 - Every route is tried with every role, and tests cover who may join. Others compare all that a visitor is sent, with and without a hidden work, a source or a waiting range.
 - The one-line definitions in share/years.stet, such as what four digits or an exact year is, are used by both the code and the claims, and are only tested.
-- test/large_collection.py compares the built server with a plain model, on 10,000 works. Each list reads the whole catalog, which takes 15 to 40 ms at that size.
+- test/large_collection.py compares the built server with a plain model, on 10,000 works. Each list reads the whole catalog, which takes 15 to 40 ms at that size. It also blows up each text and list that a query takes, and sees that none then costs three times what listing every work does.
 
 Run `stet prove` and `stet test --scripts`. They need Node 22.15 or later and Chromium, and the scripts need Python 3.
 
