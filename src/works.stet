@@ -100,10 +100,8 @@ export mutation remove(user: User, edit db: State, edit tx: Tx, seen: Seen<Listi
 }
 
 fn check_details(db: State, id: Str, details: WorkDetails) {
-  for other_id, other in db.works
-      .all_with_key(it => it.number, number_key(details.number))
-      .to_map() {
-    if other_id == id { continue }
+  same_number = db.works.all_with_key(it => it.number, number_key(details.number)).to_list()
+  if same_number.first_where(((other_id, _)) => other_id != id) is some((_, other)) {
     fail calls.invalid("“{other.details.title}” already has that number.", field: "number")
   }
 
