@@ -1,9 +1,14 @@
 import tasks
 import test_tabs { BrowserTab, css }
 import server/scenarios { TestClient, wait }
+import ../share/years { span }
+import ./account { signed_in }
+import ./gallery { free_titles }
 import ./main { play }
 import ./makers { add_maker, click_beside_dialog, seen_maker }
 import ./people { invited }
+import ./review
+import ./small_museum { open_small_museum }
 
 with scenarios
 
@@ -109,5 +114,52 @@ test "only a cataloger is offered a maker's buttons, or can use them" with test_
       and e.kind is :forbidden
     expect other.send(Server.ranges.withdraw(seen)) fails e and e.kind is :forbidden
     expect other.send(Server.makers.remove(seen)) fails e and e.kind is :forbidden
+  })
+}
+
+test "a later death keeps a work hidden until the officer has decided" {
+  play(() => {
+    museum = open_small_museum()
+    (anna, olga) = (museum.anna, museum.olga)
+    propose_range(museum.cas, anna, 1960, 1965)
+    for person in [museum.cas, museum.dirk, signed_in("admin")] {
+      expect person.send(Server.ranges.withdraw(seen_maker(person, anna))) fails e
+        and e.message.contains("has to send it back first")
+      for (earliest, latest) in [(1905, 1905), (1960, 1964), (1900, 1910)] {
+        expect propose_range(person, anna, Year(earliest), Year(latest)) fails e
+          and e.message.contains("has to send it back first")
+      }
+    }
+
+    expect museum.release(museum.meadow) == span(1971, 2036) and free_titles() == ""
+    propose_range(museum.dirk, anna, 1962, 1965)
+    propose_range(museum.dirk, anna, 1962, none)
+    expect propose_range(museum.dirk, anna, 1962, 9999) fails e
+      and e.message.contains("has to send it back first")
+    expect museum.release(museum.meadow) == span(1971, none) and free_titles() == ""
+
+    olga.send(Server.review.send_back(seen_maker(olga, anna), "That's her niece."))
+    expect free_titles() == "Meadow"
+  })
+}
+
+test "any cataloger can withdraw or replace a range that ends no later than the approved one" {
+  play(() => {
+    museum = open_small_museum()
+    (dirk, newcomer) = (museum.dirk, add_maker(museum.cas, "Els"))
+    waiting: List<(Text, Year, Year?)> = [
+      (museum.anna, 1902, 1910),
+      (newcomer, 1980, 1985),
+      (newcomer, 1980, none),
+    ]
+    for (id, earliest, latest) in waiting {
+      propose_range(museum.cas, id, earliest, latest)
+      dirk.send(Server.ranges.withdraw(seen_maker(dirk, id)))
+      expect seen_maker(dirk, id).value.proposed is none
+
+      propose_range(museum.cas, id, earliest, latest)
+      propose_range(dirk, id, 1905, 1905)
+      expect seen_maker(dirk, id).value.proposed == span(1905, 1905)
+    }
   })
 }
