@@ -42,6 +42,8 @@ export mutation propose(
     rights.no_work_widens(old db, db)
   }
 
+  claim rights.no_work_is_free_sooner(old db, db)
+
   id = seen.value.id
   maker = access.maker(db, user, id, :catalog)
   seen.check_unchanged(profile(id, maker), changed_meanwhile)
@@ -77,6 +79,7 @@ export mutation withdraw(user: User, edit db: State, edit tx: Tx, seen: Seen<Pro
   }
 
   claim rights.no_work_widens(old db, db)
+  claim rights.no_work_is_free_sooner(old db, db)
 
   id = seen.value.id
   maker = access.maker(db, user, id, :catalog)

@@ -85,6 +85,18 @@ pub spec fn latest_death(db: State, id: Str) -> Int? {
   max(try dating.approved.latest, try waiting.death.latest)
 }
 
+// Whether each work that's in both is free in no year in which it wasn't before. That's to say that
+// its latest release year is no earlier.
+pub spec fn no_work_is_free_sooner(before: State, after: State) -> Bool {
+  every id: Text {
+    every year: Int {
+      if before.works.row(id) is some(was) and after.works.row(id) is some(now) {
+        if every_term_has_passed(after, now, year) { every_term_has_passed(before, was, year) }
+      }
+    }
+  }
+}
+
 // Whether each work is still there, with the release years that it had or narrower ones.
 pub spec fn no_work_widens(before: State, after: State) -> Bool {
   identical(after.works, before.works) and every work: Work { is_no_wider(before, after, work) }

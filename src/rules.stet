@@ -45,6 +45,21 @@ pub fn approvals_follow_proposals(before: State, after: State, tx: Tx) -> Bool {
   })
 }
 
+// An earlier latest year can free a work, so it takes an approval or a sending back. An admin's
+// withdrawal is neither.
+pub fn only_decisions_bring_deaths_forward(before: State, after: State, tx: Tx) -> Bool {
+  all_redated(before, after, (_, previous, dating) => {
+    is_earlier = match (previous.possible().latest, dating.possible().latest) {
+      (some(was), some(now)) => now < was
+      (none, some(_)) => true
+      (_, none) => false
+    }
+
+    is_decided = dating.was_sent_back or dating.approved != previous.approved
+    not is_earlier or (may(tx, :decide) and is_decided)
+  })
+}
+
 pub fn revisions_go_up(before: State, after: State) -> Bool {
   all_redated(before, after, (_, previous, dating) => dating.revision > previous.revision)
 }

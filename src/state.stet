@@ -177,6 +177,12 @@ pub State is saved_state.Stored {
     )
     proved require kept_approvals
 
+    kept_deaths = tx.keeps_rule(
+      "only an officer's decision makes a maker's latest year earlier",
+      rules.only_decisions_bring_deaths_forward(before, after, tx),
+    )
+    proved require kept_deaths
+
     kept_revisions =
       tx.keeps_rule("a changed range has a new revision", rules.revisions_go_up(before, after))
     proved require kept_revisions

@@ -67,7 +67,10 @@ fn remove_work(edit db: State) {
 
 // Returns whether the rules let Ann, in this role, make this edit to the sample.
 fn is_allowed(role: Role, make_edit: fn(edit State)) -> Bool {
-  before = sample_state()
+  is_allowed_on(sample_state(), role, make_edit)
+}
+
+fn is_allowed_on(before: State, role: Role, make_edit: fn(edit State)) -> Bool {
   var after = copy before, tx = saved_state.fake_tx("ann", Moment.epoch(), role.rank())
   make_edit(edit after)
   saved_state.run_rules(before, after, edit tx)
@@ -117,6 +120,20 @@ test "an officer approves just what someone else proposed" {
     db.makers.put("new", Maker { details: MakerDetails { name: "A potter" } })
     redate(edit db, "new", _ => never_proposed)
   })
+}
+
+test "only an officer's decision makes a maker's latest year earlier" {
+  (role, latest) = (each(Role.all), each(some(1965), none))
+  waiting = forged(span(1900, 1910), Proposal(span(1960, latest), "cas"), revision: 3)
+  var sample = sample_state()
+  _ = sample.makers.update("israels", maker => { maker.dating = waiting })
+  (dating, is_right) = each(
+    (waiting.without_proposal(was_sent_back: false), false),
+    (waiting.with_proposal(Proposal(span(1960, 1964), "ann")), false),
+    (waiting.with_proposal(Proposal(span(1962, latest), "ann")), role is :cataloger | :admin),
+    (waiting.without_proposal(was_sent_back: true), role is :officer | :admin),
+  )
+  expect is_allowed_on(sample, role, db => redate(edit db, "israels", _ => dating)) == is_right
 }
 
 test "a changed range has a new revision" {
