@@ -2,7 +2,6 @@
 
 ## Open questions
 - **Should the officer also approve who made a work?** The brief has her approve only ranges, so a cataloger who leaves a maker off a work can make it free. So can one who credits someone else, or renames an approved maker as another person. A work that's credited just as she approves a range is freed without having been in her preview. The work's form warns before a save that frees it, and the history names who made each change. The alternative is to keep a work hidden until she has approved its makers.
-- **What counts while a new range waits for approval?** The brief doesn't say, so we chose the safe side: both the approved range and the proposed one. A later death takes a work out of the gallery at once, and an earlier one frees nothing until it's approved. But any cataloger can withdraw or replace a colleague's later death, which puts the work back before she has seen it. Only she could be allowed to.
 - **Should "free since" allow for a waiting range?** It does, so that visitors are never told too early a year. But with 1900–1910 approved and 1890–1956 waiting, they see "free since 2027", and can work out the 1956. The work is also called "Newly free", and counted as new in 2027, which no officer has approved. Going by approved ranges alone would hide that, and say 1981.
 - **Anonymous and corporate works** run from publication in Dutch law, and the brief has only death years. For now they need a stand-in maker, such as "Unknown Delft potter", with a range.
 - **Should pictures lose their camera data?** Visitors get a picture's bytes as they were uploaded, so a photo that was taken at a lender's home may say where that is. This copy of Stet has no extra/exif to remove it, so for now catalogers have to do that first.
@@ -22,6 +21,8 @@
 - A work is called free only from the New Year after the full term has passed for every maker's latest possible death year.
 - Narrowing a range never widens a work's release years.
 - A work is never free on a range that no officer has approved.
+- While a range waits, both it and the approved one count. So a later death takes a work out of the gallery at once, and an earlier one frees nothing.
+- When a waiting range's latest year is later than the approved one, nobody can withdraw it, or replace it with one that ends earlier than it does. The officer has to send it back first. An unknown latest year is later than any year.
 - The officer can't approve a range that has changed since she opened it, even if it was changed back. What she approves is exactly what was proposed.
 - Nobody approves a range that they proposed, or proposes one in another's name.
 
@@ -37,7 +38,7 @@
 - The New Year begins at midnight in the Netherlands.
 - Either end of a range may be unknown. A new maker has neither, and a living one has no latest year, so their works aren't free.
 - Years have four digits, which catches a dropped one. For someone who died before 1000, give 1000 as the latest year. The earliest year can't be in the future.
-- A proposal needs a source, and replaces any that was waiting. Sending one back needs a reason. Any cataloger may withdraw one.
+- A proposal needs a source, and replaces any that was waiting. Sending one back needs a reason. Any cataloger may withdraw one, unless it's a later death.
 - A maker holds back a work if it isn't free, its release year is uncertain, and their latest possible death is what sets its latest year. If makers tie, it counts for each.
 - Object numbers are compared without regard to case, invisible characters, the spaces around them, how wide a gap is or how an accent was typed. If two saved works already share one in that way, an edit of either's details has to change its number.
 - The calendar counts each work under its latest release year, and the gallery calls it newly free in that year.

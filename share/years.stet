@@ -43,6 +43,15 @@ pub fn Span.is_within(self, other: Span) -> Bool {
   starts_inside and ends_inside
 }
 
+// An unknown latest year is later than any year.
+pub fn Span.ends_after(self, other: Span) -> Bool {
+  claim result == (other.latest is some(end) and (if @latest is some(own) { own > end }))
+
+  end = other.latest else return false
+  own = @latest else return true
+  own > end
+}
+
 // The narrowest span that has all the years of both.
 pub fn Span.joined(self, other: Span) -> Span {
   claim @is_within(result) and other.is_within(result)

@@ -15,10 +15,10 @@ test "a narrower range counts only once it's approved" {
   expect dating.with_approval().possible() == span(1952, 1953)
 }
 
-test "a later death counts at once, until it's withdrawn" {
+test "a later death counts at once, until it's sent back" {
   dating = fifties_with_proposal(span(1970, 1975))
   expect dating.possible() == span(1950, 1975)
-  expect dating.without_proposal(was_sent_back: false).possible() == span(1950, 1959)
+  expect dating.without_proposal(was_sent_back: true).possible() == span(1950, 1959)
 }
 
 test "a new maker's first range leaves their death unknown while it waits" {

@@ -5,6 +5,7 @@ import ./main { play }
 import ./makers { seen_maker }
 import ./museum { open_museum }
 import ./ranges { propose_range }
+import ./review
 import ./works { add_work }
 
 with scenarios
@@ -91,7 +92,7 @@ test "a proposal frees nothing, but a later death hides a work at once" {
     propose_range(museum.cas, museum.vos, 1940, 1941)
     propose_range(museum.cas, museum.mondriaan, 1944, 1957)
     expect free_titles() == "Tulips"
-    museum.cas.send(Server.ranges.withdraw(seen_maker(museum.cas, museum.mondriaan)))
+    museum.olga.send(Server.review.send_back(seen_maker(museum.olga, museum.mondriaan), "No"))
     expect free_titles() == "Tulips, Red Mill"
   })
 }

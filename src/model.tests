@@ -61,6 +61,12 @@ fn ModelMaker.last(self) -> Int {
   max(@approved.latest else far_ahead, (@waiting else @approved).latest else far_ahead)
 }
 
+// The latest year of a waiting range, if that's later than the approved one.
+fn ModelMaker.later_death(self) -> Int? {
+  latest = (try @waiting).latest else far_ahead
+  if latest > (@approved.latest else far_ahead) { latest } else { none }
+}
+
 // The first and last years in which the work's last maker may have died.
 fn Model.last_death(self, work: ModelWork) -> (Int, Int) {
   var first = long_ago, last = long_ago
@@ -104,6 +110,7 @@ fn Model.apply(edit self, action: Action) -> (Text, Event)? {
       if (earliest else long_ago) > (latest else far_ahead) { return none }
       range = Span { earliest, latest }
       if range == @makers[maker].approved { return none }
+      if (latest else far_ahead) < (@makers[maker].later_death() else long_ago) { return none }
       @makers[maker].waiting = range
       ("cas", :proposed(range))
     }
@@ -113,7 +120,10 @@ fn Model.apply(edit self, action: Action) -> (Text, Event)? {
       ("olga", :approved(range))
     }
     :send_back(maker) => ("olga", :sent_back(try @makers[maker].waiting.take()))
-    :withdraw(maker) => ("cas", :withdrew(try @makers[maker].waiting.take()))
+    :withdraw(maker) => {
+      if @makers[maker].later_death() is not none { return none }
+      ("cas", :withdrew(try @makers[maker].waiting.take()))
+    }
     :toggle_credit(work, maker) => {
       credited = toggled(@works[work].makers, maker)
       if credited.is_empty() { return none }

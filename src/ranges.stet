@@ -3,7 +3,7 @@ import calls { Seen }
 import server/backend { Tx, User }
 import ../share/years { Death, Span, Year, are_in_order, dutch_year }
 import ./access
-import ./dating { Proposal }
+import ./dating { Dating, Proposal }
 import ./history
 import ./makers { Profile, is_as_opened, is_redated, profile }
 import ./rights
@@ -30,7 +30,8 @@ export mutation propose(
     == (access.may(user, :catalog)
       and is_as_opened(old db, seen.value)
       and could_be_true
-      and is_new)
+      and is_new
+      and keeps_later_death(seen.value, latest))
   claim if succeeds {
     is_redated(old db, db, seen.value, seen.value.approved, proposed: Span { earliest, latest })
   }
@@ -48,6 +49,7 @@ export mutation propose(
   maker = access.maker(db, user, id, :catalog)
   seen.check_unchanged(profile(id, maker), changed_meanwhile)
   death = checked_range(earliest, latest, dutch_year(tx.now))
+  check_later_death_stays(maker.dating, death)
   if death == maker.dating.approved {
     fail calls.invalid("Those are the years that the catalog already has.")
   }
@@ -73,7 +75,8 @@ export mutation withdraw(user: User, edit db: State, edit tx: Tx, seen: Seen<Pro
   claim succeeds
     == (access.may(user, :catalog)
       and is_as_opened(old db, seen.value)
-      and seen.value.proposed is not none)
+      and seen.value.proposed is not none
+      and keeps_later_death(seen.value, seen.value.approved.latest))
   claim if succeeds {
     is_redated(old db, db, seen.value, seen.value.approved, proposed: none)
   }
@@ -85,6 +88,27 @@ export mutation withdraw(user: User, edit db: State, edit tx: Tx, seen: Seen<Pro
   maker = access.maker(db, user, id, :catalog)
   seen.check_unchanged(profile(id, maker), changed_meanwhile)
   proposal = maker.dating.proposal else fail calls.invalid("No range is waiting for approval.")
+  check_later_death_stays(maker.dating, maker.dating.approved)
   db.makers.put(id, Maker { ..maker, dating: maker.dating.without_proposal(was_sent_back: false) })
   history.record(edit db, edit tx, id, maker.details.name, :withdrew(proposal.death))
+}
+
+// A later death may be all that keeps a work out of the gallery, so only the officer can undo it.
+fn check_later_death_stays(dating: Dating, replacement: Span) {
+  waiting = dating.proposal?.death else return
+  if waiting.ends_after(dating.approved) and waiting.ends_after(replacement) {
+    fail calls.invalid(
+      "“{waiting.label()}” ends later than the approved range, so the rights officer has to send it back first."
+    )
+  }
+}
+
+// Whether a waiting range that ends after the approved one would end no earlier in this year.
+spec fn keeps_later_death(opened: Profile, latest: Int?) -> Bool {
+  if opened.proposed is some(waiting) and opened.approved.latest is some(approved) {
+    match waiting.latest {
+      some(own) => own <= approved or own <= (latest else own)
+      none => latest is none
+    }
+  }
 }

@@ -163,3 +163,25 @@ test "any cataloger can withdraw or replace a range that ends no later than the 
     }
   })
 }
+
+test "the screen and the refusal say that the officer has to send a later death back"
+    with test_tabs {
+  play(() => {
+    museum = open_small_museum()
+    propose_range(museum.cas, museum.anna, 1902, 1910)
+    tab = museum.dirk.open_tab("/makers/{museum.anna}")
+    expect tab.is_visible("Withdraw") and tab.count(css(".later-death")) == 0
+
+    fill_in_range(tab, "1960", "1965", "Her passport")
+    tab.click("Send for approval")
+    expect tab.has_text(css(".later-death"), "the rights officer has to send it back first")
+    expect not tab.is_visible("Withdraw")
+
+    fill_in_range(tab, "1905", "1905", "Her grave")
+    expect tab.has_text(css("dialog .alert"), "the rights officer has to send it back first")
+    tab.click("Send for approval")
+    expect tab.is_visible(
+      "“1960–1965” ends later than the approved range, so the rights officer has to send it back first."
+    )
+  })
+}

@@ -34,10 +34,26 @@ pub fn open_small_museum() -> SmallMuseum {
   cor = add_approved(cas, olga, "Cor", 1950, 1950)
   (harbor, dunes) = (add_work(cas, "Harbor", [anna, ben]), add_work(cas, "Dunes", [ben]))
   meadow = add_work(cas, "Meadow", [anna])
-  SmallMuseum { cas, dirk: invited("dirk", :cataloger), olga, anna, ben, cor, harbor, dunes, meadow }
+  SmallMuseum {
+    cas,
+    dirk: invited("dirk", :cataloger),
+    olga,
+    anna,
+    ben,
+    cor,
+    harbor,
+    dunes,
+    meadow,
+  }
 }
 
-fn add_approved(cas: TestClient, olga: TestClient, name: Str, earliest: Year, latest: Year) -> Text {
+fn add_approved(
+  cas: TestClient,
+  olga: TestClient,
+  name: Str,
+  earliest: Year,
+  latest: Year,
+) -> Text {
   id = add_maker(cas, name)
   propose_range(cas, id, earliest, latest)
   olga.send(Server.review.approve(seen_maker(olga, id)))

@@ -7,16 +7,23 @@ import ../../src/makers { Profile }
 import ../../src/ranges
 import ./layout { Field }
 
+const later_death_rule = "The waiting range ends later than the approved one. To withdraw it, or to replace it with one that ends earlier, the rights officer has to send it back first."
+
+fn has_later_death(maker: Profile) -> Bool {
+  maker.proposed is some(waiting) and waiting.ends_after(maker.approved)
+}
+
 pub view DeathPanel(maker: Profile, history: List<Change>, me: Me) {
   live decision = calls.deciding_on(maker)
   var is_proposing = false
 
   <div class="card stack">
     <DeathYears maker={maker} history={history}/>
+    if has_later_death(maker) { <p class="alert later-death">{later_death_rule}</p> }
     <div class="row">
       if me.may_catalog {
         <button class="primary" on.click={@is_proposing = true}>"Propose a range"</button>
-        if maker.proposed is not none {
+        if maker.proposed is not none and not has_later_death(maker) {
           <button on.click={await Server.ranges.withdraw(@decision.seen)}>"Withdraw"</button>
         }
       }
@@ -72,6 +79,7 @@ view ProposalDialog(maker: Profile, on.close) {
       if maker.proposed is some(waiting) {
         <p class="alert warning">
           "This replaces “{waiting.label()}”, which is waiting for approval."
+          if has_later_death(maker) { " {later_death_rule}" }
         </p>
       }
       <div class="pair">
