@@ -1,13 +1,15 @@
 import tasks
 import test_tabs { css }
-import server/scenarios { TestClient }
+import server/scenarios { TestClient, anonymous }
 import ../share/years { span }
+import ./gallery { free_titles }
 import ./main { play }
 import ./makers { add_maker, seen_maker }
 import ./museum { open_museum }
 import ./people { invited }
 import ./ranges { propose_range }
 import ./review
+import ./small_museum { open_small_museum }
 
 with scenarios
 
@@ -190,6 +192,17 @@ test "taking a maker off a work warns that it will be free, and goes in the hist
     expect tab.is_visible(
       "It was by Piet Mondriaan († 1944), Lena Vos († 1940–1960), and is now by Piet Mondriaan († 1944)."
     )
+  })
+}
+
+test "a cataloger alone can't free a work by taking a maker off it" with test_tabs {
+  play(() => {
+    museum = open_small_museum()
+    tab = museum.cas.open_tab("/works/{museum.harbor}/edit")
+    tab.press_in(css("#makers"), "backspace")
+    tab.click("Save")
+    expect museum.release(museum.harbor) == span(2061, 2061) and free_titles() == "Meadow"
+    expect anonymous().send(Server.gallery.one(museum.harbor)) fails e and e.kind is :not_found
   })
 }
 
