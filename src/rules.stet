@@ -30,6 +30,13 @@ pub fn only_catalogers_catalog(before: State, after: State, tx: Tx) -> Bool {
   may(tx, :catalog) or (same_makers and same_works)
 }
 
+pub fn only_officers_take_makers_off(before: State, after: State, tx: Tx) -> Bool {
+  after.works.all_changes(before.works, (_, old_work, new_work) => {
+    (some(was), some(now)) = (old_work, new_work) else return true
+    was.details.maker_ids.all(id => now.details.maker_ids.has(id)) or may(tx, :decide)
+  })
+}
+
 pub fn proposals_are_signed(before: State, after: State, tx: Tx) -> Bool {
   all_redated(before, after, (_, _, dating) => match dating.proposal {
     some(proposal) => may(tx, :catalog) and proposal.author_id == tx.user_id

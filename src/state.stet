@@ -10,6 +10,8 @@ import server/store
 import ../share/copyright { Term }
 import ../share/years { Span }
 import ./dating { Dating }
+import ./rights
+import ./roles
 import ./roles { Role }
 import ./rules
 
@@ -165,6 +167,12 @@ pub State is saved_state.Stored {
     )
     proved require kept_catalog
 
+    kept_makers = tx.keeps_rule(
+      "only an officer takes a maker off a work",
+      rules.only_officers_take_makers_off(before, after, tx),
+    )
+    proved require kept_makers
+
     kept_proposals = tx.keeps_rule(
       "a range is proposed by a cataloger, in their own name",
       rules.proposals_are_signed(before, after, tx),
@@ -208,6 +216,11 @@ pub State is saved_state.Stored {
       rules.history_is_honest(before, after, tx),
     )
     proved require kept_history
+
+    // The harm that those rules are there to prevent, whatever a cataloger changes.
+    if not tx.skips_proof and not roles.with_rank(tx.role).may(:decide) {
+      proved require rights.no_work_is_free_sooner(before, after)
+    }
   }
 
   // These are checked after every change, and on all the rows when a new release starts.

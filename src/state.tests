@@ -53,10 +53,11 @@ fn add_work_by(edit db: State, maker_id: Str, note: Str) {
   record(edit db, "new", :added, note)
 }
 
-const recredited = "It was by israels († Unknown), and is now by toorop († Unknown)."
+const recredited =
+  "It was by israels († Unknown), and is now by israels († Unknown), toorop († Unknown)."
 
 fn credit_toorop(edit db: State, note: Str = recredited) {
-  db.works.put("donkeys", work_by("toorop"))
+  _ = db.works.update("donkeys", work => work.details.maker_ids.push("toorop"))
   record(edit db, "donkeys", :edited, note)
 }
 
@@ -169,9 +170,9 @@ test "the history names a work's old and new makers, with their years" {
   note = each(
     "",
     "By israels († Unknown).",
-    "It was by toorop († Unknown), and is now by israels († Unknown).",
+    "It was by israels († Unknown), toorop († Unknown), and is now by israels († Unknown).",
     "By toorop.",
-    "It was by israels, and is now by toorop.",
+    "It was by israels, and is now by israels, toorop.",
   )
   expect not is_allowed(:cataloger, db => credit_toorop(edit db, note))
   expect not is_allowed(:cataloger, db => add_work_by(edit db, "toorop", note))
@@ -190,6 +191,18 @@ test "only a cataloger adds, edits or removes a work" {
     == is_cataloger
   expect is_allowed(role, db => credit_toorop(edit db)) == is_cataloger
   expect is_allowed(role, db => remove_work(edit db)) == is_cataloger
+}
+
+test "only an officer takes a maker off a work" {
+  expect not is_allowed(:cataloger, db => {
+    db.works.put("donkeys", work_by("toorop"))
+    record(
+      edit db,
+      "donkeys",
+      :edited,
+      "It was by israels († Unknown), and is now by toorop († Unknown).",
+    )
+  })
 }
 
 test "no work is given another's object number" {

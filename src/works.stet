@@ -80,6 +80,8 @@ export mutation update(
       and is_saved(old db, db, id, typed)
   }
 
+  claim rights.no_work_is_free_sooner(old db, db)
+
   saved = access.work(db, user, id, :catalog)
   details = change.over(saved.details)
   if details == saved.details { return details }
