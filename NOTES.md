@@ -1,7 +1,6 @@
 # Notes
 
 ## Open questions
-- **Should the officer also approve who made a work?** The brief has her approve only ranges, so a cataloger who leaves a maker off a work can make it free. So can one who credits someone else, or renames an approved maker as another person. A work that's credited just as she approves a range is freed without having been in her preview. The work's form warns before a save that frees it, and the history names who made each change. The alternative is to keep a work hidden until she has approved its makers.
 - **Should "free since" allow for a waiting range?** It does, so that visitors are never told too early a year. But with 1900–1910 approved and 1890–1956 waiting, they see "free since 2027", and can work out the 1956. The work is also called "Newly free", and counted as new in 2027, which no officer has approved. Going by approved ranges alone would hide that, and say 1981.
 - **Anonymous and corporate works** run from publication in Dutch law, and the brief has only death years. For now they need a stand-in maker, such as "Unknown Delft potter", with a range.
 - **Should pictures lose their camera data?** Visitors get a picture's bytes as they were uploaded, so a photo that was taken at a lender's home may say where that is. This copy of Stet has no extra/exif to remove it, so for now catalogers have to do that first.
@@ -25,6 +24,12 @@
 - When a waiting range's latest year is later than the approved one, nobody can withdraw it, or replace it with one that ends earlier than it does. The officer has to send it back first. An unknown latest year is later than any year.
 - The officer can't approve a range that has changed since she opened it, even if it was changed back. What she approves is exactly what was proposed.
 - Nobody approves a range that they proposed, or proposes one in another's name.
+- Nothing that a cataloger does makes a saved work's latest release year earlier.
+
+### Taking a maker off a work
+- A maker comes off a saved work only when an officer or admin who didn't ask for it approves exactly the request that they opened. Until then they're on the work for every purpose, and visitors learn nothing of the request.
+- A save that leaves a maker out, also in a swap, needs a reason and has to leave at least one. It becomes the work's only request, replacing any other, and the rest of the edit is saved at once.
+- Other edits leave a request waiting, and removing the work ends it.
 
 ### The catalog
 - Every work has at least one maker, and a maker who has works can't be removed.

@@ -5,6 +5,7 @@ import server/backend { Tx, User }
 import ../share/years { Death, Span }
 import ./access
 import ./history { Change }
+import ./rights
 import ./state { Maker, State }
 
 pub type MakerDetails = state.MakerDetails
@@ -71,6 +72,13 @@ pub fn credit(id: Str, maker: Maker) -> Credit {
     is_waiting: maker.dating.proposal is not none,
   }
 }
+
+// How a work's history names its makers.
+pub fn dated_names(db: State, ids: [Text]) -> Text {
+  ids.map(id => dated_name(rights.credited_maker(db, id))).join(", ")
+}
+
+fn dated_name(maker: Maker) -> Text { "{maker.details.name} († {maker.dating.possible().label()})" }
 
 pub data MakerPage { maker: Profile, may_approve: Bool, history: List<Change> }
 

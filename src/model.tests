@@ -17,7 +17,7 @@ import ./ranges
 import ./research
 import ./review
 import ./term
-import ./works { add_work, poster }
+import ./works { add_work, edit_of, poster }
 
 with scenarios
 
@@ -39,8 +39,8 @@ type Actions = List<Action> where it.size <= 16
 
 // ## The model
 
-data ModelMaker { id: Text, approved: Span = Span {}, waiting: Span? = none }
-data ModelWork { id: Text, title: Text, makers: List<Int> }
+data ModelMaker { id: Text, name: Text, approved: Span = Span {}, waiting: Span? = none }
+data ModelWork { id: Text, title: Text, makers: List<Int>, leaving: List<Int> = [] }
 
 data Model {
   makers: List<ModelMaker> = [],
@@ -103,6 +103,19 @@ fn Model.held_by(self, maker: Int) -> List<ModelWork> {
   })
 }
 
+fn Model.names(self, makers: List<Int>) -> Text {
+  makers.map(it => @makers[it].dated_name()).join(", ")
+}
+
+fn ModelMaker.dated_name(self) -> Text {
+  death = Span {
+    earliest: if @first() == long_ago { none } else { @first() },
+    latest: if @last() == far_ahead { none } else { @last() },
+  }
+
+  "{@name} († {death.label()})"
+}
+
 // Returns who did what, or none if the action should be refused.
 fn Model.apply(edit self, action: Action) -> (Text, Event)? {
   match action {
@@ -127,6 +140,11 @@ fn Model.apply(edit self, action: Action) -> (Text, Event)? {
     :toggle_credit(work, maker) => {
       credited = toggled(@works[work].makers, maker)
       if credited.is_empty() { return none }
+      if not credited.has(maker) {
+        @works[work].leaving = [maker]
+        return ("cas", :asked_to_take_off(@names([maker])))
+      }
+
       @works[work].makers = credited
       ("cas", :edited)
     }
@@ -164,7 +182,7 @@ fn Office.send(self, model: Model, action: Action) -> Bool {
       work = model.works[which]
       was = poster(work.title, work.makers.map(it => model.makers[it].id))
       now = poster(work.title, toggled(work.makers, maker).map(it => model.makers[it].id))
-      @cas.post_call(Server.works.update(work.id, Edit.of(was, now)))
+      @cas.post_call(Server.works.update(work.id, edit_of(was, now, "A label")))
     }
     :set_term(years) =>
       @olga.post_call(Server.term.set(Edit.of(model.term, Term(years)), "A new law"))
@@ -244,7 +262,7 @@ test "the server agrees with a plain model after each action" (actions: Actions)
     office = Office { cas: invited("cas", :cataloger), olga: invited("olga", :officer) }
     var model = Model { history: List.filled(6, ("cas", Event.added)) }
     for name in ["Roos", "Smit", "Vos"] {
-      model.makers.push(ModelMaker { id: add_maker(office.cas, name) })
+      model.makers.push(ModelMaker { id: add_maker(office.cas, name), name })
     }
 
     credits: List<(Text, List<Int>)> = [("Almanac", [0]), ("Dunes", [0, 1]), ("Ferry", [2, 1])]

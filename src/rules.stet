@@ -37,6 +37,36 @@ pub fn only_officers_take_makers_off(before: State, after: State, tx: Tx) -> Boo
   })
 }
 
+pub fn requests_are_signed(before: State, after: State, tx: Tx) -> Bool {
+  after.requests.all_changes(before.requests, (_, old_request, new_request) => {
+    request = new_request else return may(tx, :catalog) or may(tx, :decide)
+    is_same =
+      old_request?.leaving == request.leaving and old_request?.author_id == request.author_id
+    may(tx, :catalog) and (is_same or request.author_id == tx.user_id)
+  })
+}
+
+// A work's history only grows, so no revision is used twice.
+pub fn requests_are_renewed(before: State, after: State) -> Bool {
+  after.requests.all_changes(before.requests, (id, _, _) => is_renewed(before, after, id))
+    and after.works.all_changes(before.works, (id, old_work, new_work) => {
+      old_work?.details.maker_ids == new_work?.details.maker_ids or is_renewed(before, after, id)
+    })
+}
+
+fn is_renewed(before: State, after: State, id: Str) -> Bool {
+  request = after.requests.get(id) else return true
+  before.history.count_under(id) < request.revision <= after.history.count_under(id)
+}
+
+pub fn request_fits(db: State, id: Str) -> Bool {
+  leaving = db.requests.get(id)?.leaving else return true
+  credited = db.works.get(id)?.details.maker_ids else return false
+  not leaving.is_empty()
+    and leaving.all(it => credited.has(it))
+    and credited.any(it => not leaving.has(it))
+}
+
 pub fn proposals_are_signed(before: State, after: State, tx: Tx) -> Bool {
   all_redated(before, after, (_, _, dating) => match dating.proposal {
     some(proposal) => may(tx, :catalog) and proposal.author_id == tx.user_id
@@ -78,6 +108,7 @@ pub fn only_officers_set_term(before: State, after: State, tx: Tx) -> Bool {
 pub fn changes_are_recorded(before: State, after: State) -> Bool {
   after.makers.all_changes(before.makers, (id, _, _) => has_new_entry(before, after, id))
     and after.works.all_changes(before.works, (id, _, _) => has_new_entry(before, after, id))
+    and after.requests.all_changes(before.requests, (id, _, _) => has_new_entry(before, after, id))
     and (after.term == before.term or has_new_entry(before, after, term_id))
 }
 
@@ -85,7 +116,7 @@ fn has_new_entry(before: State, after: State, subject_id: Str) -> Bool {
   after.history.count_under(subject_id) > before.history.count_under(subject_id)
 }
 
-// A change of makers can free a work with no officer's approval, so its entry has to spell it out.
+// Its makers decide when a work is free, so an entry has to spell them out.
 pub fn attributions_are_recorded(before: State, after: State, tx: Tx) -> Bool {
   after.works.all_changes(before.works, (id, old_work, new_work) => {
     work = new_work else return true

@@ -65,6 +65,11 @@ pub data Picture { id: Text, file: SavedFile }
 pub data Work { details: WorkDetails, picture: Picture? = none }
   where not details.maker_ids.is_empty()
 
+// A request to take some of a work's makers off it. Its reason is in the history. `revision` is how
+// many entries the work's history had once the request or the work's makers last changed, so one
+// that's changed and changed back isn't the same one.
+pub data Request { leaving: List<Text>, author_id: Text, revision: Int }
+
 pub data WorkIndexes { number: store.Index<Text>, maker: store.Index<Text> }
 
 pub WorkIndexes is store.Indexes<Text, Work> {
@@ -95,6 +100,7 @@ pub type Event =
   | approved(Span)
   | sent_back(Span)
   | set_term(previous: Int, term: Int)
+  | asked_to_take_off(makers: Text)
 
 // A line in the history. `subject` is what its subject was called then, and `note` is a source or a
 // reason.
@@ -114,6 +120,7 @@ pub type State {
   pub names: store.Table<Text, Name> = store.Table(),
   pub makers: store.Table<Text, Maker> = store.Table(),  // by id
   pub works: store.Table<Text, Work, store.InMemory, WorkIndexes> = store.Table(),  // by id
+  pub requests: store.Table<Text, Request> = store.Table(),  // by the work's id
   pub term: Term = 70,  // as in article 37 of the Dutch Copyright Act
 
   // By the id of what changed, and then in order. A row's owner is whoever made the change. Notes
@@ -145,7 +152,7 @@ pub State is saved_state.Stored {
   // This runs after every change, whichever mutation made it. If a rule is broken, nothing is
   // saved. Each `proved require` has the prover show that no mutation ever does break one.
   fn rules(before: State, after: State, edit tx: saved_state.Tx) {
-    State { names, makers: _, works, term: _, history: _ } = after
+    State { names, makers: _, works, requests: _, term: _, history: _ } = after
 
     only_own_name = names.all_changes(before.names, (member_id, _, _) => member_id == tx.user_id)
     tx.guard_rule(
@@ -172,6 +179,18 @@ pub State is saved_state.Stored {
       rules.only_officers_take_makers_off(before, after, tx),
     )
     proved require kept_makers
+
+    kept_requests = tx.keeps_rule(
+      "a request is made by a cataloger, in their own name",
+      rules.requests_are_signed(before, after, tx),
+    )
+    proved require kept_requests
+
+    kept_request_revisions = tx.keeps_rule(
+      "a request has a new revision when it or its work's makers change",
+      rules.requests_are_renewed(before, after),
+    )
+    proved require kept_request_revisions
 
     kept_proposals = tx.keeps_rule(
       "a range is proposed by a cataloger, in their own name",
@@ -241,5 +260,11 @@ pub State is saved_state.Stored {
 
     kept_works = checks.keeps_rule("a maker who has works isn't removed", no_works_left)
     proved require kept_works
+
+    requests_fit = after.requests.all_changes(
+      before.requests,
+      (id, _, _) => rules.request_fits(after, id),
+    ) and works.all_changes(before.works, (id, _, _) => rules.request_fits(after, id))
+    checks.guard_rule("a request names some of its work's makers, and leaves one", requests_fit)
   }
 }

@@ -205,6 +205,62 @@ test "only an officer takes a maker off a work" {
   })
 }
 
+// The donkeys are by both painters, and this author has asked to take Toorop off.
+fn with_request(author_id: Str) -> State {
+  var sample = sample_state()
+  _ = sample.works.update("donkeys", work => work.details.maker_ids.push("toorop"))
+  sample.history.insert(("donkeys", "1"), entry_by(author_id))
+  sample.requests.insert("donkeys", Request { leaving: ["toorop"], author_id, revision: 1 })
+  sample
+}
+
+fn ask(edit db: State, leaving: List<Text>, author_id: Str = "ann", revision: Int = 2) {
+  db.requests.put("donkeys", Request { leaving, author_id, revision })
+  record(edit db, "donkeys")
+}
+
+test "a request is made by a cataloger, in their own name, and is in the history" {
+  (sample, role) = (with_request("cas"), each(Role.all))
+  expect is_allowed_on(sample, role, db => ask(edit db, ["israels"]))
+    == (role is :cataloger | :admin)
+  expect not is_allowed_on(sample, role, db => ask(edit db, ["israels"], author_id: "cas"))
+  expect not is_allowed_on(sample, role, db => db.requests.remove("donkeys"))
+  is_dropped = is_allowed_on(sample, role, db => {
+    db.requests.remove("donkeys")
+    record(edit db, "donkeys")
+  })
+
+  expect is_dropped == (role is not :reader)
+}
+
+test "a request has a new revision when it or its work's makers change" {
+  (sample, revision) = (with_request("cas"), each(1, 2, 3))
+  expect is_allowed_on(sample, :cataloger, db => ask(edit db, ["israels"], revision: revision))
+    == (revision == 2)
+  is_reordered = is_allowed_on(sample, :cataloger, db => {
+    _ = db.works.update("donkeys", work => work.details.maker_ids.reverse())
+    _ = db.requests.update("donkeys", request => { request.revision = revision })
+    record(
+      edit db,
+      "donkeys",
+      :edited,
+      "It was by israels († Unknown), toorop († Unknown), and is now by toorop († Unknown), israels († Unknown).",
+    )
+  })
+
+  expect is_reordered == (revision == 2)
+}
+
+test "a request names some of its work's makers, and leaves one" {
+  sample = with_request("cas")
+  requests: List<List<Text>> = [[], ["nobody"], ["israels", "toorop"]]
+  for leaving in requests {
+    expect not is_allowed_on(sample, :cataloger, db => ask(edit db, leaving))
+  }
+
+  expect not is_allowed_on(sample, :cataloger, db => remove_work(edit db))
+}
+
 test "no work is given another's object number" {
   expect not is_allowed(
     :cataloger,

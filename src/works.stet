@@ -6,9 +6,10 @@ import ../share/years { Span, dutch_year }
 import ./access
 import ./history
 import ./history { Change }
-import ./makers { Credit, credit }
+import ./makers { Credit, credit, dated_names }
+import ./requests
 import ./rights
-import ./state { Maker, State, Work, number_key }
+import ./state { Reason, State, Work, number_key }
 
 pub type WorkDetails = state.WorkDetails
 pub type Kind = state.Kind
@@ -61,44 +62,122 @@ export mutation add(user: User, edit db: State, edit tx: Tx, details: WorkDetail
   access.permit(user, :catalog)
   id = tx.new_id()
   check_details(db, id, details)
-  note: Text = "By {dated_names(db, details)}."
+  note: Text = "By {dated_names(db, details.maker_ids)}."
   db.works.insert(id, Work { details })
   history.record(edit db, edit tx, id, details.title, :added, note)
   id
 }
+
+// A maker who is left out of `details` stays on the work, and `reason` goes with a request to take
+// them off. It's part of the edit so that the form's draft keeps it through a reload.
+pub data WorkEdit { details: WorkDetails, reason: Reason? = none }
 
 export mutation update(
   user: User,
   edit db: State,
   edit tx: Tx,
   id: Text,
-  change: Edit<WorkDetails>,
-) -> WorkDetails {
+  change: Edit<WorkEdit>,
+) -> WorkEdit {
   claim if succeeds {
     (old db).works.row(id) is some(was)
-      and change.over(was.details) returns typed
-      and is_saved(old db, db, id, typed)
+      and change.over(WorkEdit { details: was.details }) returns sent
+      and is_saved(old db, db, id, result.details)
+      and result.details == WorkDetails { ..sent.details, maker_ids: result.details.maker_ids }
+      and are_joined(result.details.maker_ids, was.details.maker_ids, sent.details.maker_ids)
+      and is_requested(
+        old db,
+        db,
+        id,
+        left_out(was.details, sent.details),
+        (old tx).user_id,
+        sent.reason,
+      )
   }
 
   claim rights.no_work_is_free_sooner(old db, db)
 
   saved = access.work(db, user, id, :catalog)
-  details = change.over(saved.details)
-  if details == saved.details { return details }
+  WorkEdit { details: typed, reason } = change.over(WorkEdit { details: saved.details })
+  if typed == saved.details { return WorkEdit { details: typed } }
 
-  check_details(db, id, details)
-  note = describe_new_makers(db, saved.details, details)
-  db.works.put(id, Work { ..saved, details })
-  history.record(edit db, edit tx, id, details.title, :edited, note)
-  details
+  check_details(db, id, typed)
+  details = WorkDetails { ..typed, maker_ids: joined(saved.details.maker_ids, typed.maker_ids) }
+  if details != saved.details {
+    note = describe_new_makers(db, saved.details.maker_ids, details.maker_ids)
+    db.works.put(id, Work { ..saved, details })
+    history.record(edit db, edit tx, id, details.title, :edited, note)
+  }
+
+  leaving = saved.details.maker_ids.filter(it => not typed.maker_ids.has(it))
+  if not leaving.is_empty() {
+    why = reason else fail calls.invalid("Say why a maker should come off.", field: "reason")
+    requests.ask(edit db, edit tx, id, details.title, leaving, why)
+  } else if details.maker_ids != saved.details.maker_ids {
+    requests.renew(edit db, id)
+  }
+
+  WorkEdit { details }
+}
+
+// Each maker who was left out keeps their place, so that visitors can't tell from the order.
+fn joined(saved: [Text], typed: [Text]) -> List<Text> {
+  claim are_joined(result, saved, typed)
+
+  var ids: List<Text> = typed
+  for at, id in saved {
+    if not typed.has(id) { ids.insert(at, id) }
+  }
+
+  ids
+}
+
+// Whether these are the typed makers, in their order, and the saved ones, and nobody else.
+spec fn are_joined(ids: [Text], saved: [Text], typed: [Text]) -> Bool {
+  ids.filter(id => typed.has(id)) == typed
+    and every id: Text { ids.has(id) == (saved.has(id) or typed.has(id)) }
+}
+
+spec fn left_out(was: WorkDetails, typed: WorkDetails) -> [Text] {
+  was.maker_ids.filter(id => not typed.maker_ids.has(id))
+}
+
+// Whether this author now asks for just these makers to come off, with a reason. If there are none,
+// any request that was waiting still is.
+spec fn is_requested(
+  before: State,
+  after: State,
+  id: Text,
+  leaving: [Text],
+  author_id: Text,
+  reason: Reason?,
+) -> Bool {
+  (was, now) = (before.requests.row(id), after.requests.row(id))
+  after.requests.differs_only_at(before.requests, id)
+    and if leaving.is_empty() {
+      now?.leaving == was?.leaving and now?.author_id == was?.author_id
+    } else {
+      reason is not none
+        and now is some(request)
+        and request.leaving == leaving
+        and request.author_id == author_id
+    }
 }
 
 export mutation remove(user: User, edit db: State, edit tx: Tx, seen: Seen<Listing>) {
+  claim if succeeds { db.requests.row(seen.value.id) is none }
+
   id = seen.value.id
   saved = access.work(db, user, id, :catalog)
   seen.check_unchanged(listing(id, saved))
+  note: Text = match db.requests.get(id) {
+    some(request) => "That ended the request to take off {dated_names(db, request.leaving)}."
+    none => ""
+  }
+
   db.works.remove(id)
-  history.record(edit db, edit tx, id, saved.details.title, :removed)
+  db.requests.remove(id)
+  history.record(edit db, edit tx, id, saved.details.title, :removed, note)
 }
 
 fn check_details(db: State, id: Str, details: WorkDetails) {
@@ -119,14 +198,8 @@ pub fn maker_names(db: State, details: WorkDetails) -> Text {
   details.maker_ids.map(id => Text(rights.credited_maker(db, id).details.name)).join(", ")
 }
 
-// A change of makers can free a work, so the history spells it out.
-fn describe_new_makers(db: State, before: WorkDetails, after: WorkDetails) -> Text {
-  if before.maker_ids == after.maker_ids { return "" }
+// Its makers decide when a work is free, so the history spells them out.
+fn describe_new_makers(db: State, before: [Text], after: [Text]) -> Text {
+  if before == after { return "" }
   "It was by {dated_names(db, before)}, and is now by {dated_names(db, after)}."
 }
-
-fn dated_names(db: State, details: WorkDetails) -> Text {
-  details.maker_ids.map(id => dated_name(rights.credited_maker(db, id))).join(", ")
-}
-
-fn dated_name(maker: Maker) -> Text { "{maker.details.name} († {maker.dating.possible().label()})" }

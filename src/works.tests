@@ -21,6 +21,23 @@ pub fn add_work(cataloger: TestClient, title: Str, maker_ids: List<Text>) -> Tex
   cataloger.send(Server.works.add(poster(title, maker_ids)))
 }
 
+pub fn edit_of(was: WorkDetails, now: WorkDetails, reason: Reason? = none) -> Edit<WorkEdit> {
+  Edit.of(WorkEdit { details: was }, WorkEdit { details: now, reason })
+}
+
+// Saves the work's form with these makers.
+pub fn choose_makers(
+  cataloger: TestClient,
+  id: Str,
+  maker_ids: List<Text>,
+  reason: Reason? = "The label is wrong.",
+) {
+  was = cataloger.send(Server.works.page(id)).work.details
+  _ = cataloger.send(
+    Server.works.update(id, edit_of(was, WorkDetails { ..was, maker_ids }, reason))
+  )
+}
+
 test "a work is free only once every maker's range has been approved" {
   play(() => {
     (cas, olga) = (invited("cas", :cataloger), invited("olga", :officer))
@@ -49,7 +66,7 @@ test "a work needs makers who exist, each once, and a number of its own" {
       (poster("Dunes", [vos, "gone"]), "One of those makers is no longer in the catalog."),
       (poster("HARBOR ", [vos]), "“Harbor” already has that number."),
     )
-    expect cas.send(Server.works.update(id, Edit.of(poster("Dunes", [vos]), details))) fails e
+    expect cas.send(Server.works.update(id, edit_of(poster("Dunes", [vos]), details))) fails e
       and e.message == message
     cas.send(Server.works.remove(Seen.of(cas.send(Server.works.page(id)).work)))
     expect cas.send(Server.works.add(details)) fails e and e.message == message
@@ -89,19 +106,43 @@ test "a maker isn't removed while someone else gives them a work" {
   })
 }
 
-test "the history shows that a work was freed by crediting it to a namesake" {
+test "the history tells a work's maker from a namesake" {
   play(() => {
     museum = open_museum()
     (cas, id) = (museum.cas, museum.works["Dunes"])
     aunt = add_maker(cas, "Lena Vos")
     museum.settle(aunt, 1901, 1901)
-    was = cas.send(Server.works.page(id)).work.details
-    _ = cas.send(Server.works.update(id, Edit.of(was, WorkDetails { ..was, maker_ids: [aunt] })))
-    freed = cas.send(Server.works.page(id))
-    expect freed.status is :free
-    expect freed.history[0].note
-      == "It was by Lena Vos († 1940–1960), and is now by Lena Vos († 1901)."
+    choose_makers(cas, id, [aunt])
+    asked = cas.send(Server.works.page(id))
+    expect asked.status is :uncertain
+    expect asked.history[0].event == :asked_to_take_off("Lena Vos († 1940–1960)")
+    expect asked.history[1].note
+      == "It was by Lena Vos († 1940–1960), and is now by Lena Vos († 1940–1960), Lena Vos († 1901)."
   })
+}
+
+test "nothing is saved if a maker is taken off with no reason, or none would be left" {
+  play(() => {
+    museum = open_small_museum()
+    was = poster("Harbor", [museum.anna, museum.ben])
+    (maker_ids, reason, message): (List<Text>, Reason?, Text) = if each(true, false) {
+      ([museum.anna], none, "Say why a maker should come off.")
+    } else {
+      ([], "It's a copy.", "Choose at least one maker.")
+    }
+
+    change = edit_of(was, WorkDetails { ..was, title: "Harbor at dusk", maker_ids }, reason)
+    expect museum.cas.send(Server.works.update(museum.harbor, change)) fails e
+      and e.message == message
+    page = museum.cas.send(Server.works.page(museum.harbor))
+    expect page.work.details == was and page.history.size == 1
+  })
+}
+
+test "a maker who is waiting to come off keeps their place, and the rest are as typed" {
+  expect joined(["a", "b"], ["b"]) == ["a", "b"]
+  expect joined(["a", "b"], ["c"]) == ["a", "b", "c"]
+  expect joined(["a", "b", "c"], ["c", "d", "a"]) == ["c", "b", "d", "a"]
 }
 
 // ## Through the page
@@ -177,21 +218,32 @@ test "a cataloger enters a work with a known maker and a new one, and is told wh
   })
 }
 
-test "taking a maker off a work warns that it will be free, and goes in the history"
+test "the form says that taking a maker off has to wait, and saves the rest at once"
     with test_tabs {
   play(() => {
-    museum = open_museum()
-    editor = "/works/{museum.works["Harbor"]}/edit"
+    museum = open_small_museum()
+    editor = "/works/{museum.harbor}/edit"
     expect museum.olga.open_tab(editor).is_visible("Only a cataloger can do that.")
 
     tab = museum.cas.open_tab(editor)
+    expect tab.count(css(".asking")) == 0
+    tab.type("Title", "Harbor at dusk")
     tab.press_in(css("#makers"), "backspace")
-    expect tab.has_text(css(".outcome"), "check that no maker is missing")
+    expect tab.has_text(css(".asking"), "Saving asks the rights officer to take Ben off this work.")
+    expect tab.texts(css(".outcome")) == ["Release year: 2061. Visitors won't see this work yet."]
     tab.click("Save")
-    expect tab.is_visible("Free since 1 January 2015.")
-    expect tab.is_visible(
-      "It was by Piet Mondriaan († 1944), Lena Vos († 1940–1960), and is now by Piet Mondriaan († 1944)."
-    )
+    expect tab.is_visible("Say why a maker should come off.")
+
+    tab.type("Why should they come off?", "He only framed it.")
+    tab.reload()
+    tab.click("Save")
+    expect tab.texts(css(".reckoning a")) == ["Anna", "Ben"]
+    expect tab.texts(css(".history p")) == [
+      "cas asked to take Ben († 1990) off Harbor at dusk",
+      "cas edited Harbor at dusk",
+      "cas added Harbor",
+    ]
+    expect tab.texts(css(".history blockquote"))[0] == "He only framed it."
   })
 }
 
@@ -200,6 +252,7 @@ test "a cataloger alone can't free a work by taking a maker off it" with test_ta
     museum = open_small_museum()
     tab = museum.cas.open_tab("/works/{museum.harbor}/edit")
     tab.press_in(css("#makers"), "backspace")
+    tab.type("Why should they come off?", "He only framed it.")
     tab.click("Save")
     expect museum.release(museum.harbor) == span(2061, 2061) and free_titles() == "Meadow"
     expect anonymous().send(Server.gallery.one(museum.harbor)) fails e and e.kind is :not_found
@@ -242,7 +295,7 @@ test "a form that was kept doesn't drop a maker whom a colleague has added since
 
     seen = dirk.send(Server.works.page(id)).work.details
     maker_ids = seen.maker_ids + [add_maker(dirk, "Els de Wit")]
-    _ = dirk.send(Server.works.update(id, Edit.of(seen, WorkDetails { ..seen, maker_ids })))
+    _ = dirk.send(Server.works.update(id, edit_of(seen, WorkDetails { ..seen, maker_ids })))
     tab.visit("/works/{id}/edit")
     tab.click("Save")
     expect tab.is_visible("Use theirs")
@@ -255,8 +308,8 @@ test "an edit from a screen that's out of date doesn't drop a maker whom a colle
     (cas, dirk) = (invited("cas", :cataloger), invited("dirk", :cataloger))
     (vos, smit) = (add_maker(cas, "Lena Vos"), add_maker(cas, "Bram Smit"))
     (id, seen) = (add_work(cas, "Dunes", [vos]), poster("Dunes", [vos]))
-    _ = dirk.send(Server.works.update(id, Edit.of(seen, poster("Dunes", [vos, smit]))))
-    expect cas.send(Server.works.update(id, Edit.of(seen, poster("The Dunes", [vos])))) fails e
+    _ = dirk.send(Server.works.update(id, edit_of(seen, poster("Dunes", [vos, smit]))))
+    expect cas.send(Server.works.update(id, edit_of(seen, poster("The Dunes", [vos])))) fails e
       and e.code == "changed_elsewhere"
     expect cas.send(Server.works.remove(Seen.of(Listing { id, details: seen }))) fails e
       and e.code == "changed_elsewhere"
@@ -273,7 +326,7 @@ test "when two catalogers both change a work's makers, the second is asked whose
 
     seen = dirk.send(Server.works.page(id)).work.details
     maker_ids = seen.maker_ids + [add_maker(dirk, "Els de Wit")]
-    _ = dirk.send(Server.works.update(id, Edit.of(seen, WorkDetails { ..seen, maker_ids })))
+    _ = dirk.send(Server.works.update(id, edit_of(seen, WorkDetails { ..seen, maker_ids })))
     tab.click("Save")
     expect tab.screen().contains("while you were editing")
       and not tab.screen().contains("Maker ids")

@@ -28,5 +28,6 @@ fn describe(change: Change) -> Text {
     :approved(death) => "approved “{death.label()}” for {subject}"
     :sent_back(death) => "sent back “{death.label()}” for {subject}"
     :set_term(previous, term) => "changed {subject} from {previous} to {term} years"
+    :asked_to_take_off(makers) => "asked to take {makers} off {subject}"
   }
 }

@@ -6,12 +6,14 @@ import ../../src/makers { Credit }
 import ../../src/roster
 import ../../src/term { Law }
 
-pub view MakerPicker(edit chosen: Draft<List<Text>>, on.new_maker) {
+// Those in `saved` count towards the outcome even if they aren't chosen, since a save leaves them
+// on.
+pub view MakerPicker(edit chosen: Draft<List<Text>>, saved: List<Text>, on.new_maker) {
   var typed = ""
   var picked = List<Option>()  // These name the chips while `credits` is being fetched again.
   live ids = @chosen.value() else []
   live matches = Server.roster.suggest(@typed)
-  live credits = Server.roster.credits(@ids)
+  live credits = Server.roster.credits(@ids + saved)
   live law = Server.term.current()
   live named = @credits?.map(as_option) else @picked
   live chips =

@@ -3,7 +3,7 @@ import drafts
 import editing { Draft }
 import router
 import ../../src/account
-import ../../src/works { Kind, WorkDetails }
+import ../../src/works { Kind, WorkDetails, WorkEdit }
 import ./layout { Field, Office }
 import ./maker_forms { NewMakerDialog }
 import ./maker_picker { MakerPicker }
@@ -53,8 +53,10 @@ view NewWorkScreen() at "/works/new" in ForCatalogers {
 
 view EditWorkScreen(id: Text) at "/works/{id}/edit" in ForCatalogers {
   live page = await Server.works.page(id)
-  var draft = Draft.of(@page.work.details)
+  var draft = Draft.of(WorkEdit { details: @page.work.details })
   var is_adding_maker = false
+  live chosen = @draft.details.maker_ids.value() else []
+  live leaving = @page.makers.filter(maker => not @chosen.has(maker.id))
 
   <title>"Edit {@page.work.details.title}"</title>
   <h1>"Edit {@page.work.details.title}"</h1>
@@ -67,7 +69,19 @@ view EditWorkScreen(id: Text) at "/works/{id}/edit" in ForCatalogers {
       router.push("/works/{id}")
     }
   >
-    <WorkFields work={edit @draft} on.new_maker={@is_adding_maker = true}/>
+    <WorkFields
+      work={edit @draft.details}
+      saved_makers={@page.work.details.maker_ids}
+      on.new_maker={@is_adding_maker = true}
+    />
+    if not @leaving.is_empty() {
+      <p class="alert warning asking" role="status">
+        "Saving asks the rights officer to take {@leaving.map(it => it.name).join(", ")} off this work. Nobody comes off until that's approved, but the rest of your edit is saved at once."
+      </p>
+      <div>
+        <label>"Why should they come off?" <textarea value={edit @draft.reason}></textarea></label>
+      </div>
+    }
     <drafts.Autosave name="work"/>
     <footer>
       <button
@@ -83,11 +97,14 @@ view EditWorkScreen(id: Text) at "/works/{id}/edit" in ForCatalogers {
     </footer>
   </form>
   if @is_adding_maker {
-    <NewMakerDialog on.add={@draft.maker_ids.add().set(value)} on.close={@is_adding_maker = false}/>
+    <NewMakerDialog
+      on.add={@draft.details.maker_ids.add().set(value)}
+      on.close={@is_adding_maker = false}
+    />
   }
 }
 
-view WorkFields(edit work: Draft<WorkDetails>, on.new_maker) {
+view WorkFields(edit work: Draft<WorkDetails>, saved_makers: List<Text> = [], on.new_maker) {
   <Field label="Title" value={edit @work.title} required/>
   <div class="columns">
     <Field label="Object number" value={edit @work.number} required/>
@@ -101,7 +118,7 @@ view WorkFields(edit work: Draft<WorkDetails>, on.new_maker) {
     </div>
     <Field label="Date" placeholder="c. 1925" value={edit @work.dated}/>
   </div>
-  <MakerPicker chosen={edit @work.maker_ids} on.new_maker={on.new_maker()}/>
+  <MakerPicker chosen={edit @work.maker_ids} saved={saved_makers} on.new_maker={on.new_maker()}/>
   <div>
     <label>"Description for visitors" <textarea value={edit @work.description}></textarea></label>
   </div>
