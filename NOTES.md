@@ -29,7 +29,7 @@
 ### Taking a maker off a work
 - A maker comes off a saved work only when an officer or admin who didn't ask for it approves exactly the request that they opened. Until then they're on the work for every purpose, and visitors learn nothing of the request.
 - A save that leaves a maker out, also in a swap, needs a reason and has to leave at least one. It becomes the work's only request, replacing any other, and the rest of the edit is saved at once.
-- Other edits leave a request waiting, and removing the work ends it.
+- Any cataloger may withdraw a request. Other edits leave it waiting, and removing the work ends it.
 
 ### The catalog
 - Every work has at least one maker, and a maker who has works can't be removed.

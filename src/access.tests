@@ -8,8 +8,9 @@ import ./museum { open_museum }
 import ./people { id_of, invited }
 import ./pictures { add_picture, picture_id }
 import ./ranges { propose_range }
-import ./works { add_work, poster }
+import ./works { add_work, choose_makers, edit_of, poster }
 import ./review
+import ./small_museum { open_small_museum }
 import ./term
 
 with scenarios
@@ -33,7 +34,10 @@ const for_readers = """
   /_calls/term/changes /_calls/term/preview /_calls/effects/of_proposal /_calls/history/recent
   """
 
-const for_catalogers = "/_calls/makers/* /_calls/ranges/* /_calls/works/* /_calls/pictures/*"
+const for_catalogers = """
+  /_calls/makers/* /_calls/ranges/* /_calls/requests/withdraw /_calls/works/* /_calls/pictures/*
+  """
+
 const for_officers = "/_calls/review/* /_calls/term/set"
 
 fn set_up_staff(name: Str) -> Customer {
@@ -54,6 +58,9 @@ fn set_up_staff(name: Str) -> Customer {
   officer.send(Server.review.approve(seen_maker(officer, master)))
   etching = add_work(cataloger, "Etching {name.size}", [master])
   add_picture(cataloger, etching)
+
+  // Approving this mustn't free the work either.
+  choose_makers(cataloger, add_work(cataloger, "Copy {name}", [painter, master]), [painter])
   Customer {
     people: [admin, copy cataloger, copy officer, copy reader],
     refused: [
@@ -141,6 +148,21 @@ test "a visitor can't tell that a range is waiting, if it ends no later than the
       owner: museum.cas,
       outsiders: [anonymous()],
       () => museum.cas.post_call(Server.ranges.propose(seen, 1943, 1944, "A letter")),
+    )
+  })
+}
+
+test "a visitor can't tell that a request is waiting, even on a free work" {
+  set_time_limit(5m)
+  two_worlds.run(play, worlds => {
+    museum = open_small_museum()
+    (id, was) = (museum.meadow, poster("Meadow", [museum.anna, museum.cor]))
+    choose_makers(museum.cas, id, was.maker_ids)
+    asking = Server.works.update(id, edit_of(was, poster("Meadow", [museum.cor]), "A letter"))
+    _ = worlds.secretly(
+      owner: museum.cas,
+      outsiders: [anonymous()],
+      () => museum.cas.post_call(asking),
     )
   })
 }

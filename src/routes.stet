@@ -13,6 +13,7 @@ import ./makers
 import ./people
 import ./pictures
 import ./ranges
+import ./requests
 import ./research
 import ./reset
 import ./review
@@ -41,6 +42,7 @@ pub fn add(edit router: backend.Router) {
   people.add_routes(edit router)
   pictures.add_routes(edit router)
   ranges.add_routes(edit router)
+  requests.add_routes(edit router)
   research.add_routes(edit router)
   reset.add_routes(edit router)
   review.add_routes(edit router)

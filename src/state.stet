@@ -101,6 +101,7 @@ pub type Event =
   | sent_back(Span)
   | set_term(previous: Int, term: Int)
   | asked_to_take_off(makers: Text)
+  | withdrew_request(makers: Text)
 
 // A line in the history. `subject` is what its subject was called then, and `note` is a source or a
 // reason.

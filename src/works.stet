@@ -8,6 +8,7 @@ import ./history
 import ./history { Change }
 import ./makers { Credit, credit, dated_names }
 import ./requests
+import ./requests { Pending }
 import ./rights
 import ./state { Reason, State, Work, number_key }
 
@@ -25,6 +26,7 @@ pub data WorkPage {
   makers: List<Credit>,
   release: Span,
   status: Status,
+  request: Pending?,
   history: List<Change>,
 }
 
@@ -36,6 +38,13 @@ export query page(user: User, db: State, now: Now, id: Text) -> WorkPage {
       and (result.status is :protected) == rights.is_surely_in_term(db, saved, dutch_year(now))
   }
 
+  claim if succeeds {
+    match result.request {
+      some(shown) => shown.opened.work_id == id and requests.is_still_open(db, shown.opened)
+      none => db.requests.row(id) is none
+    }
+  }
+
   work = access.work(db, user, id, :read)
   release = rights.release_years(db, work)
   WorkPage {
@@ -43,6 +52,7 @@ export query page(user: User, db: State, now: Now, id: Text) -> WorkPage {
     makers: work.details.maker_ids.map(it => credit(it, rights.credited_maker(db, it))),
     release,
     status: status(release, dutch_year(now)),
+    request: requests.pending(db, user, id, work),
     history: history.of(db, user, id),
   }
 }

@@ -29,5 +29,6 @@ fn describe(change: Change) -> Text {
     :sent_back(death) => "sent back “{death.label()}” for {subject}"
     :set_term(previous, term) => "changed {subject} from {previous} to {term} years"
     :asked_to_take_off(makers) => "asked to take {makers} off {subject}"
+    :withdrew_request(makers) => "withdrew the request to take {makers} off {subject}"
   }
 }

@@ -7,6 +7,7 @@ import ../../src/works { Kind, WorkDetails, WorkEdit }
 import ./layout { Field, Office }
 import ./maker_forms { NewMakerDialog }
 import ./maker_picker { MakerPicker }
+import ./request_panel { leaving_names }
 
 // Someone else may follow a link to these screens, and shouldn't fill in a form only to be refused.
 view ForCatalogers(children: view()) in Office {
@@ -77,10 +78,17 @@ view EditWorkScreen(id: Text) at "/works/{id}/edit" in ForCatalogers {
     if not @leaving.is_empty() {
       <p class="alert warning asking" role="status">
         "Saving asks the rights officer to take {@leaving.map(it => it.name).join(", ")} off this work. Nobody comes off until that's approved, but the rest of your edit is saved at once."
+        if @page.request is some(waiting) {
+          " This replaces the waiting request to take off {leaving_names(waiting.opened)}."
+        }
       </p>
       <div>
         <label>"Why should they come off?" <textarea value={edit @draft.reason}></textarea></label>
       </div>
+    } else if @page.request is some(waiting) {
+      <p class="alert waiting">
+        "A request to take off {leaving_names(waiting.opened)} is waiting. Saving leaves it waiting."
+      </p>
     }
     <drafts.Autosave name="work"/>
     <footer>

@@ -10,6 +10,7 @@ import ../../src/works { Listing, WorkPage }
 import ./history_list { HistoryList }
 import ./layout { Office }
 import ./picture { PictureEditor, StaffPicture }
+import ./request_panel { RequestPanel }
 import ./timeline { Bar, Scale, StatusLabel, Track }
 import ./wording
 
@@ -27,6 +28,7 @@ view WorkScreen(id: Text) at "/works/{id}" in Office {
     </hgroup>
     if @me.may_catalog { <WorkButtons work={@page.work}/> }
   </header>
+  if @page.request is some(request) { <RequestPanel request={request} me={@me}/> }
   <div class="columns">
     if @me.may_catalog {
       <PictureEditor work={@page.work}/>
