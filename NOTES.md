@@ -12,8 +12,8 @@
 - A **visitor** has no account, and sees only the works that are free, with their pictures, their makers and those makers' approved years. Visitors never see other works, sources, history or colleagues.
 - All that visitors learn of a waiting range is what its latest year does: it may hide a work, or put its "free since" year later.
 - A **reader** is a colleague who sees the whole catalog and changes nothing.
-- Only a **cataloger** enters works and makers, and proposes or withdraws a range of death years.
-- Only a **rights officer** approves a range, sends one back, or sets the term.
+- Only a **cataloger** enters works and makers, proposes or withdraws a range of death years, and makes or withdraws a request to take makers off a work.
+- Only a **rights officer** approves a range or a request, sends one back, or sets the term.
 - An **admin** may do both of those jobs, and alone invites people and gives them roles. Nobody joins uninvited.
 
 ### Copyright
@@ -29,6 +29,8 @@
 ### Taking a maker off a work
 - A maker comes off a saved work only when an officer or admin who didn't ask for it approves exactly the request that they opened. Until then they're on the work for every purpose, and visitors learn nothing of the request.
 - A save that leaves a maker out, also in a swap, needs a reason and has to leave at least one. It becomes the work's only request, replacing any other, and the rest of the edit is saved at once.
+- The officer approves a whole request, or sends it back with a reason. A decision is refused if the request, the work's makers or any of their years have changed since she opened it, even if they were changed back.
+- Each step is in the work's history, with any reason, and the names and years of the makers that it's about.
 - Any cataloger may withdraw a request. Other edits leave it waiting, and removing the work ends it.
 
 ### The catalog

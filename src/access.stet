@@ -6,7 +6,7 @@ import server/private_rows { Private }
 import ./rights
 import ./roles
 import ./roles { Duty, Role }
-import ./state { Entry, Maker, State, Work }
+import ./state { Entry, Maker, Request, State, Work }
 
 pub fn may(user: User, duty: Duty) -> Bool {
   claim result == match duty {
@@ -47,9 +47,13 @@ pub fn work(db: State, user: User, id: Str, duty: Duty) -> Work {
   db.works.get(id) else fail calls.not_found("That work isn't in the catalog.")
 }
 
-// An admin may both propose and approve, but each range needs two people.
+// An admin may both propose and approve, but each range or request needs two people.
 pub fn may_approve(user: User, saved: Maker) -> Bool {
   may(user, :decide) and saved.dating.proposal is some(proposal) and proposal.author_id != user.id
+}
+
+pub fn may_approve_request(user: User, request: Request) -> Bool {
+  may(user, :decide) and request.author_id != user.id
 }
 
 // This is the only way to read the history. It takes a User, which a visitor's query doesn't have.

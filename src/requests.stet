@@ -7,7 +7,7 @@ import ./history { Change }
 import ./makers
 import ./makers { Profile, dated_names, profile }
 import ./rights
-import ./state { Reason, Request, State, Work }
+import ./state { Reason, Request, State, Work, WorkDetails }
 
 // A request as someone saw it, with all of its work's makers. A mutation that ends the request
 // takes this back, and refuses if any of it has changed since.
@@ -82,4 +82,10 @@ export mutation withdraw(user: User, edit db: State, edit tx: Tx, seen: Seen<Ope
   names = dated_names(db, still_open(db, work, seen).leaving)
   db.requests.remove(id)
   history.record(edit db, edit tx, id, work.details.title, :withdrew_request(names))
+}
+
+// The work as it would be if the request were approved.
+pub fn if_approved(work: Work, request: Request) -> Work {
+  maker_ids = work.details.maker_ids.filter(id => not request.leaving.has(id))
+  Work { ..work, details: WorkDetails { ..work.details, maker_ids } }
 }

@@ -1,13 +1,16 @@
-// The rights officer approves a proposed range, or sends it back.
+// The rights officer approves a proposed range or a request to take makers off, or sends it back.
 import calls { Seen }
 import server/backend { Tx, User }
 import ./access
 import ./dating { Proposal }
 import ./history
 import ./history { Change }
-import ./makers { Profile, is_as_opened, is_redated, profile }
+import ./makers { Profile, dated_names, is_as_opened, is_redated, profile }
+import ./requests
+import ./requests { OpenedRequest, is_dropped, is_still_open }
 import ./rights
 import ./state { Maker, Reason, State }
+import ./works { describe_new_makers }
 
 pub data Waiting { maker: Profile, proposal: Change }
 
@@ -83,4 +86,58 @@ fn opened_proposal(maker: Maker, seen: Seen<Profile>) -> Proposal {
     "This range has changed since you opened it, so your decision wasn't saved.",
   )
   maker.dating.proposal else fail calls.invalid("No range is waiting for approval.")
+}
+
+export mutation approve_request(
+  user: User,
+  edit db: State,
+  edit tx: Tx,
+  seen: Seen<OpenedRequest>,
+) {
+  // She can approve someone else's request just when it and the work's makers are as she opened
+  // them, and that leaves the work with the makers whom she saw staying.
+  spec id = seen.value.work_id
+  claim succeeds
+    == (access.may(user, :decide)
+      and is_still_open(old db, seen.value)
+      and (old db).requests.row(id)?.author_id != user.id)
+  claim if succeeds {
+    db.works.row(id)?.details.maker_ids
+        == seen.value.makers.map(it => it.id).filter(it => not seen.value.leaving.has(it))
+      and db.works.differs_only_at((old db).works, id)
+      and db.requests.row(id) is none
+      and db.requests.differs_only_at((old db).requests, id)
+      and identical(db.makers, old db.makers)
+  }
+
+  work_id = seen.value.work_id
+  work = access.work(db, user, work_id, :decide)
+  request = requests.still_open(db, work, seen)
+  if not access.may_approve_request(user, request) {
+    fail calls.forbidden("You made this request, so someone else has to approve it.")
+  }
+
+  approved = requests.if_approved(work, request)
+  names = dated_names(db, request.leaving)
+  note = describe_new_makers(db, work.details.maker_ids, approved.details.maker_ids)
+  db.works.put(work_id, approved)
+  db.requests.remove(work_id)
+  history.record(edit db, edit tx, work_id, work.details.title, :approved_request(names), note)
+}
+
+export mutation send_back_request(
+  user: User,
+  edit db: State,
+  edit tx: Tx,
+  seen: Seen<OpenedRequest>,
+  reason: Reason,
+) {
+  claim succeeds == (access.may(user, :decide) and is_still_open(old db, seen.value))
+  claim if succeeds { is_dropped(old db, db, seen.value.work_id) }
+
+  id = seen.value.work_id
+  work = access.work(db, user, id, :decide)
+  names = dated_names(db, requests.still_open(db, work, seen).leaving)
+  db.requests.remove(id)
+  history.record(edit db, edit tx, id, work.details.title, :sent_back_request(names), reason)
 }

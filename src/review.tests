@@ -1,12 +1,16 @@
 import tasks
 import test_tabs { css }
-import server/scenarios { TestClient, becomes_true, kill, start, wait }
+import server/scenarios { TestClient, anonymous, becomes_true, kill, start, wait }
 import ../share/years { span }
 import ./account { signed_in }
+import ./gallery { free_titles }
 import ./main { play }
 import ./makers { add_maker, seen_maker }
 import ./people { invited }
 import ./ranges { propose_range }
+import ./requests { seen_request }
+import ./small_museum { open_small_museum }
+import ./works { WorkDetails, choose_makers, edit_of, poster }
 
 with scenarios
 
@@ -155,6 +159,143 @@ test "only an officer decides, and never on a range of their own" with test_tabs
       tab = person.open_tab("/review/{id}/2")
       expect tab.is_visible("1940–1941") and not tab.is_visible("Approve")
       expect person.send(Server.review.approve(seen)) fails e and e.kind is :forbidden
+    }
+  })
+}
+
+// ## Requests to take makers off
+
+test "a swapped maker stays on through other edits, until the officer approves" {
+  play(() => {
+    museum = open_small_museum()
+    (olga, dunes) = (museum.olga, museum.dunes)
+    choose_makers(museum.cas, dunes, [museum.cor])
+    opened = seen_request(olga, dunes)
+    both = poster("Dunes", [museum.ben, museum.cor])
+    change = edit_of(both, WorkDetails { ..both, description: "Near Zandvoort." })
+    _ = museum.dirk.send(Server.works.update(dunes, change))
+    expect museum.release(dunes) == span(2061, 2061) and free_titles() == "Meadow"
+
+    is_approved = each(true, false)
+    if is_approved {
+      olga.send(Server.review.approve_request(opened))
+      shown = anonymous().send(Server.gallery.one(dunes))
+      expect shown.makers.map(it => it.name) == ["Cor"] and shown.free_since == 2021
+    } else {
+      olga.send(Server.review.send_back_request(opened, "Ben signed it too."))
+      expect museum.release(dunes) == span(2061, 2061) and free_titles() == "Meadow"
+    }
+
+    page = olga.send(Server.works.page(dunes))
+    expect page.request is none and page.work.details.description == "Near Zandvoort."
+    expect (page.history[0].author, page.history[0].event, page.history[0].note)
+      == if is_approved {
+        (
+          "olga",
+          :approved_request("Ben († 1990)"),
+          "It was by Ben († 1990), Cor († 1950), and is now by Cor († 1950).",
+        )
+      } else {
+        ("olga", :sent_back_request("Ben († 1990)"), "Ben signed it too.")
+      }
+  })
+}
+
+fn expect_out_of_date(officer: TestClient, opened: Seen<OpenedRequest>) {
+  expect officer.send(Server.review.approve_request(opened)) fails e
+    and e.code == "changed_elsewhere"
+  expect officer.send(Server.review.send_back_request(opened, "No")) fails e
+    and e.code == "changed_elsewhere"
+}
+
+test "a request can't be decided on once it, or the years of one of the makers, has changed" {
+  play(() => {
+    museum = open_small_museum()
+    (cas, olga, harbor) = (museum.cas, museum.olga, museum.harbor)
+    choose_makers(cas, harbor, [museum.anna])
+    first = seen_request(olga, harbor)
+    cas.send(Server.requests.withdraw(first))
+    expect olga.send(Server.review.approve_request(first)) fails e
+      and e.message == "That request is no longer waiting."
+    choose_makers(cas, harbor, [museum.anna])
+    expect_out_of_date(olga, first)
+
+    second = seen_request(olga, harbor)
+    propose_range(cas, museum.anna, 1902, 1908)
+    expect_out_of_date(olga, second)
+    olga.send(Server.review.approve_request(seen_request(olga, harbor)))
+    expect free_titles() == "Harbor, Meadow"
+  })
+}
+
+test "nor can it if the request, the makers or their years were changed and changed back" {
+  play(() => {
+    museum = open_small_museum()
+    (cas, olga, harbor) = (museum.cas, museum.olga, museum.harbor)
+    (anna, ben) = (museum.anna, museum.ben)
+    choose_makers(cas, harbor, [anna])
+    opened = seen_request(olga, harbor)
+    match each(0..4) {
+      0 => {
+        choose_makers(cas, harbor, [ben])
+        choose_makers(cas, harbor, [anna])
+      }
+      1 => {
+        choose_makers(cas, harbor, [ben, anna])
+        choose_makers(cas, harbor, [anna, ben])
+      }
+      2 => {
+        propose_range(cas, ben, 1985, 1990)
+        cas.send(Server.ranges.withdraw(seen_maker(cas, ben)))
+      }
+      else => choose_makers(cas, harbor, [anna, ben, museum.cor])
+    }
+
+    expect_out_of_date(olga, opened)
+    expect free_titles() == "Meadow"
+  })
+}
+
+test "only an officer decides on a request, and never approves her own" {
+  play(() => {
+    museum = open_small_museum()
+    (admin, rita) = (signed_in("admin"), invited("rita", :reader))
+    choose_makers(admin, museum.harbor, [museum.anna])
+    seen = seen_request(admin, museum.harbor)
+    for person in [admin, museum.cas, rita] {
+      expect person.send(Server.review.approve_request(seen)) fails e and e.kind is :forbidden
+    }
+
+    for person in [museum.cas, rita] {
+      expect person.send(Server.review.send_back_request(seen, "No")) fails e
+        and e.kind is :forbidden
+    }
+
+    expect anonymous().send(Server.review.approve_request(seen)) fails e and e.kind is :signed_out
+    museum.olga.send(Server.review.approve_request(seen))
+    expect free_titles() == "Harbor, Meadow"
+  })
+}
+
+test "when an approval races a withdrawal and a new request, only what she opened can come off" {
+  play(() => {
+    museum = open_small_museum()
+    (harbor, anna, ben) = (museum.harbor, museum.anna, museum.ben)
+    choose_makers(museum.cas, harbor, [anna])
+    seen = seen_request(museum.olga, harbor)
+    other_way = edit_of(poster("Harbor", [anna, ben]), poster("Harbor", [ben]), "It's Ben's.")
+    racers = [
+      museum.olga.new_call(Server.review.approve_request(seen)),
+      museum.cas.new_call(Server.requests.withdraw(seen)),
+      museum.dirk.new_call(Server.works.update(harbor, other_way)),
+    ]
+    replies = simulate(only: [], () => tasks.map_index(3, i => racers[i].send()))
+    page = museum.olga.send(Server.works.page(harbor))
+    if replies[0].status() == 200 {
+      expect replies.count(reply => reply.status() == 200) == 1
+      expect page.work.details.maker_ids == [anna] and page.request is none
+    } else {
+      expect page.work.details.maker_ids == [anna, ben] and page.request?.opened.leaving == [anna]
     }
   })
 }

@@ -22,7 +22,8 @@ pub table with_rank(rank: Int) -> Role {
   else => :reader
 }
 
-// To catalog is to enter works, makers and ranges. To decide is to rule on ranges and the term.
+// To catalog is to enter works, makers and ranges. To decide is to rule on ranges, on requests to
+// take makers off, and on the term.
 pub type Duty = read | catalog | decide
 
 // An officer outranks a cataloger, but checks their work and doesn't do it.

@@ -4,7 +4,7 @@ import server/saved_state { Tx }
 import ./dating { Dating }
 import ./roles
 import ./roles { Duty }
-import ./state { Entry, Event, State, Work, term_id }
+import ./state { Entry, Event, State, Work, WorkDetails, term_id }
 
 fn may(tx: Tx, duty: Duty) -> Bool { roles.with_rank(tx.role).may(duty) }
 
@@ -26,15 +26,30 @@ pub fn only_catalogers_catalog(before: State, after: State, tx: Tx) -> Bool {
     old_maker?.details == new_maker?.details
   })
 
-  same_works = after.works.all_changes(before.works, (_, _, _) => false)
+  // An approval, which the next rule covers, is the only change that anyone else makes to a work.
+  same_works = after.works.all_changes(before.works, (_, old_work, new_work) => {
+    old_work is some(was) and new_work is some(now) and has_lost_maker(was, now)
+  })
+
   may(tx, :catalog) or (same_makers and same_works)
 }
 
-pub fn only_officers_take_makers_off(before: State, after: State, tx: Tx) -> Bool {
-  after.works.all_changes(before.works, (_, old_work, new_work) => {
+pub fn makers_come_off_as_asked(before: State, after: State, tx: Tx) -> Bool {
+  after.works.all_changes(before.works, (id, old_work, new_work) => {
     (some(was), some(now)) = (old_work, new_work) else return true
-    was.details.maker_ids.all(id => now.details.maker_ids.has(id)) or may(tx, :decide)
+    if not has_lost_maker(was, now) { return true }
+
+    request = before.requests.get(id) else return false
+    maker_ids = was.details.maker_ids.filter(it => not request.leaving.has(it))
+    may(tx, :decide)
+      and request.author_id != tx.user_id
+      and now == Work { ..was, details: WorkDetails { ..was.details, maker_ids } }
+      and not after.requests.has(id)
   })
+}
+
+fn has_lost_maker(was: Work, now: Work) -> Bool {
+  was.details.maker_ids.any(id => not now.details.maker_ids.has(id))
 }
 
 pub fn requests_are_signed(before: State, after: State, tx: Tx) -> Bool {
@@ -120,11 +135,19 @@ fn has_new_entry(before: State, after: State, subject_id: Str) -> Bool {
 pub fn attributions_are_recorded(before: State, after: State, tx: Tx) -> Bool {
   after.works.all_changes(before.works, (id, old_work, new_work) => {
     work = new_work else return true
-    if old_work?.details.maker_ids == work.details.maker_ids { return true }
+    ids = work.details.maker_ids
+    if old_work?.details.maker_ids == ids { return true }
 
     (event, note): (Event, Text) = match old_work {
-      some(was) => (:edited, "It was by {names(before, was)}, and is now by {names(after, work)}.")
-      none => (:added, "By {names(after, work)}.")
+      some(was) => (
+        if has_lost_maker(was, work) {
+          :approved_request(names(before, before.requests.get(id)?.leaving else return false))
+        } else {
+          :edited
+        },
+        "It was by {names(before, was.details.maker_ids)}, and is now by {names(after, ids)}.",
+      )
+      none => (:added, "By {names(after, ids)}.")
     }
 
     needed = Private(tx.user_id, Entry { at: tx.now, subject: work.details.title, event, note })
@@ -135,8 +158,8 @@ pub fn attributions_are_recorded(before: State, after: State, tx: Tx) -> Bool {
 }
 
 // Makers may share a name, and it's their years that free a work, so an entry has to give both.
-fn names(db: State, work: Work) -> Text {
-  credits: List<Text> = work.details.maker_ids.map(id => match db.makers.get(id) {
+fn names(db: State, ids: [Text]) -> Text {
+  credits: List<Text> = ids.map(id => match db.makers.get(id) {
     some(maker) => "{maker.details.name} († {maker.dating.possible().label()})"
     none => "nobody"
   })

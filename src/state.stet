@@ -102,6 +102,8 @@ pub type Event =
   | set_term(previous: Int, term: Int)
   | asked_to_take_off(makers: Text)
   | withdrew_request(makers: Text)
+  | approved_request(makers: Text)
+  | sent_back_request(makers: Text)
 
 // A line in the history. `subject` is what its subject was called then, and `note` is a source or a
 // reason.
@@ -176,8 +178,8 @@ pub State is saved_state.Stored {
     proved require kept_catalog
 
     kept_makers = tx.keeps_rule(
-      "only an officer takes a maker off a work",
-      rules.only_officers_take_makers_off(before, after, tx),
+      "makers come off a work only when an officer approves just what someone else asked",
+      rules.makers_come_off_as_asked(before, after, tx),
     )
     proved require kept_makers
 

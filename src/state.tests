@@ -193,18 +193,6 @@ test "only a cataloger adds, edits or removes a work" {
   expect is_allowed(role, db => remove_work(edit db)) == is_cataloger
 }
 
-test "only an officer takes a maker off a work" {
-  expect not is_allowed(:cataloger, db => {
-    db.works.put("donkeys", work_by("toorop"))
-    record(
-      edit db,
-      "donkeys",
-      :edited,
-      "It was by israels († Unknown), and is now by toorop († Unknown).",
-    )
-  })
-}
-
 // The donkeys are by both painters, and this author has asked to take Toorop off.
 fn with_request(author_id: Str) -> State {
   var sample = sample_state()
@@ -259,6 +247,35 @@ test "a request names some of its work's makers, and leaves one" {
   }
 
   expect not is_allowed_on(sample, :cataloger, db => remove_work(edit db))
+}
+
+// Leaves the donkeys with one painter, and records that Ann approved taking Toorop off.
+fn approve_leaving(
+  edit db: State,
+  staying: Str,
+  event: Event = :approved_request("toorop († Unknown)"),
+) {
+  _ = db.works.update("donkeys", work => { work.details.maker_ids = [staying] })
+  db.requests.remove("donkeys")
+  note = "It was by israels († Unknown), toorop († Unknown), and is now by {staying} († Unknown)."
+  record(edit db, "donkeys", event, note)
+}
+
+test "makers come off a work only when an officer approves just what someone else asked" {
+  (sample, role) = (with_request("cas"), each(Role.all))
+  expect is_allowed_on(sample, role, db => approve_leaving(edit db, "israels"))
+    == (role is :officer | :admin)
+  expect not is_allowed_on(with_request("ann"), role, db => approve_leaving(edit db, "israels"))
+  expect not is_allowed_on(sample, role, db => approve_leaving(edit db, "toorop"))
+  expect not is_allowed_on(sample, role, db => approve_leaving(edit db, "israels", event: :edited))
+  expect not is_allowed_on(sample, role, db => {
+    approve_leaving(edit db, "israels")
+    _ = db.works.update("donkeys", work => { work.details.dated = "1898" })
+  })
+
+  var unasked = copy sample
+  unasked.requests.remove("donkeys")
+  expect not is_allowed_on(unasked, role, db => approve_leaving(edit db, "israels"))
 }
 
 test "no work is given another's object number" {

@@ -30,5 +30,7 @@ fn describe(change: Change) -> Text {
     :set_term(previous, term) => "changed {subject} from {previous} to {term} years"
     :asked_to_take_off(makers) => "asked to take {makers} off {subject}"
     :withdrew_request(makers) => "withdrew the request to take {makers} off {subject}"
+    :approved_request(makers) => "approved the request to take {makers} off {subject}"
+    :sent_back_request(makers) => "sent back the request to take {makers} off {subject}"
   }
 }
