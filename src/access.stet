@@ -47,6 +47,9 @@ pub fn work(db: State, user: User, id: Str, duty: Duty) -> Work {
   db.works.get(id) else fail calls.not_found("That work isn't in the catalog.")
 }
 
+// The ids of the works that have a request waiting.
+pub fn works_with_requests(db: State, _user: User) -> List<Text> { db.requests.all().keys() }
+
 // An admin may both propose and approve, but each range or request needs two people.
 pub fn may_approve(user: User, saved: Maker) -> Bool {
   may(user, :decide) and saved.dating.proposal is some(proposal) and proposal.author_id != user.id

@@ -32,6 +32,7 @@ const for_readers = """
   /_calls/roster/list /_calls/roster/suggest /_calls/roster/credits /_calls/makers/page
   /_calls/review/queue /_calls/review/count /_calls/research/ranking /_calls/calendar/around
   /_calls/term/changes /_calls/term/preview /_calls/effects/of_proposal /_calls/history/recent
+  /_calls/review/request_queue
   """
 
 const for_catalogers = """

@@ -1,6 +1,8 @@
 // A cataloger asks to take makers off a work, and may withdraw that. They stay on it meanwhile.
 import calls { Seen }
 import server/backend { Tx, User }
+import ../share/copyright { Status, status }
+import ../share/years { Span }
 import ./access
 import ./history
 import ./history { Change }
@@ -42,13 +44,51 @@ pub fn still_open(db: State, work: Work, seen: Seen<OpenedRequest>) -> Request {
   request
 }
 
-pub data Pending { opened: OpenedRequest, asked: Change }
+pub data Outlook { release: Span, status: Status }
 
-pub fn pending(db: State, user: User, id: Str, work: Work) -> Pending? {
+fn outlook(db: State, work: Work, this_year: Int) -> Outlook {
+  release = rights.release_years(db, work)
+  Outlook { release, status: status(release, this_year) }
+}
+
+spec fn is_outlook(shown: Outlook, db: State, work: Work, this_year: Int) -> Bool {
+  rights.are_release_years(shown.release, db, work)
+    and (shown.status is :free) == rights.every_term_has_passed(db, work, this_year)
+    and (shown.status is :protected) == rights.is_surely_in_term(db, work, this_year)
+}
+
+// A waiting request, as staff are shown it. `version` is for its address, and changes whenever the
+// request, the work's makers or their years do.
+pub data Pending {
+  opened: OpenedRequest,
+  version: Text,
+  title: Text,
+  asked: Change,
+  today: Outlook,
+  if_approved: Outlook,
+  may_approve: Bool,
+}
+
+pub fn pending(db: State, user: User, id: Str, work: Work, this_year: Int) -> Pending? {
+  claim if result is some(shown) {
+    db.requests.row(id) is some(request)
+      and is_outlook(shown.today, db, work, this_year)
+      and is_outlook(shown.if_approved, db, if_approved(work, request), this_year)
+  }
+
   request = try db.requests.get(id)
+  opened = as_opened(db, id, work, request)
   asked = history.of(db, user, id).first_where(change => change.event is :asked_to_take_off(_))
     else panic("each request is in the history")
-  Pending { opened: as_opened(db, id, work, request), asked }
+  Pending {
+    version: "{opened.revision}-{opened.makers.sum(maker => maker.revision)}",
+    opened,
+    title: work.details.title,
+    asked,
+    today: outlook(db, work, this_year),
+    if_approved: outlook(db, if_approved(work, request), this_year),
+    may_approve: access.may_approve_request(user, request),
+  }
 }
 
 // This replaces any request that the work had.

@@ -5,6 +5,7 @@ import ./main { play }
 import ./people { invited }
 import ./small_museum { open_small_museum }
 import ./works { WorkDetails, choose_makers, edit_of }
+import ./review
 
 with scenarios
 
@@ -32,6 +33,7 @@ test "staff see that a request waits, and any cataloger may withdraw it" with te
     expect tab.texts(css(".history p"))[0]
       == "dirk withdrew the request to take Ben († 1990) off Dunes"
     expect museum.release(museum.dunes) == span(2061, 2061)
+    expect museum.olga.send(Server.review.request_queue()).is_empty()
   })
 }
 
@@ -71,6 +73,7 @@ test "removing a work ends its request, and its makers can't be removed before t
       and e.message == "Cor still has works in the catalog, so can't be removed."
 
     cas.send(Server.works.remove(Seen.of(cas.send(Server.works.page(meadow)).work)))
+    expect cas.send(Server.review.count()) == 0
     expect cas.send(Server.history.recent(none)).changes[0].note
       == "That ended the request to take off Cor († 1950)."
     cas.send(Server.makers.remove(makers.seen_maker(cas, museum.cor)))

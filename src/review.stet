@@ -1,16 +1,19 @@
 // The rights officer approves a proposed range or a request to take makers off, or sends it back.
 import calls { Seen }
-import server/backend { Tx, User }
+import server/backend { Now, Tx, User }
+import ../share/years { dutch_year }
 import ./access
 import ./dating { Proposal }
 import ./history
 import ./history { Change }
 import ./makers { Profile, dated_names, is_as_opened, is_redated, profile }
 import ./requests
-import ./requests { OpenedRequest, is_dropped, is_still_open }
+import ./requests { OpenedRequest, Pending, is_dropped, is_still_open }
 import ./rights
-import ./state { Maker, Reason, State }
+import ./state { Maker, State }
 import ./works { describe_new_makers }
+
+pub type Reason = state.Reason
 
 pub data Waiting { maker: Profile, proposal: Change }
 
@@ -27,8 +30,20 @@ export query queue(user: User, db: State) -> List<Waiting> {
   waiting.sorted_by(it => it.proposal.id[..])
 }
 
+// The same for the requests to take makers off.
+export query request_queue(user: User, db: State, now: Now) -> List<Pending> {
+  var waiting = List<Pending>()
+  for id in access.works_with_requests(db, user) {
+    request = requests.pending(db, user, id, access.work(db, user, id, :read), dutch_year(now))
+    waiting.push(request else panic("it has a request"))
+  }
+
+  waiting.sorted_by(it => it.asked.id[..])
+}
+
 export query count(user: User, db: State) -> Int {
   access.makers(db, user).count((_, maker) => maker.dating.proposal is not none)
+    + access.works_with_requests(db, user).size
 }
 
 spec fn can_decide(db: State, user: User, opened: Profile) -> Bool {

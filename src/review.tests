@@ -7,6 +7,7 @@ import ./gallery { free_titles }
 import ./main { play }
 import ./makers { add_maker, seen_maker }
 import ./people { invited }
+import ./pictures { add_picture }
 import ./ranges { propose_range }
 import ./requests { seen_request }
 import ./small_museum { open_small_museum }
@@ -165,6 +166,101 @@ test "only an officer decides, and never on a range of their own" with test_tabs
 
 // ## Requests to take makers off
 
+test "a work stays hidden until the officer has seen what its request would do, and approves"
+    with test_tabs {
+  play(() => {
+    museum = open_small_museum()
+    (cas, harbor, visitor) = (museum.cas, museum.harbor, anonymous())
+    add_picture(cas, harbor)
+    was = poster("Harbor", [museum.anna, museum.ben])
+    now = WorkDetails { ..was, title: "Harbor at dusk", maker_ids: [museum.anna] }
+    _ = cas.send(Server.works.update(harbor, edit_of(was, now, "He only framed it.")))
+    expect museum.release(harbor) == span(2061, 2061) and free_titles() == "Meadow"
+    expect visitor.get("/pictures/free/{harbor}").status() == 404
+
+    tab = museum.olga.open_tab("/review")
+    expect tab.texts(css("nav .badge")) == ["1"]
+    expect tab.texts(css(".queue strong")) == ["Take Ben off Harbor at dusk"]
+    expect tab.texts(css(".outlook b")) == ["2061", "1971–1981"]
+    expect tab.texts(css(".outlook .status")) == ["In copyright", "Free"]
+
+    tab.click("Open Harbor at dusk")
+    expect tab.texts(css(".request a")) == ["Anna", "Ben"]
+    expect tab.texts(css(".request small")) == ["† 1900–1910", "† 1990"]
+    expect tab.texts(css(".request .badge")) == ["Stays", "Comes off"]
+    expect tab.is_visible("Reason, from cas")
+    expect tab.texts(css(".request blockquote")) == ["He only framed it."]
+    expect tab.texts(css(".figures dd")) == ["2061", "In copyright", "1971–1981", "Free"]
+
+    tab.click("Approve")
+    expect tab.is_visible("No requests are waiting.") and tab.count(css("nav .badge")) == 0
+    expect visitor.get("/pictures/free/{harbor}").status() == 200
+    expect visitor.send(Server.gallery.one(harbor)).makers.map(it => it.name) == ["Anna"]
+    expect visitor.open_tab("/free/{harbor}").is_visible("Free since 1 January 1981 at the latest.")
+
+    tab.visit("/works/{harbor}")
+    expect tab.texts(css(".history p"))[..2] == [
+      "olga approved the request to take Ben († 1990) off Harbor at dusk",
+      "cas asked to take Ben († 1990) off Harbor at dusk",
+    ]
+  })
+}
+
+test "the queue has the oldest request first, and one that's sent back leaves it" with test_tabs {
+  play(() => {
+    museum = open_small_museum()
+    choose_makers(museum.cas, museum.dunes, [museum.cor])
+    choose_makers(signed_in("admin"), museum.harbor, [museum.anna])
+    propose_range(museum.cas, museum.cor, 1949, 1950)
+    tab = signed_in("admin").open_tab("/review")
+    expect tab.texts(css("nav .badge")) == ["3"]
+    expect tab.texts(css(".queue strong")) == ["Cor", "Take Ben off Dunes", "Take Ben off Harbor"]
+
+    tab.click("Open Harbor")
+    expect tab.is_visible("You made this request, so someone else has to approve it.")
+    expect not tab.is_visible("Approve")
+    expect not museum.cas.open_tab(tab.address()).is_visible("Send back")
+
+    tab.visit("/works/{museum.dunes}")
+    tab.click("Review this request")
+    tab.click("Send back")
+    tab.type("What should the cataloger look at again?", " ")
+    tab.click("Send it back")
+    expect tab.is_visible("Explain this, in up to 2,000 characters.")
+    tab.type("What should the cataloger look at again?", "Ben signed it too.")
+    tab.click("Send it back")
+    expect tab.texts(css(".queue strong")) == ["Cor", "Take Ben off Harbor"]
+
+    tab.visit("/works/{museum.dunes}")
+    expect tab.texts(css(".history p"))[0]
+      == "Admin sent back the request to take Ben († 1990) off Dunes"
+    expect tab.texts(css(".history blockquote"))[0] == "Ben signed it too."
+  })
+}
+
+test "a request that changes while it's open has to be opened again" with test_tabs {
+  play(() => {
+    museum = open_small_museum()
+    (cas, harbor) = (museum.cas, museum.harbor)
+    choose_makers(cas, harbor, [museum.anna])
+    tab = museum.olga.open_tab("/review")
+    tab.click("Open Harbor")
+    match each(0..3) {
+      0 => choose_makers(cas, harbor, [museum.anna], "Another reason.")
+      1 => choose_makers(cas, harbor, [museum.anna, museum.ben, museum.cor])
+      else => propose_range(cas, museum.anna, 1902, 1908)
+    }
+
+    expect becomes_true(5s, () => tab.is_visible("Open it again"))
+    expect not tab.is_visible("Approve")
+
+    wait(1s)
+    tab.click("Open it again")
+    tab.click("Approve")
+    expect free_titles() == "Harbor, Meadow"
+  })
+}
+
 test "a swapped maker stays on through other edits, until the officer approves" {
   play(() => {
     museum = open_small_museum()
@@ -187,7 +283,8 @@ test "a swapped maker stays on through other edits, until the officer approves" 
     }
 
     page = olga.send(Server.works.page(dunes))
-    expect page.request is none and page.work.details.description == "Near Zandvoort."
+    expect olga.send(Server.review.count()) == 0
+      and page.work.details.description == "Near Zandvoort."
     expect (page.history[0].author, page.history[0].event, page.history[0].note)
       == if is_approved {
         (

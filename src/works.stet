@@ -52,7 +52,7 @@ export query page(user: User, db: State, now: Now, id: Text) -> WorkPage {
     makers: work.details.maker_ids.map(it => credit(it, rights.credited_maker(db, it))),
     release,
     status: status(release, dutch_year(now)),
-    request: requests.pending(db, user, id, work),
+    request: requests.pending(db, user, id, work, dutch_year(now)),
     history: history.of(db, user, id),
   }
 }

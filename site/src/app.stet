@@ -11,6 +11,7 @@ import ./maker_screen
 import ./makers_screen
 import ./people_screen
 import ./queue_screen
+import ./request_screen
 import ./research_screen
 import ./reset_screens
 import ./review_screen

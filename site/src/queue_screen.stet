@@ -1,41 +1,83 @@
-// The ranges that are waiting for the rights officer.
+// The ranges and requests that are waiting for the rights officer.
 import widgets/relative_time
-import ../../src/review
+import ../../src/history { Change }
+import ../../src/requests { Outlook, Pending }
+import ../../src/review { Waiting }
 import ./layout { Office }
+import ./request_panel { leaving_names }
+import ./timeline { StatusLabel }
 
 view QueueScreen() at "/review" in Office {
-  live queue = await Server.review.queue()
+  live ranges = await Server.review.queue()
+  live requests = await Server.review.request_queue()
 
   <title>"Review"</title>
   <header>
     <hgroup>
       <h1>"Waiting for approval"</h1>
-      <p>"A proposed range frees nothing until a rights officer has approved it."</p>
+      <p>"A range or a request frees nothing until a rights officer has approved it."</p>
     </hgroup>
   </header>
-  if @queue.is_empty() { <p class="empty">"No ranges are waiting."</p> }
-  <ul class="list queue">
-    for waiting in @queue key waiting.maker.id {
-      maker = waiting.maker
-      <li>
-        <div>
-          <strong>{maker.details.name}</strong>
-          <small>
-            "{waiting.proposal.author}, "
-            <relative_time.RelativeTime at={waiting.proposal.at} is_past={true}/>
-          </small>
-        </div>
-        <span class="change">
-          "{maker.approved.label()} → " <b>{maker.proposed?.label() else ""}</b>
-        </span>
-        <a
-          class="button"
-          href="/review/{maker.id}/{maker.revision}"
-          aria-label="Open {maker.details.name}"
-        >
-          "Open"
-        </a>
-      </li>
-    }
-  </ul>
+  <section>
+    <h2>"Ranges of death years"</h2>
+    if @ranges.is_empty() { <p class="empty">"No ranges are waiting."</p> }
+    <ul class="list queue">
+      for waiting in @ranges key waiting.maker.id { <RangeRow waiting={waiting}/> }
+    </ul>
+  </section>
+  <section>
+    <h2>"Requests to take makers off"</h2>
+    if @requests.is_empty() { <p class="empty">"No requests are waiting."</p> }
+    <ul class="list queue">
+      for request in @requests key request.opened.work_id { <RequestRow request={request}/> }
+    </ul>
+  </section>
+}
+
+view RangeRow(waiting: Waiting) {
+  live maker = waiting.maker
+
+  <li>
+    <div><strong>{@maker.details.name}</strong><Byline change={waiting.proposal}/></div>
+    <span class="change">
+      "{@maker.approved.label()} → " <b>{@maker.proposed?.label() else ""}</b>
+    </span>
+    <a
+      class="button"
+      href="/review/{@maker.id}/{@maker.revision}"
+      aria-label="Open {@maker.details.name}"
+    >
+      "Open"
+    </a>
+  </li>
+}
+
+view RequestRow(request: Pending) {
+  <li class="request">
+    <div>
+      <strong>"Take {leaving_names(request.opened)} off {request.title}"</strong>
+      <Byline change={request.asked}/>
+    </div>
+    <OutlookCell label="Now" outlook={request.today}/>
+    <OutlookCell label="If approved" outlook={request.if_approved}/>
+    <a
+      class="button"
+      href="/review/works/{request.opened.work_id}/{request.version}"
+      aria-label="Open {request.title}"
+    >
+      "Open"
+    </a>
+  </li>
+}
+
+view OutlookCell(label: Str, outlook: Outlook) {
+  <span class="outlook">
+    <small class="muted">{label}</small>
+    <b>{outlook.release.label()}</b>
+    <StatusLabel status={outlook.status}/>
+  </span>
+}
+
+view Byline(change: Change) {
+  <small>"{change.author}, " <relative_time.RelativeTime at={change.at} is_past={true}/></small>
 }

@@ -20,6 +20,11 @@ pub view RequestPanel(request: Pending, me: Me) {
       if me.may_catalog {
         <button on.click={await Server.requests.withdraw(@decision.seen)}>"Withdraw"</button>
       }
+      if me.may_decide {
+        <a class="button" href="/review/works/{request.opened.work_id}/{request.version}">
+          "Review this request"
+        </a>
+      }
     </div>
   </div>
 }

@@ -1,12 +1,11 @@
 // One proposed range, for the rights officer to decide on.
 import calls
-import router
-import widgets/toasts
 import ../../src/account
 import ../../src/effects
 import ../../src/makers { Profile }
 import ../../src/review
 import ./death_panel { DeathYears }
+import ./decision { Decision, finish }
 import ./effects_table { EffectsSummary, EffectsTable }
 import ./history_list { HistoryList }
 import ./layout { Office }
@@ -36,7 +35,7 @@ view ReviewScreen(id: Text, revision: Int) at "/review/{id}/{revision}" in Offic
       <DeathYears maker={@maker} history={@page.history}/>
       <EffectsSummary effects={@effects}/>
       if @me.may_decide {
-        <Decision maker={@maker} may_approve={@page.may_approve}/>
+        <RangeDecision maker={@maker} may_approve={@page.may_approve}/>
       }
     </div>
     <section><h2>"Their works"</h2><EffectsTable effects={@effects}/></section>
@@ -44,49 +43,19 @@ view ReviewScreen(id: Text, revision: Int) at "/review/{id}/{revision}" in Offic
   <section><h2>"History"</h2><HistoryList changes={@page.history}/></section>
 }
 
-view Decision(maker: Profile, may_approve: Bool) {
+view RangeDecision(maker: Profile, may_approve: Bool) {
   live decision = calls.deciding_on(maker)
-  var is_sending_back = false
 
-  if @is_sending_back {
-    <form
-      on.submit={
-        await Server.review.send_back(@decision.seen, form)
-        finish("The range was sent back.")
-      }
-    >
-      <div>
-        <label>
-          "What should the cataloger look at again?"
-          <textarea name="reason" required autofocus></textarea>
-        </label>
-      </div>
-      <footer>
-        <button type="button" on.click={@is_sending_back = false}>"Cancel"</button>
-        <button class="primary">"Send it back"</button>
-      </footer>
-    </form>
-  } else {
-    <div class="row">
-      if may_approve {
-        <button
-          class="primary"
-          on.click={
-            await Server.review.approve(@decision.seen)
-            finish("The range was approved.")
-          }
-        >
-          "Approve"
-        </button>
-      } else {
-        <p class="muted">"You proposed this range, so someone else has to approve it."</p>
-      }
-      <button on.click={@is_sending_back = true}>"Send back"</button>
-    </div>
-  }
-}
-
-fn finish(news: Str) {
-  toasts.show(news, kind: :success)
-  router.replace("/review")
+  <Decision
+    may_approve={may_approve}
+    refusal="You proposed this range, so someone else has to approve it."
+    on.approve={
+      await Server.review.approve(@decision.seen)
+      finish("The range was approved.")
+    }
+    on.send_back={
+      await Server.review.send_back(@decision.seen, value.reason)
+      finish("The range was sent back.")
+    }
+  />
 }

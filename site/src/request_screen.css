@@ -1,0 +1,1 @@
+.figures dd.standing { font: inherit }
