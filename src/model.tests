@@ -1,6 +1,6 @@
 // Runs generated actions on the server and on a plain model, and compares all that's worked out
 // from the catalog after each one. The model uses none of the program's arithmetic.
-import calls { Edit }
+import calls { Edit, Seen }
 import extra/data_table { Query }
 import server/scenarios { TestClient, anonymous }
 import ../share/copyright { Status, Term }
@@ -14,6 +14,7 @@ import ./main { play }
 import ./makers { add_maker, seen_maker }
 import ./people { invited }
 import ./ranges
+import ./requests { OpenedRequest }
 import ./research
 import ./review
 import ./term
@@ -32,7 +33,10 @@ type Action =
   | approve(Which)
   | send_back(Which)
   | withdraw(Which)
-  | toggle_credit(work: Which, maker: Which)
+  | choose_makers(work: Which, first: Which?, second: Which?)
+  | approve_request(Which)
+  | send_back_request(Which)
+  | withdraw_request(Which)
   | set_term(NearTerm)
 
 type Actions = List<Action> where it.size <= 16
@@ -40,7 +44,7 @@ type Actions = List<Action> where it.size <= 16
 // ## The model
 
 data ModelMaker { id: Text, name: Text, approved: Span = Span {}, waiting: Span? = none }
-data ModelWork { id: Text, title: Text, makers: List<Int>, leaving: List<Int> = [] }
+data ModelWork { id: Text, title: Text, makers: List<Int>, leaving: List<Int>? = none }
 
 data Model {
   makers: List<ModelMaker> = [],
@@ -116,8 +120,8 @@ fn ModelMaker.dated_name(self) -> Text {
   "{@name} († {death.label()})"
 }
 
-// Returns who did what, or none if the action should be refused.
-fn Model.apply(edit self, action: Action) -> (Text, Event)? {
+// Returns who did what, newest first, or none if the action should be refused.
+fn Model.apply(edit self, action: Action) -> List<(Text, Event)>? {
   match action {
     :propose(maker, earliest, latest) => {
       if (earliest else long_ago) > (latest else far_ahead) { return none }
@@ -125,43 +129,73 @@ fn Model.apply(edit self, action: Action) -> (Text, Event)? {
       if range == @makers[maker].approved { return none }
       if (latest else far_ahead) < (@makers[maker].later_death() else long_ago) { return none }
       @makers[maker].waiting = range
-      ("cas", :proposed(range))
+      [("cas", :proposed(range))]
     }
     :approve(maker) => {
       range = try @makers[maker].waiting.take()
       @makers[maker].approved = range
-      ("olga", :approved(range))
+      [("olga", :approved(range))]
     }
-    :send_back(maker) => ("olga", :sent_back(try @makers[maker].waiting.take()))
+    :send_back(maker) => [("olga", :sent_back(try @makers[maker].waiting.take()))]
     :withdraw(maker) => {
       if @makers[maker].later_death() is not none { return none }
-      ("cas", :withdrew(try @makers[maker].waiting.take()))
+      [("cas", :withdrew(try @makers[maker].waiting.take()))]
     }
-    :toggle_credit(work, maker) => {
-      credited = toggled(@works[work].makers, maker)
-      if credited.is_empty() { return none }
-      if not credited.has(maker) {
-        @works[work].leaving = [maker]
-        return ("cas", :asked_to_take_off(@names([maker])))
-      }
-
-      @works[work].makers = credited
-      ("cas", :edited)
+    :choose_makers(work, first, second) => @choose_makers(work, picked(first, second))
+    :approve_request(work) => {
+      leaving = try @works[work].leaving.take()
+      @works[work].makers.retain(it => not leaving.has(it))
+      [("olga", :approved_request(@names(leaving)))]
+    }
+    :send_back_request(work) => {
+      leaving = try @works[work].leaving.take()
+      [("olga", :sent_back_request(@names(leaving)))]
+    }
+    :withdraw_request(work) => {
+      leaving = try @works[work].leaving.take()
+      [("cas", :withdrew_request(@names(leaving)))]
     }
     :set_term(years) => {
       if years == @term { return none }
-      ("olga", :set_term(replace(edit @term, years), years))
+      [("olga", :set_term(replace(edit @term, years), years))]
     }
   }
 }
 
-fn toggled(credited: List<Int>, maker: Int) -> List<Int> {
-  if credited.has(maker) { credited.filter(it => it != maker) } else { credited + [maker] }
+fn picked(first: Which?, second: Which?) -> List<Int> {
+  [first, second].filter_map(choice => choice.map(it => Int(it)))
+}
+
+// Those who are left out keep their places, and those who are chosen fill the rest in order.
+fn Model.choose_makers(edit self, work: Which, chosen: List<Int>) -> List<(Text, Event)>? {
+  if chosen.is_empty() or Set.of(chosen).size < chosen.size { return none }
+  was = copy @works[work].makers
+  leaving = was.filter(it => not chosen.has(it))
+  var credited = List<Int>(), rest = copy chosen, done = List<(Text, Event)>()
+  for maker in was {
+    credited.push(if leaving.has(maker) { maker } else { rest.remove(0) })
+  }
+
+  @works[work].makers = credited + rest
+  if not leaving.is_empty() {
+    done.push(("cas", :asked_to_take_off(@names(leaving))))
+    @works[work].leaving = leaving
+  }
+
+  if @works[work].makers != was { done.push(("cas", :edited)) }
+  done
 }
 
 // ## The server
 
 data Office { cas: TestClient, olga: TestClient }
+
+// The work's request, or a made-up one if it has none.
+fn Office.opened(self, model: Model, work: Which) -> Seen<OpenedRequest> {
+  work_id = model.works[work].id
+  shown = @olga.send(Server.works.page(work_id)).request?.opened
+  Seen.of(shown else OpenedRequest { work_id, revision: 1, leaving: [], makers: [] })
+}
 
 // Returns whether the server accepted the action.
 fn Office.send(self, model: Model, action: Action) -> Bool {
@@ -178,12 +212,16 @@ fn Office.send(self, model: Model, action: Action) -> Bool {
     :approve(maker) => @olga.post_call(Server.review.approve(seen[maker]))
     :send_back(maker) => @olga.post_call(Server.review.send_back(seen[maker], "No"))
     :withdraw(maker) => @cas.post_call(Server.ranges.withdraw(seen[maker]))
-    :toggle_credit(which, maker) => {
+    :choose_makers(which, first, second) => {
       work = model.works[which]
       was = poster(work.title, work.makers.map(it => model.makers[it].id))
-      now = poster(work.title, toggled(work.makers, maker).map(it => model.makers[it].id))
+      now = poster(work.title, picked(first, second).map(it => model.makers[it].id))
       @cas.post_call(Server.works.update(work.id, edit_of(was, now, "A label")))
     }
+    :approve_request(work) => @olga.post_call(Server.review.approve_request(@opened(model, work)))
+    :send_back_request(work) =>
+      @olga.post_call(Server.review.send_back_request(@opened(model, work), "No"))
+    :withdraw_request(work) => @cas.post_call(Server.requests.withdraw(@opened(model, work)))
     :set_term(years) =>
       @olga.post_call(Server.term.set(Edit.of(model.term, Term(years)), "A new law"))
   }
@@ -196,6 +234,8 @@ fn compare_lists(reader: TestClient, model: Model) {
   rows = reader.send(Server.collection.list(Query {})).rows
   expect rows.map(row => (row.release, row.status))
     == model.works.map(work => (model.release(work), model.status(work)))
+  expect rows.map(row => row.makers)
+    == model.works.map(work => work.makers.map(it => model.makers[it].name).join(", "))
 
   shown = anonymous().send(Server.gallery.browse(Wanted {})).works
   free = model.works
@@ -213,7 +253,9 @@ fn compare_lists(reader: TestClient, model: Model) {
     expect new_year.exact == exact and new_year.at_the_latest == freed.size - exact
   }
 
-  changes = reader.send(Server.history.recent(none)).changes
+  recent = reader.send(Server.history.recent(none))
+  var changes = copy recent.changes
+  if recent.older is some(older) { changes += reader.send(Server.history.recent(older)).changes }
   expect changes.map(change => (change.author, change.event)) == model.history
 }
 
@@ -246,7 +288,23 @@ fn compare_previews(reader: TestClient, model: Model) {
   }
 }
 
-// So that even a short run has ranges to decide on, and a work that's free.
+fn compare_requests(reader: TestClient, model: Model) {
+  queue = reader.send(Server.review.request_queue())
+  expect queue.size == model.works.count(work => work.leaving is not none)
+  expect reader.send(Server.review.count())
+    == queue.size + model.makers.count(it => it.waiting is not none)
+  for i, work in model.works {
+    if work.leaving is none { continue }
+    told = queue.first_where(it => it.opened.work_id == work.id) else panic("it's in the queue")
+    var approved = copy model
+    _ = approved.apply(:approve_request(Which(i)))
+    expect (told.today.release, told.today.status) == (model.release(work), model.status(work))
+    expect (told.if_approved.release, told.if_approved.status)
+      == (approved.release(approved.works[i]), approved.status(approved.works[i]))
+  }
+}
+
+// So that even a short run has ranges and a request to decide on, and a work that's free.
 const opening: List<Action> = [
   :propose(0, 1955, 1956),
   :approve(0),
@@ -254,6 +312,7 @@ const opening: List<Action> = [
   :approve(1),
   :propose(1, 1956, 1956),
   :propose(2, none, 1955),
+  :choose_makers(1, 0, none),
 ]
 
 test "the server agrees with a plain model after each action" (actions: Actions) {
@@ -273,12 +332,13 @@ test "the server agrees with a plain model after each action" (actions: Actions)
 
     for action in opening + actions {
       is_accepted = office.send(model, action)
-      entry = model.apply(action)
-      expect is_accepted == (entry is not none)
-      if entry is some(done) { model.history.insert(0, done) }
+      entries = model.apply(action)
+      expect is_accepted == (entries is not none)
+      if entries is some(done) { model.history = done + model.history }
       compare_lists(office.olga, model)
       compare_ranking(office.olga, model)
       compare_previews(office.olga, model)
+      compare_requests(office.olga, model)
     }
   })
 }
