@@ -29,6 +29,9 @@ test "a cataloger adds a picture, which the gallery shows until it's deleted" wi
   play(() => {
     museum = open_museum()
     tab = museum.cas.open_tab("/works/{museum.works["Tulips"]}")
+    expect tab.is_visible(
+      "Visitors get the file as it is, with any location that the camera put in it."
+    )
     tab.add_file("tulips.gif", "image/gif", gif)
     tab.type(css("input[type=file]"), "tulips.gif")
 
