@@ -6,6 +6,7 @@ import ../share/years { Death, Span }
 import ./access
 import ./history { Change }
 import ./rights
+import ./rules
 import ./state { Maker, State }
 
 pub type MakerDetails = state.MakerDetails
@@ -74,7 +75,9 @@ pub fn credit(id: Str, maker: Maker) -> Credit {
 }
 
 // How a work's history names its makers.
-pub fn dated_names(db: State, ids: [Text]) -> Text {
+pub fn dated_names(db: State, ids: List<Text>) -> Text {
+  claim result == rules.names(db, ids)
+
   ids.map(id => dated_name(rights.credited_maker(db, id))).join(", ")
 }
 

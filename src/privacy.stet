@@ -8,8 +8,8 @@ import ./rights
 import ./state { State, Work }
 
 // Whether two catalogs agree on all that a visitor may know. They may differ in their other works
-// and makers, their history and their staff, and in any waiting range that leaves each free work
-// free since the same year.
+// and makers, their requests, their history and their staff, and in any waiting range that leaves
+// each free work free since the same year.
 spec fn look_alike(a: State, b: State, this_year: Int) -> Bool {
   a.term == b.term
     and identical(access.free_rows(a, this_year), access.free_rows(b, this_year))

@@ -132,6 +132,7 @@ export mutation approve_request(
     fail calls.forbidden("You made this request, so someone else has to approve it.")
   }
 
+  prove seen.value.makers.map(it => it.id) == work.details.maker_ids
   approved = requests.if_approved(work, request)
   names = dated_names(db, request.leaving)
   note = describe_new_makers(db, work.details.maker_ids, approved.details.maker_ids)

@@ -65,7 +65,8 @@ pub fn requests_are_signed(before: State, after: State, tx: Tx) -> Bool {
 pub fn requests_are_renewed(before: State, after: State) -> Bool {
   after.requests.all_changes(before.requests, (id, _, _) => is_renewed(before, after, id))
     and after.works.all_changes(before.works, (id, old_work, new_work) => {
-      old_work?.details.maker_ids == new_work?.details.maker_ids or is_renewed(before, after, id)
+      (some(was), some(now)) = (old_work, new_work) else return true
+      was.details.maker_ids == now.details.maker_ids or is_renewed(before, after, id)
     })
 }
 
@@ -138,16 +139,16 @@ pub fn attributions_are_recorded(before: State, after: State, tx: Tx) -> Bool {
     ids = work.details.maker_ids
     if old_work?.details.maker_ids == ids { return true }
 
-    (event, note): (Event, Text) = match old_work {
-      some(was) => (
-        if has_lost_maker(was, work) {
-          :approved_request(names(before, before.requests.get(id)?.leaving else return false))
-        } else {
-          :edited
-        },
-        "It was by {names(before, was.details.maker_ids)}, and is now by {names(after, ids)}.",
-      )
-      none => (:added, "By {names(after, ids)}.")
+    event: Event = match (old_work, before.requests.get(id)) {
+      (none, _) => :added
+      (some(was), some(request)) if has_lost_maker(was, work) =>
+        :approved_request(names(before, request.leaving))
+      (some(_), _) => :edited
+    }
+
+    note: Text = match old_work?.details.maker_ids {
+      some(old_ids) => "It was by {names(before, old_ids)}, and is now by {names(after, ids)}."
+      none => "By {names(after, ids)}."
     }
 
     needed = Private(tx.user_id, Entry { at: tx.now, subject: work.details.title, event, note })
@@ -158,7 +159,7 @@ pub fn attributions_are_recorded(before: State, after: State, tx: Tx) -> Bool {
 }
 
 // Makers may share a name, and it's their years that free a work, so an entry has to give both.
-fn names(db: State, ids: [Text]) -> Text {
+pub fn names(db: State, ids: List<Text>) -> Text {
   credits: List<Text> = ids.map(id => match db.makers.get(id) {
     some(maker) => "{maker.details.name} († {maker.dating.possible().label()})"
     none => "nobody"

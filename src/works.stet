@@ -209,7 +209,7 @@ pub fn maker_names(db: State, details: WorkDetails) -> Text {
 }
 
 // Its makers decide when a work is free, so the history spells them out.
-pub fn describe_new_makers(db: State, before: [Text], after: [Text]) -> Text {
+pub fn describe_new_makers(db: State, before: List<Text>, after: List<Text>) -> Text {
   if before == after { return "" }
   "It was by {dated_names(db, before)}, and is now by {dated_names(db, after)}."
 }

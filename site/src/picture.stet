@@ -81,7 +81,9 @@ pub view PictureEditor(work: Listing) {
         <button class="ghost small" on.click={remove(picture_id)}>"Delete picture"</button>
       }
     </div>
-    <small class="muted">"Visitors get the file as it is, with any location that the camera put in it."</small>
+    <small class="muted">
+      "Visitors get the file as it is, with any location that the camera put in it."
+    </small>
     <uploads.UploadList group={work.id}/>
   </uploads.DropZone>
 }
