@@ -42,6 +42,13 @@ def eventually(attempt):
     return attempt()
 
 
+def timed(caller, export, **arguments):
+    start = time.monotonic()
+    reply = caller(export, **arguments)
+    print(f"{export}: {(time.monotonic() - start) * 1000:.0f} ms")
+    return reply
+
+
 def sign_in_staff():
     admin, officer = client(), client()
     eventually(lambda: admin("term/current"))
@@ -84,17 +91,11 @@ def check(officer, deaths, credits):
         statuses["possibly_free" if year > earliest + TERM else "in_copyright"] += 1
         held.update(f"Maker {maker}" for maker in makers if earliest < latest == deaths[maker][1])
 
-    def timed(export, **arguments):
-        start = time.monotonic()
-        reply = officer(export, **arguments)
-        print(f"{export}: {(time.monotonic() - start) * 1000:.0f} ms")
-        return reply
-
-    calendar = timed("calendar/around")
+    calendar = timed(officer, "calendar/around")
     assert {status: calendar[status] for status in statuses} == statuses
-    assert timed("gallery/browse", wanted={})["free"] == statuses["free"]
-    assert timed("collection/list", query={"search": "study"})["total"] == WORKS
-    ranking = timed("research/ranking", query={"page_size": MAKERS})["page"]["rows"]
+    assert timed(officer, "gallery/browse", wanted={})["free"] == statuses["free"]
+    assert timed(officer, "collection/list", query={"search": "study"})["total"] == WORKS
+    ranking = timed(officer, "research/ranking", query={"page_size": MAKERS})["page"]["rows"]
     assert {row["maker"]["name"]: row["held"] for row in ranking} == held
     assert [row["held"] for row in ranking] == sorted(held.values(), reverse=True)
 
@@ -150,6 +151,36 @@ def check_costs(officer):
     assert not costly, "\n".join(costly)
 
 
+def check_requests(admin, officer):
+    """Every work that has several makers gets a request, and so does one by all of the makers."""
+
+    def keep_first_maker(work):
+        was = admin("works/page", id=work)["work"]["details"]
+        now = dict(was, maker_ids=was["maker_ids"][:1])
+        change = {"was": {"details": was}, "now": {"details": now, "reason": "A label"}}
+        admin("works/update", id=work, change=change)
+
+    def all_rows(export, count):
+        pages = [{"page": page + 1, "page_size": 1_000} for page in range(count // 1_000)]
+        return [row for page in pages for row in officer(export, query=page)["rows"]]
+
+    shared = [row["id"] for row in all_rows("collection/list", WORKS) if "," in row["makers"]]
+    free = officer("gallery/browse", wanted={})["free"]
+    with concurrent.futures.ThreadPoolExecutor(8) as pool:
+        list(pool.map(keep_first_maker, shared))
+    assert timed(officer, "review/count") == len(shared) > WORKS / 2
+    assert len(timed(officer, "review/request_queue")) == len(shared)
+    assert officer("gallery/browse", wanted={})["free"] == free
+
+    everyone = [row["id"] for row in all_rows("roster/list", MAKERS)]
+    quilt = admin("works/add", details={"number": "Q", "title": "Quilt", "maker_ids": everyone})
+    keep_first_maker(quilt)
+    opened = timed(officer, "works/page", id=quilt)["request"]["opened"]
+    assert len(opened["leaving"]) == MAKERS - 1
+    timed(officer, "review/approve_request", seen=opened)
+    assert officer("works/page", id=quilt)["work"]["details"]["maker_ids"] == everyone[:1]
+
+
 def main():
     random.seed(1)
     deaths = [sorted(random.choices(range(1900, 2000, 4), k=2)) for _ in range(MAKERS)]
@@ -163,6 +194,7 @@ def main():
         check(officer, deaths, credits)
         check_costs(officer)
         check_long_filter(officer)
+        check_requests(admin, officer)
     finally:
         server.terminate()
         server.wait()
