@@ -244,6 +244,10 @@ test "the form says that taking a maker off has to wait, and saves the rest at o
       "cas added Harbor",
     ]
     expect tab.texts(css(".history blockquote"))[0] == "He only framed it."
+
+    // The form starts again from the saved makers, so saving it again wouldn't ask a second time.
+    tab.click("Edit")
+    expect tab.count(css(".asking")) == 0 and tab.count(css(".waiting")) == 1
   })
 }
 
