@@ -1,11 +1,7 @@
 # Notes
 
 ## Open questions
-- **Should "free since" allow for a waiting range?** It does, so that visitors are never told too early a year. But with 1900–1910 approved and 1890–1956 waiting, they see "free since 2027", and can work out the 1956. The work is also called "Newly free", and counted as new in 2027, which no officer has approved. Going by approved ranges alone would hide that, and say 1981.
-- **Anonymous and corporate works** run from publication in Dutch law, and the brief has only death years. For now they need a stand-in maker, such as "Unknown Delft potter", with a range.
-- **Should pictures lose their camera data?** Visitors get a picture's bytes as they were uploaded, so a photo that was taken at a lender's home may say where that is. This copy of Stet has no extra/exif to remove it, so for now catalogers have to do that first.
-- **Should living makers be in the ranking?** They have no latest year, so they count as uncertain, and one with many works tops a list that's meant for research. Leaving them out needs a way to mark a maker as alive.
-- **Is an admin trusted to be one person?** Nobody approves their own range, but an admin can invite a second account of their own, and approve it from there. The alternative is that admins can't propose.
+- **May an admin send back a later death that they proposed?** Nobody can withdraw one, but whoever may decide can send any range back, even their own. So an admin alone can put those works back in the gallery, with a reason in the history, on the years that were last approved. The alternative is that sending back takes a second person, as approving does.
 
 ## Rules that always hold
 ### Who may see and do what
@@ -46,6 +42,10 @@
 - Either end of a range may be unknown. A new maker has neither, and a living one has no latest year, so their works aren't free.
 - Years have four digits, which catches a dropped one. For someone who died before 1000, give 1000 as the latest year. The earliest year can't be in the future.
 - A proposal needs a source, and replaces any that was waiting. Sending one back needs a reason. Any cataloger may withdraw one, unless it's a later death.
+- A maker who is waiting to come off a work keeps their place among its makers. Taking off one who was only just added is a request too.
+- A request has to be opened again if its work's makers are put in another order, and a decision is also refused if one has been given another name or description. A change to the work's other details, its picture or the term doesn't stop one.
+- An admin may withdraw or send back their own request.
+- The queue has the ranges and then the requests, each with the oldest first.
 - A maker holds back a work if it isn't free, its release year is uncertain, and their latest possible death is what sets its latest year. If makers tie, it counts for each.
 - Object numbers are compared without regard to case, invisible characters, the spaces around them, how wide a gap is or how an accent was typed. If two saved works already share one in that way, an edit of either's details has to change its number.
 - The calendar counts each work under its latest release year, and the gallery calls it newly free in that year.

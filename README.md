@@ -1,11 +1,20 @@
 # When Artworks Become Free
 
-A museum's copyright calendar. Catalogers enter works and makers, and propose a range of years for each death. A rights officer approves those ranges and sets the term. Staff see each work's earliest and latest release year, what each New Year frees, and which uncertain makers hold back the most works. Visitors browse the works that are free. NOTES.md has the rules and the open questions.
+A museum's copyright calendar. Catalogers enter works and makers, and propose a range of years for each death. A rights officer approves those ranges, and any request to take a maker off a work, and sets the term. Staff see each work's earliest and latest release year, what each New Year frees, and which uncertain makers hold back the most works. Visitors browse the works that are free. NOTES.md has the rules and the open questions.
 
     stet build
     SMTP=log ADMIN_EMAIL=you@example.com ADMIN_PASSWORD=… tmp/main
 
 Open http://127.0.0.1:8080, choose "For staff", and invite a cataloger and a rights officer under People. `SMTP=log` prints their links instead of mailing them. You'll need a second account to free a work, since nobody approves their own range. Admins can demote or disable each other. With no settings, the server starts with an empty gallery and no accounts.
+
+## Limits
+- A new work's makers are taken as entered, even if it was removed and entered again, and a cataloger may rename a maker. The officer approves neither, and the history shows both.
+- "Free since" and "Newly free" allow for a waiting range. So visitors may work out its latest year, and an old work may be called newly free.
+- Pictures keep their camera data. Visitors get the file as it is, with any location in it, and the page says so where one is uploaded.
+- An admin is trusted to be one person, and not to approve their own range or request from a second account.
+- Living makers have no latest year, so they count as uncertain and may top the research ranking.
+- Anonymous and corporate works need a stand-in maker with a range, such as "Unknown Delft potter".
+- The officer's preview of a range leaves out any work that's credited to that maker just as she approves it.
 
 ## What's proved
 Each proof is about calls that don't panic, and takes Stet's store and server library on trust. Nothing about the page is proved.
@@ -22,24 +31,32 @@ Each proof is about calls that don't panic, and takes Stet's store and server li
 - The gallery shows only works that are free at the time of the request, with their saved details and a "free since" year that allows for approved and waiting ranges. It counts them all, and a visitor who turns the pages comes to each one. What a search or a filter finds, the order, and the count of new works are only tested.
 - A visitor can open a work exactly when it's free.
 - The visitors' picture route sends only the picture of the work that was asked for, only while that's free, and without the name that its file had. No other route sends them an upload. That the picture does arrive, and that a hidden one is refused like a missing one, are only tested.
-- Browsing and opening a work give the same replies and refusals whatever the hidden works, the history and the staff are. They're also the same for any waiting ranges that leave the same works free since the same years. That says nothing of timing or of how ids are made, and the visitors' other routes are only tested.
+- Browsing and opening a work give the same replies and refusals whatever the hidden works, the requests to take makers off, the history and the staff are. They're also the same for any waiting ranges that leave the same works free since the same years. That says nothing of timing or of how ids are made, and the visitors' other routes are only tested.
+
+**Who can free a work**
+- No mutation by a cataloger makes a saved work's latest release year earlier. Nor does an admin's edit of a work, proposal or withdrawal. A maker's latest year gets earlier only by an approval or a sending back.
+- In every mutation, a maker comes off a work only if someone else's request was waiting, the caller is an officer or an admin, and just the makers that it names come off.
+- Approving a request, sending it back and withdrawing it each succeed exactly when the caller has the role, and the request, the work's makers and their years are still as the page sent them, down to each revision. To be approved it has to be someone else's. Sending back and withdrawing change no work.
+- A request gets a revision that its work has never had whenever it or the work's makers change. That the page sends what she opened is only tested.
+- The release years and status that are worked out for a request, now and if it's approved, are exactly what the makers' saved ranges allow. Which requests the queue has, its count, and that it goes by this year, are only tested.
 
 **Changes**
-- Approving, sending back, withdrawing and proposing each succeed exactly when the caller has the role, the maker is still as the page sent them, down to the revision, and the request makes sense. For a decision or a withdrawal, a range has to be waiting, and to be approved it has to be someone else's. A proposal has to be in order, differ from the approved range, and not begin in the future.
+- Approving, sending back, withdrawing and proposing a range each succeed exactly when the caller has the role, the maker is still as the page sent them, down to the revision, and the call makes sense. For a decision or a withdrawal, a range has to be waiting, and to be approved it has to be someone else's. A proposal has to be in order, differ from the approved range, and not begin in the future. A waiting range that ends later than the approved one can't be withdrawn, or replaced by one that ends earlier than it does.
 - Each of those makes a new revision, and changes no other maker. An approval saves just the years that were sent. That the page sends the revision that she opened is only tested.
-- In every mutation, only a cataloger or an admin changes works or makers or proposes a range, and only an officer or an admin approves one or sets the term. Nobody approves their own.
-- Adding or editing a work saves just the details and makers that were sent, and changes no other work. Editing a maker's details leaves their approved and waiting years alone. That a valid one of these is accepted is only tested.
+- In every mutation, only a cataloger or an admin proposes a range or makes a request, or changes works or makers in any way but an approval. Only an officer or an admin approves either, or sets the term. Nobody approves their own.
+- Adding or editing a work saves just the details and makers that were sent, and changes no other work, except that an edit keeps any makers who were left out. It then needs a reason, and makes a request for just those. Other edits leave a request waiting, and removing the work ends it. That those makers keep their places is only tested. Editing a maker's details leaves their approved and waiting years alone. That a valid one of these is accepted is only tested.
 - Setting the term succeeds exactly when an officer or an admin changes the one that they saw, and saves just what they sent.
-- Every change to a work, a maker or the term adds to its history under its author's name, and no entry is ever changed. When a work is added or its makers change, the entry names the new makers and any old ones, with their death years. What other entries say is only tested.
+- Every change to a work, a request, a maker or the term adds to its history under its author's name, and no entry is ever changed. When a work is added or its makers change, the entry names the new makers and any old ones, with their death years. What other entries say is only tested.
 - No mutation gives a work a maker who doesn't exist, or removes a maker who has works. Looking a maker up by their full name always finds them, however many others match.
 
 ## What's checked or tested
-- Every save checks that a work has a maker, that a new number is its own, that a range doesn't end before it begins, and that only an admin sets another person's name. It checks the proved rules in `State.rules` again too.
-- Scenes use each screen as each kind of person, and read its figures and drawings back against a museum that was worked out by hand (src/museum.tests). They include screens that are out of date, races, lost replies, crashes and midnight on New Year's Eve.
-- src/model.tests runs generated proposals, decisions, changes of makers and changes of term. After each, it compares the works, the gallery, the calendar, the ranking, the officer's previews and the history with a plain model.
-- Every route is tried with every role, and tests cover who may join. Others compare all that a visitor is sent, with and without a hidden work, a source or a waiting range.
+- Every save checks that a work has a maker, that a request names some of its work's makers and leaves one, that a new number is its own, that a range doesn't end before it begins, and that only an admin sets another person's name. It checks the proved rules in `State.rules` again too.
+- Scenes use each screen as each kind of person, and read its figures and drawings back against a museum that was worked out by hand (src/museum.tests and src/small_museum.tests). They include screens that are out of date, races, lost replies, crashes and midnight on New Year's Eve.
+- src/model.tests runs generated proposals, requests, decisions, changes of makers and changes of term. After each, it compares the works, the gallery, the calendar, the ranking, the officer's previews and the history with a plain model.
+- Every route is tried with every role, and tests cover who may join. Others compare all that a visitor is sent, with and without a hidden work, a source, a waiting range or a request.
 - The one-line definitions in share/years.stet, such as what four digits or an exact year is, are used by both the code and the claims, and are only tested.
-- test/large_collection.py compares the built server with a plain model, on 10,000 works. Each list reads the whole catalog, which takes 15 to 40 ms at that size. It also blows up each text and list that a query takes, and sees that none then costs three times what listing every work does.
+- test/large_collection.py compares the built server with a plain model, on 10,000 works. Each list reads the whole catalog, which takes 15 to 40 ms at that size. It also blows up each text and list that a query takes, and sees that none then costs three times what listing every work does. Then it makes some 6,600 requests, whose queue has no pages and takes about a quarter of a second to fetch.
+- test/old_data.py starts the built server on data that was saved before there were requests. A release from then won't start on data in which one has been made.
 
 Run `stet prove` and `stet test --scripts`. They need Node 22.15 or later and Chromium, and the scripts need Python 3.
 
