@@ -1,14 +1,15 @@
 # Notes
 
 ## Open questions
-- **May an admin send back a later death that they proposed?** Nobody can withdraw one, but whoever may decide can send any range back, even their own. So an admin alone can put those works back in the gallery, with a reason in the history, on the years that were last approved. The alternative is that sending back takes a second person, as approving does.
+- **Should a confirmed import be refused if only its effect on the gallery has changed?** It isn't now. The preview's list of works that enter or leave, and of makers who stay, is as of the preview. So if a colleague gives Anna another work meanwhile, the file's later death hides that one too. The alternative lets more of colleagues' work stop an import.
+- **May a row leave Maker empty?** It may now, since an empty cell says nothing, so `H-1,New title,` only retitles a work. A new work still needs a maker in one of its rows, and so does a row that describes a maker or gives years or a source. The alternative is that every row names one.
 
 ## Rules that always hold
 ### Who may see and do what
 - A **visitor** has no account, and sees only the works that are free, with their pictures, their makers and those makers' approved years. Visitors never see other works, sources, history or colleagues.
 - All that visitors learn of a waiting range is what its latest year does: it may hide a work, or put its "free since" year later.
 - A **reader** is a colleague who sees the whole catalog and changes nothing.
-- Only a **cataloger** enters works and makers, proposes or withdraws a range of death years, and makes or withdraws a request to take makers off a work.
+- Only a **cataloger** enters or imports works and makers, previews an import, proposes or withdraws a range of death years, and makes or withdraws a request to take makers off a work.
 - Only a **rights officer** approves a range or a request, sends one back, or sets the term.
 - An **admin** may do both of those jobs, and alone invites people and gives them roles. Nobody joins uninvited.
 
@@ -36,6 +37,11 @@
 - Every change to a work, a maker or the term is in the history, under the name of whoever made it. The history is never rewritten.
 - When a work is added or its makers change, its entry names them, as they were and as they are, each with the death years that counted then.
 
+### Importing
+- Choosing a file saves nothing. An import saves exactly the changes that its preview showed, or nothing, and any error blocks all of it.
+- Importing the same file again straight away changes nothing, not even the history.
+- An import never approves a range, takes a maker off a work, or makes a saved work's latest release year earlier. Its ranges are the importer's proposals, and every rule above holds for it.
+
 ## Other rules that a user would notice
 - The term is 70 years until an officer sets another, from 1 to 200.
 - The New Year begins at midnight in the Netherlands.
@@ -45,7 +51,7 @@
 - A maker who is waiting to come off a work keeps their place among its makers. Taking off one who was only just added is a request too.
 - A request has to be opened again if its work's makers are put in another order, and a decision is also refused if one has been given another name or description. A change to the work's other details, its picture or the term doesn't stop one.
 - An admin may withdraw or send back their own request.
-- The queue has the ranges and then the requests, each with the oldest first.
+- The queue has the ranges and then the requests, each in pages of 50, with the oldest first.
 - A maker holds back a work if it isn't free, its release year is uncertain, and their latest possible death is what sets its latest year. If makers tie, it counts for each.
 - Object numbers are compared without regard to case, invisible characters, the spaces around them, how wide a gap is or how an accent was typed. If two saved works already share one in that way, an edit of either's details has to change its number.
 - The calendar counts each work under its latest release year, and the gallery calls it newly free in that year.
@@ -56,3 +62,20 @@
 - When a cataloger types a maker's name, the form offers everyone who has just that name, and then up to 20 others whose name or description matches.
 - What's entered in a work's form stays on that device, for that account, until it's saved or canceled. A dialog with a form ignores a click beside it, and Escape cancels it.
 - A search reads only its first 200 bytes.
+
+### An import's file
+- It's UTF-8 CSV, with or without a byte-order mark, separated by commas or semicolons. It has up to 5,000,000 bytes, and 20,000 rows besides the header and blank ones.
+- The header has Number, Title and Maker, and may have Kind, Date, Description, Maker description, Earliest death, Latest death and Source, each once, in any order and case. The preview names the other columns, which are ignored.
+- Cells are trimmed, and one with nothing visible in it is empty. A row with nothing in the columns that are read is skipped, but counts in the row numbers, as in a spreadsheet. A row may stop short, but a filled cell past the header's end is an error.
+- A row is one maker of one work. Rows that share a number are one work, with its makers in row order, each once.
+- An empty cell says nothing, except that one death year alone leaves the other end unknown. Rows have to agree, letter for letter, on a work's details, and on both ends of a maker's years. A disagreement is the later row's error.
+- The first source that's given for a maker counts, even in a row with no years. Only years that become a proposal need one.
+- The forms' limits apply. Kinds go by their names on screen, in any case. A new work needs a title, and is of the kind Other unless a row says.
+
+### How an import meets the catalog
+- Numbers, makers' names and makers' descriptions are all compared as object numbers are. One that fits several is an error.
+- A row with a maker description means the maker with that name and description. A row without means the only maker of that name, counting those that the file adds. If nobody fits, the maker is new. New works and makers are spelled as the file first has them.
+- A saved work takes the filled cells, but keeps its number as spelled. Makers that it lacks go after its own, and those that the file omits stay, with no request. A waiting request still waits. Saved makers keep their names and descriptions.
+- Years that equal the maker's approved or waiting range change nothing. Others become a proposal, and one that the usual rules refuse is an error.
+- The preview shows how many errors there are, and the first 100 by row.
+- Confirming is refused if the file would now make different changes, or replace different values. For a range, those are the approved and the waiting years. Adding a maker to a work replaces nothing, so a change to its other makers doesn't stop that.

@@ -12,6 +12,7 @@ Open http://127.0.0.1:8080, choose "For staff", and invite a cataloger and a rig
 - "Free since" and "Newly free" allow for a waiting range. So visitors may work out its latest year, and an old work may be called newly free.
 - Pictures keep their camera data. Visitors get the file as it is, with any location in it, and the page says so where one is uploaded.
 - An admin is trusted to be one person, and not to approve their own range or request from a second account.
+- An admin may send back a later death that they proposed. So one person can put those works back in the gallery, on the years that were last approved, with a reason in the history.
 - Living makers have no latest year, so they count as uncertain and may top the research ranking.
 - Anonymous and corporate works need a stand-in maker with a range, such as "Unknown Delft potter".
 - The officer's preview of a range leaves out any work that's credited to that maker just as she approves it.
