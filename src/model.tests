@@ -289,7 +289,7 @@ fn compare_previews(reader: TestClient, model: Model) {
 }
 
 fn compare_requests(reader: TestClient, model: Model) {
-  queue = reader.send(Server.review.request_queue())
+  queue = reader.send(Server.review.request_queue(1)).rows
   expect queue.size == model.works.count(work => work.leaving is not none)
   expect reader.send(Server.review.count())
     == queue.size + model.makers.count(it => it.waiting is not none)

@@ -33,7 +33,7 @@ test "staff see that a request waits, and any cataloger may withdraw it" with te
     expect tab.texts(css(".history p"))[0]
       == "dirk withdrew the request to take Ben († 1990) off Dunes"
     expect museum.release(museum.dunes) == span(2061, 2061)
-    expect museum.olga.send(Server.review.request_queue()).is_empty()
+    expect museum.olga.send(Server.review.request_queue(1)).rows.is_empty()
   })
 }
 

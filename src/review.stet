@@ -1,5 +1,6 @@
 // The rights officer approves a proposed range or a request to take makers off, or sends it back.
 import calls { Seen }
+import extra/data_table { Query, ServerPage }
 import server/backend { Now, Tx, User }
 import ../share/years { dutch_year }
 import ./access
@@ -17,8 +18,10 @@ pub type Reason = state.Reason
 
 pub data Waiting { maker: Profile, proposal: Change }
 
-// The ranges that are waiting, with the one that has waited longest first.
-export query queue(user: User, db: State) -> List<Waiting> {
+const page_size = 50
+
+// One page of the ranges that are waiting, with the one that has waited longest first.
+export query queue(user: User, db: State, page: Int) -> ServerPage<Waiting> {
   var waiting = List<Waiting>()
   for id, maker in access.makers(db, user) {
     if maker.dating.proposal is none { continue }
@@ -27,18 +30,18 @@ export query queue(user: User, db: State) -> List<Waiting> {
     waiting.push(Waiting { maker: profile(id, maker), proposal })
   }
 
-  waiting.sorted_by(it => it.proposal.id[..])
+  Query { page, page_size }.page_of(waiting.sorted_by(it => it.proposal.id[..]))
 }
 
 // The same for the requests to take makers off.
-export query request_queue(user: User, db: State, now: Now) -> List<Pending> {
+export query request_queue(user: User, db: State, now: Now, page: Int) -> ServerPage<Pending> {
   var waiting = List<Pending>()
   for id in access.works_with_requests(db, user) {
     request = requests.pending(db, user, id, access.work(db, user, id, :read), dutch_year(now))
     waiting.push(request else panic("it has a request"))
   }
 
-  waiting.sorted_by(it => it.asked.id[..])
+  Query { page, page_size }.page_of(waiting.sorted_by(it => it.asked.id[..]))
 }
 
 export query count(user: User, db: State) -> Int {

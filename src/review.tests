@@ -11,7 +11,7 @@ import ./pictures { add_picture }
 import ./ranges { propose_range }
 import ./requests { seen_request }
 import ./small_museum { open_small_museum }
-import ./works { WorkDetails, choose_makers, edit_of, poster }
+import ./works { WorkDetails, add_work, choose_makers, edit_of, poster }
 
 with scenarios
 
@@ -37,6 +37,36 @@ test "the officer works through the queue, oldest proposal first" with test_tabs
     tab.click("Approve")
     expect tab.texts(css(".queue strong")) == ["Wim Brands"]
     expect seen_maker(olga, id).value.approved == span(1941, 1955)
+  })
+}
+
+test "each queue is in pages of 50, with the oldest first" with test_tabs {
+  set_time_limit(2m)
+  play(() => {
+    (cas, olga) = (invited("cas", :cataloger), invited("olga", :officer))
+    framer = add_maker(cas, "Framer")
+    var ids = List<Text>()
+    for number in 1..=51 { ids.push(add_maker(cas, "Maker {number}")) }
+    for i, id in reverse ids {
+      propose_range(cas, id, 1940, 1950)
+      choose_makers(cas, add_work(cas, "Work {i + 1}", [id, framer]), [id])
+    }
+
+    ranges = List.filled_by(51, i => "Maker {51 - i}")
+    requests = List.filled_by(51, i => "Take Framer off Work {51 - i}")
+    tab = olga.open_tab("/review")
+    expect tab.texts(css("nav .badge")) == ["102"]
+    expect tab.texts(css(".queue strong")) == ranges[..50] + requests[..50]
+    tab.click(css("[aria-label='Pages of ranges'] button", text: "2"))
+    expect tab.texts(css(".queue strong")) == ranges[50..] + requests[..50]
+    tab.click(css("[aria-label='Pages of requests'] button", text: "2"))
+    expect tab.texts(css(".queue strong")) == ranges[50..] + requests[50..]
+
+    // The second page of ranges goes, and the first takes its place.
+    olga.send(Server.review.approve(seen_maker(olga, ids[50])))
+    tab.reload()
+    expect tab.texts(css(".queue strong")) == ranges[1..] + requests[50..]
+    expect tab.count(css("[aria-label='Pages of ranges']")) == 0
   })
 }
 

@@ -169,7 +169,8 @@ def check_requests(admin, officer):
     with concurrent.futures.ThreadPoolExecutor(8) as pool:
         list(pool.map(keep_first_maker, shared))
     assert timed(officer, "review/count") == len(shared) > WORKS / 2
-    assert len(timed(officer, "review/request_queue")) == len(shared)
+    last = timed(officer, "review/request_queue", page=len(shared))
+    assert last["total"] == len(shared) and len(last["rows"]) == (len(shared) - 1) % 50 + 1
     assert officer("gallery/browse", wanted={})["free"] == free
 
     everyone = [row["id"] for row in all_rows("roster/list", MAKERS)]

@@ -24,9 +24,9 @@ def check():
         ("Harbor", "Anna, Ben", {"earliest": 2061, "latest": 2061}),
         ("Meadow", "Anna", {"earliest": 1971, "latest": 2036}),
     ]
-    assert officer("review/request_queue") == [] and officer("review/count") == 1
+    assert officer("review/request_queue", page=1)["rows"] == [] and officer("review/count") == 1
 
-    anna = officer("review/queue")[0]["maker"]
+    anna = officer("review/queue", page=1)["rows"][0]["maker"]
     try:
         admin("ranges/withdraw", seen=anna)
     except urllib.error.HTTPError as refusal:

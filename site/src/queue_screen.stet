@@ -1,4 +1,6 @@
 // The ranges and requests that are waiting for the rights officer.
+import extra/data_table { Query }
+import extra/data_table/pagination { Pagination }
 import widgets/relative_time
 import ../../src/history { Change }
 import ../../src/requests { Outlook, Pending }
@@ -7,9 +9,9 @@ import ./layout { Office }
 import ./request_panel { leaving_names }
 import ./timeline { StatusLabel }
 
-view QueueScreen() at "/review" in Office {
-  live ranges = await Server.review.queue()
-  live requests = await Server.review.request_queue()
+view QueueScreen(edit ranges_page: Int = 1, edit requests_page: Int = 1) at "/review" in Office {
+  live ranges = await Server.review.queue(@ranges_page)
+  live requests = await Server.review.request_queue(@requests_page)
 
   <title>"Review"</title>
   <header>
@@ -20,18 +22,29 @@ view QueueScreen() at "/review" in Office {
   </header>
   <section>
     <h2>"Ranges of death years"</h2>
-    if @ranges.is_empty() { <p class="empty">"No ranges are waiting."</p> }
+    if @ranges.total == 0 { <p class="empty">"No ranges are waiting."</p> }
     <ul class="list queue">
-      for waiting in @ranges key waiting.maker.id { <RangeRow waiting={waiting}/> }
+      for waiting in @ranges.rows key waiting.maker.id { <RangeRow waiting={waiting}/> }
     </ul>
+    <Pages label="Pages of ranges" query={@ranges.query} total={@ranges.total} on.change={@ranges_page = value}/>
   </section>
   <section>
     <h2>"Requests to take makers off"</h2>
-    if @requests.is_empty() { <p class="empty">"No requests are waiting."</p> }
+    if @requests.total == 0 { <p class="empty">"No requests are waiting."</p> }
     <ul class="list queue">
-      for request in @requests key request.opened.work_id { <RequestRow request={request}/> }
+      for request in @requests.rows key request.opened.work_id { <RequestRow request={request}/> }
     </ul>
+    <Pages label="Pages of requests" query={@requests.query} total={@requests.total} on.change={@requests_page = value}/>
   </section>
+}
+
+// Decisions shorten a queue, and the server then sends its last page for one that has gone.
+view Pages(label: Str, query: Query, total: Int, on.change: Int) {
+  live page_count = total.ceil_div(query.page_size)
+
+  if @page_count > 1 {
+    <Pagination label={label} page={query.page.clamp(1, @page_count)} page_count={@page_count} on.change={on.change(value)}/>
+  }
 }
 
 view RangeRow(waiting: Waiting) {
