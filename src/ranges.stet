@@ -59,7 +59,7 @@ export mutation propose(
   history.record(edit db, edit tx, id, maker.details.name, :proposed(death), source)
 }
 
-fn checked_range(earliest: Year?, latest: Year?, this_year: Int) -> Death {
+pub fn checked_range(earliest: Year?, latest: Year?, this_year: Int) -> Death {
   if not are_in_order(earliest, latest) {
     fail calls.invalid("The latest year can't be before the earliest.", field: "latest")
   }
@@ -94,7 +94,7 @@ export mutation withdraw(user: User, edit db: State, edit tx: Tx, seen: Seen<Pro
 }
 
 // A later death may be all that keeps a work out of the gallery, so only the officer can undo it.
-fn check_later_death_stays(dating: Dating, replacement: Span) {
+pub fn check_later_death_stays(dating: Dating, replacement: Span) {
   waiting = dating.proposal?.death else return
   if waiting.ends_after(dating.approved) and waiting.ends_after(replacement) {
     fail calls.invalid(
