@@ -16,7 +16,7 @@ pub fn problem(row: Int, column: Column, reason: Str) -> Problem {
 
 // What a row says. A cell that's empty or wrong is none.
 pub data Statement {
-  row: Row,
+  written: Row,
   number: ObjectNumber?,
   title: Title?,
   kind: Kind?,
@@ -28,15 +28,12 @@ pub data Statement {
   source: Reason?,
 }
 
-pub fn Statement.fills(self, column: Column) -> Bool { not @row.cell(column).is_empty() }
-
 pub fn read_cells(row: Row, this_year: Int, edit problems: List<Problem>) -> Statement {
-  if row.cell(:number).is_empty() {
+  if not row.fills(:number) {
     problems.push(problem(row.number, :number, "Every row needs an object number."))
   }
 
-  of_maker: [Column] = [:about, :earliest, :latest, :source]
-  if row.cell(:maker).is_empty() and of_maker.any(column => not row.cell(column).is_empty()) {
+  if row.is_about_maker() and not row.fills(:maker) {
     problems.push(problem(row.number, :maker, "Name the maker whom this row is about."))
   }
 
@@ -47,7 +44,7 @@ pub fn read_cells(row: Row, this_year: Int, edit problems: List<Problem>) -> Sta
   }
 
   Statement {
-    row,
+    written: row,
     number: read_cell(row, :number, edit problems, cell => ObjectNumber.of(cell)),
     title: read_cell(row, :title, edit problems, cell => Title.of(cell)),
     kind: read_cell(row, :kind, edit problems, kind_named),

@@ -11,6 +11,12 @@ pub data Row { number: Int, cells: List<Text>, stray_at: Int? = none }
 
 pub fn Row.cell(self, column: Column) -> Str { @cells[Int(column)] }
 
+pub fn Row.fills(self, column: Column) -> Bool { not @cell(column).is_empty() }
+
+pub fn Row.is_about_maker(self) -> Bool {
+  [Column.maker, :about, :earliest, :latest, :source].any(column => @fills(column))
+}
+
 // `ignored` has the headings of the columns that weren't read.
 pub data Sheet { rows: List<Row>, ignored: List<Text> }
 

@@ -1,0 +1,33 @@
+// What an import changes in the catalog.
+import ../share/years { Death, Span }
+import ./state { Description, Kind, Line, MakerDetails, Reason, Title, WorkDetails }
+
+// A maker has no id until they're saved, so a new one goes by their place in `new_makers`.
+pub type Who = saved(id: Text) | added(place: Size)
+
+// A range to propose, with the approved and the waiting years that the maker has now.
+pub data NewRange { death: Death, source: Reason, approved: Span, waiting: Span? }
+
+pub data NewMaker { details: MakerDetails, range: NewRange? = none }
+
+// `details` has no makers yet.
+pub data NewWork { details: WorkDetails, makers: List<Who> }
+
+pub data Swap<T> { was: T, now: T }
+
+// This has only what changes, so that a colleague's edit of anything else makes no difference to
+// it. `joining` has the makers who go after the work's own.
+pub data Amendment {
+  title: Swap<Title>? = none,
+  kind: Swap<Kind>? = none,
+  dated: Swap<Line>? = none,
+  description: Swap<Description>? = none,
+  joining: List<Who> = [],
+}
+
+pub data Changes {
+  new_makers: List<NewMaker> = [],
+  ranges: Map<Text, NewRange> = Map(),  // by the saved maker's id
+  new_works: List<NewWork> = [],
+  amendments: Map<Text, Amendment> = Map(),  // by the saved work's id
+}
