@@ -37,6 +37,7 @@ const for_readers = """
 
 const for_catalogers = """
   /_calls/makers/* /_calls/ranges/* /_calls/requests/withdraw /_calls/works/* /_calls/pictures/*
+  /_calls/imports/*
   """
 
 const for_officers = "/_calls/review/* /_calls/term/set"

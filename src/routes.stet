@@ -9,6 +9,7 @@ import ./collection
 import ./effects
 import ./gallery
 import ./history
+import ./imports
 import ./makers
 import ./people
 import ./pictures
@@ -30,6 +31,9 @@ pub fn config() -> http.Config {
   }
 }
 
+// A file of 5 MB is a third larger in JSON, and one that's a little too large is told why.
+const for_imports = http.Options { max_body: 8_000_000 }
+
 // A file's add_routes serves its queries and mutations.
 pub fn add(edit router: backend.Router) {
   account.add_routes(edit router)
@@ -38,6 +42,7 @@ pub fn add(edit router: backend.Router) {
   effects.add_routes(edit router)
   gallery.add_routes(edit router)
   history.add_routes(edit router)
+  router.with(for_imports, group => imports.add_routes(edit group))
   makers.add_routes(edit router)
   people.add_routes(edit router)
   pictures.add_routes(edit router)

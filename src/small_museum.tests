@@ -47,7 +47,7 @@ pub fn open_small_museum() -> SmallMuseum {
   }
 }
 
-fn add_approved(
+pub fn add_approved(
   cas: TestClient,
   olga: TestClient,
   name: Str,
