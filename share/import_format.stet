@@ -4,6 +4,9 @@ pub const max_bytes = 5_000_000
 pub const max_rows = 20_000
 pub const too_large = "That file is larger than 5 MB. Split it, and import each part."
 
+// The code of a refusal that calls for another preview.
+pub const out_of_date = "preview_out_of_date"
+
 pub table Column | heading: Str {
   number         | "Number"
   title          | "Title"

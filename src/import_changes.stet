@@ -1,4 +1,7 @@
 // What an import changes in the catalog.
+import codec
+import json { Json }
+import sha256
 import ../share/years { Death, Span }
 import ./state { Description, Kind, Line, MakerDetails, Reason, Title, WorkDetails }
 
@@ -31,3 +34,14 @@ pub data Changes {
   new_works: List<NewWork> = [],
   amendments: Map<Text, Amendment> = Map(),  // by the saved work's id
 }
+
+Who is Json
+NewRange is Json
+NewMaker is Json
+NewWork is Json
+Swap<T: Json> is Json
+Amendment is Json
+Changes is Json
+
+// The page sends this back, in place of megabytes of changes, to say which ones it showed.
+pub fn Changes.fingerprint(self) -> Text { codec.hex(sha256.sha256(json.encode(self))) }

@@ -1,15 +1,23 @@
 // The cases of the ticket that asked for imports, and others like them.
-import server/scenarios { TestClient, anonymous }
+import tasks
+import extra/data_table { Query }
+import server/scenarios { TestClient, anonymous, kill, start }
 import ../share/import_format { sample }
+import ../share/years { span }
 import ./account { signed_in }
 import ./main { play }
-import ./makers { MakerDetails, seen_maker }
+import ./makers { MakerDetails, add_maker, seen_maker }
 import ./people { invited }
 import ./ranges { propose_range }
+import ./collection
+import ./gallery { free_titles }
+import ./requests { seen_request }
+import ./review
+import ./roster
 import ./history { Change }
 import ./import_preview { WorkNote }
 import ./small_museum { add_approved }
-import ./works { WorkDetails }
+import ./works { WorkDetails, add_work, choose_makers, edit_of }
 
 with scenarios
 
@@ -66,7 +74,7 @@ pub const four_errors = """
   """
 
 pub fn previewed(cataloger: TestClient, file: Str) -> Summary {
-  :ready(summary) =
+  :ready(summary, _) =
     cataloger.send(Server.imports.preview(file.bytes)).verdict else panic("it has errors")
   summary
 }
@@ -74,6 +82,16 @@ pub fn previewed(cataloger: TestClient, file: Str) -> Summary {
 pub fn errors_in(cataloger: TestClient, file: Str) -> List<Problem> {
   :blocked(_, first) = cataloger.send(Server.imports.preview(file.bytes)).verdict else return []
   first
+}
+
+pub fn fingerprint_of(cataloger: TestClient, file: Str) -> Text {
+  :ready(_, fingerprint) =
+    cataloger.send(Server.imports.preview(file.bytes)).verdict else panic("it has errors")
+  fingerprint
+}
+
+pub fn import_all(cataloger: TestClient, file: Str) {
+  cataloger.send(Server.imports.confirm(file.bytes, fingerprint_of(cataloger, file)))
 }
 
 // New, changed and unchanged works, new makers and proposals.
@@ -88,6 +106,16 @@ fn listed(summary: Summary) -> List<Text> {
 fn noted(notes: [WorkNote]) -> List<Text> { notes.map(it => "{it.number} {it.title}: {it.note}") }
 
 fn Catalog.history(self) -> List<Change> { @olga.send(Server.history.recent(none)).changes }
+
+fn Catalog.works(self) -> List<Text> {
+  @olga.send(Server.collection.list(Query {})).rows
+    .map(it => "{it.number} {it.title}, {it.kind.title}, by {it.makers}: {it.release.label()}")
+}
+
+fn Catalog.edit_harbor(self, change: fn(WorkDetails) -> WorkDetails) {
+  was = @dirk.send(Server.works.page(@harbor)).work.details
+  _ = @dirk.send(Server.works.update(@harbor, edit_of(was, change(was))))
+}
 
 // ## The preview
 
@@ -160,14 +188,231 @@ test "each error has its row and column, and the first 100 are given" {
   })
 }
 
-test "only a cataloger or an admin may preview" {
+test "only a cataloger or an admin may preview or confirm" {
   play(() => {
-    call = Server.imports.preview(sample.bytes)
+    admin = signed_in("admin")
+    preview = Server.imports.preview(sample.bytes)
+    confirm = Server.imports.confirm(sample.bytes, fingerprint_of(admin, sample))
     for other in [invited("olga", :officer), invited("rita", :reader)] {
-      expect other.send(call) fails e and e.kind is :forbidden
+      expect other.send(preview) fails e and e.kind is :forbidden
+      expect other.send(confirm) fails e and e.kind is :forbidden
     }
 
-    expect anonymous().send(call) fails e and e.kind is :signed_out
-    expect counts(previewed(signed_in("admin"), sample)) == [2, 0, 0, 2, 2]
+    expect anonymous().send(preview) fails e and e.kind is :signed_out
+    expect anonymous().send(confirm) fails e and e.kind is :signed_out
+    expect counts(previewed(admin, sample)) == [2, 0, 0, 2, 2]
+    admin.send(confirm)
+    waiting = admin.send(Server.review.queue(1)).rows
+    expect waiting.map(it => it.maker.details.name) == ["Daniël Vos", "Els Bakker"]
+    expect admin.send(Server.review.approve(calls.Seen.of(waiting[0].maker))) fails e
+      and e.kind is :forbidden
+  })
+}
+
+// ## Confirming
+
+fn Catalog.import_again(self) {
+  (summary, history) = (previewed(@cas, three_works), @history())
+  expect counts(summary) == [0, 0, 3, 0, 0] and summary.changes.is_empty()
+  import_all(@cas, three_works)
+  expect @history() == history
+}
+
+test "an import is saved as if by hand, and the same file then changes nothing" {
+  play(() => {
+    catalog = open_catalog()
+    (cas, olga) = (catalog.cas, catalog.olga)
+    import_all(cas, three_works)
+    expect catalog.works() == [
+      "H-1 Harbor, Print, by Anna, Ben: 2061",
+      "N-2 Ice; skaters, Other, by Daniël Vos, Cor: 2021 or later",
+      "M-1 Meadow, Painting, by Anna: 1971–1981",
+      "N-1 Mill, Other, by Anna: 1971–1981",
+      "N-3 Tulips, Other, by Cor: 2021",
+    ]
+    expect free_titles() == "Tulips, Meadow, Mill"
+    expect catalog.history()[..5].map(it => (it.author, it.event, "{it.subject}: {it.note}")) == [
+      ("cas", :added, "Tulips: By Cor († 1950)."),
+      ("cas", :added, "Ice; skaters: By Daniël Vos († Unknown), Cor († 1950)."),
+      ("cas", :added, "Mill: By Anna († 1900–1910)."),
+      ("cas", :proposed(span(1940, 1950)), "Daniël Vos: RKD"),
+      ("cas", :added, "Daniël Vos: "),
+    ]
+
+    opened = calls.Seen.of(olga.send(Server.review.queue(1)).rows[0].maker)
+    catalog.import_again()
+    olga.send(Server.review.approve(opened))
+    expect catalog.works()[1] == "N-2 Ice; skaters, Other, by Daniël Vos, Cor: 2021"
+    expect free_titles().contains("Ice; skaters")
+    catalog.import_again()
+  })
+}
+
+test "a saved work keeps its makers and its request, which has to be opened again" {
+  play(() => {
+    catalog = open_catalog()
+    (olga, harbor) = (catalog.olga, catalog.harbor)
+    choose_makers(catalog.dirk, harbor, [catalog.anna])
+    opened = seen_request(olga, harbor)
+    import_all(catalog.cas, harbor_at_dusk)
+    expect catalog.works()[0] == "H-1 Harbor at dusk, Print, by Anna, Ben, Cor: 2061"
+
+    page = olga.send(Server.works.page(harbor))
+    expect page.work.details.description == "Boats"
+    expect page.request?.opened.leaving == [catalog.ben] and page.request?.asked.author == "dirk"
+    expect (page.history[0].author, page.history[0].event) == ("cas", :edited)
+    expect page.history[0].note
+      == "It was by Anna († 1900–1910), Ben († 1990), and is now by Anna († 1900–1910), Ben († 1990), Cor († 1950)."
+    expect olga.send(Server.review.approve_request(opened)) fails e
+      and e.code == "changed_elsewhere"
+
+    // As with the form, a new title alone doesn't stop a decision.
+    reopened = seen_request(olga, harbor)
+    import_all(catalog.cas, "Number,Title,Maker\nH-1,Harbor at dawn,Ben")
+    olga.send(Server.review.approve_request(reopened))
+    expect catalog.works()[0] == "H-1 Harbor at dawn, Print, by Anna, Cor: 2021"
+  })
+}
+
+test "an imported later death hides works at once, and no import undoes it" {
+  play(() => {
+    catalog = open_catalog()
+    cas = catalog.cas
+    import_all(cas, barn(1960, 1965))
+    expect catalog.works()[0] == "N-4 Barn, Other, by Anna: 1971–2036"
+    expect catalog.works()[2] == "M-1 Meadow, Painting, by Anna: 1971–2036" and free_titles() == ""
+    expect errors_in(cas, barn(1905, 1905)) is [only]
+      and only.reason.contains("has to send it back first")
+
+    history = catalog.history()
+    import_all(cas, barn(1900, 1910))
+    expect catalog.history() == history
+    expect seen_maker(cas, catalog.anna).value.proposed == span(1960, 1965)
+  })
+}
+
+test "a description chooses among namesakes, or makes a new one" {
+  play(() => {
+    catalog = open_catalog()
+    cas = catalog.cas
+    for about in ["painter", "printer"] {
+      _ = cas.send(Server.makers.add(MakerDetails { name: "Jan Smit", about }))
+    }
+
+    header = "Number,Title,Maker,Maker description\n"
+    expect errors_in(cas, header + "N-1,Mill,Jan Smit,").map(it => it.column) == ["Maker"]
+    import_all(
+      cas,
+      header
+        + "N-1,Mill,Jan Smit,Printer\nN-2,Pot,Jan Smit,potter\nN-3,Rug,Els Bakker,\nN-4,Mat,Els Bakker,weaver",
+    )
+    expect cas.send(Server.roster.list(Query {})).rows[3..]
+        .map(it => "{it.name}, {it.about}: {it.works}")
+      == [
+        "Els Bakker, weaver: 2",
+        "Jan Smit, painter: 0",
+        "Jan Smit, printer: 1",
+        "Jan Smit, potter: 1",
+      ]
+  })
+}
+
+test "a file with an error can't be confirmed, even with the fingerprint of the rest of it" {
+  play(() => {
+    catalog = open_catalog()
+    (cas, history, good) = (catalog.cas, catalog.history(), "Number,Title,Maker\nN-1,Mill,Cor")
+    file = each(four_errors, good + "\nN-1,Windmill,Cor")
+    expect cas.send(Server.imports.confirm(file.bytes, fingerprint_of(cas, good))) fails e
+      and e.kind is :invalid
+    expect catalog.history() == history
+  })
+}
+
+// ## Colleagues
+
+test "a colleague's other work doesn't stop an import, and isn't undone by it" {
+  play(() => {
+    catalog = open_catalog()
+    (cas, dirk) = (catalog.cas, catalog.dirk)
+    (first, second) = (fingerprint_of(cas, three_works), fingerprint_of(cas, harbor_at_dusk))
+    wim = add_maker(dirk, "Wim")
+    _ = add_work(dirk, "Quay", [catalog.cor])
+    catalog.edit_harbor(was => WorkDetails { ..was, kind: :book, maker_ids: was.maker_ids + [wim] })
+    cas.send(Server.imports.confirm(three_works.bytes, first))
+    cas.send(Server.imports.confirm(harbor_at_dusk.bytes, second))
+    expect catalog.works().size == 6
+    expect catalog.works()[0] == "H-1 Harbor at dusk, Book, by Anna, Ben, Wim, Cor: 2061 or later"
+  })
+}
+
+type Meanwhile =
+  | same_number
+  | same_maker
+  | namesake
+  | third_title
+  | same_credit
+  | other_range
+  | approval
+
+test "confirming is refused if the file would now change or replace something else" {
+  play(() => {
+    catalog = open_catalog()
+    (dirk, anna, meanwhile) = (catalog.dirk, catalog.anna, each(Meanwhile.all))
+    file: Text = match meanwhile {
+      :same_number | :same_maker | :namesake => three_works
+      :third_title | :same_credit => harbor_at_dusk
+      :other_range | :approval => barn(1960, 1965)
+    }
+
+    propose_range(dirk, anna, 1905, 1905)
+    confirm = Server.imports.confirm(file.bytes, fingerprint_of(catalog.cas, file))
+    match meanwhile {
+      :same_number => _ = dirk.send(Server.works.add(WorkDetails {
+        number: "N-3",
+        title: "Tulips",
+        maker_ids: [catalog.cor],
+      }))
+      :same_maker => _ = add_maker(dirk, "Daniël Vos")
+      :namesake => _ = add_maker(dirk, "Cor")
+      :third_title => catalog.edit_harbor(was => WorkDetails { ..was, title: "The port" })
+      :same_credit => choose_makers(dirk, catalog.harbor, [anna, catalog.ben, catalog.cor])
+      :other_range => propose_range(dirk, anna, 1906, 1906)
+      :approval => catalog.olga.send(Server.review.approve(seen_maker(dirk, anna)))
+    }
+
+    (works, history) = (catalog.works(), catalog.history())
+    expect catalog.cas.send(confirm) fails e and e.code == out_of_date
+    expect (catalog.works(), catalog.history()) == (works, history)
+  })
+}
+
+test "when two imports and a new work race, just one is saved" {
+  play(() => {
+    catalog = open_catalog()
+    confirm = Server.imports.confirm(three_works.bytes, fingerprint_of(catalog.cas, three_works))
+    tulips = WorkDetails { number: "N-3", title: "Roses", maker_ids: [catalog.ben] }
+    racers = [
+      catalog.cas.new_call(confirm),
+      catalog.dirk.new_call(confirm),
+      catalog.dirk.new_call(Server.works.add(tulips)),
+    ]
+    replies = simulate(only: [], () => tasks.map_index(3, i => racers[i].send()))
+    expect replies.map(reply => reply.status()).sorted() == [200, 400, 400]
+    expect catalog.works().size == if replies[2].status() == 200 { 3 } else { 5 }
+  })
+}
+
+test "a crash leaves all of an import or none, and a repeat saves it once" {
+  play(() => {
+    catalog = open_catalog()
+    (same_call, entries) =
+      (catalog.cas.with_header("idempotency-key", "k1"), catalog.history().size)
+    confirm = Server.imports.confirm(three_works.bytes, fingerprint_of(catalog.cas, three_works))
+    _ = simulate(() => same_call.post_call(confirm))
+    kill()
+    start([])
+    expect (catalog.works().size, catalog.history().size - entries) is (2, 0) | (5, 5)
+    same_call.send(confirm)
+    expect (catalog.works().size, catalog.history().size - entries) == (5, 5)
   })
 }

@@ -99,6 +99,10 @@ export query page(user: User, db: State, id: Text) -> MakerPage {
 
 export mutation add(user: User, edit db: State, edit tx: Tx, details: MakerDetails) -> Text {
   access.permit(user, :catalog)
+  create(edit db, edit tx, details)
+}
+
+pub fn create(edit db: State, edit tx: Tx, details: MakerDetails) -> Text {
   id = tx.new_id()
   db.makers.insert(id, Maker { details })
   history.record(edit db, edit tx, id, details.name, :added)

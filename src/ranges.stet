@@ -49,12 +49,17 @@ export mutation propose(
   maker = access.maker(db, user, id, :catalog)
   seen.check_unchanged(profile(id, maker), changed_meanwhile)
   death = checked_range(earliest, latest, dutch_year(tx.now))
+  submit(edit db, edit tx, id, maker, death, source)
+}
+
+// Makes these years the caller's proposal, in place of any that's waiting.
+pub fn submit(edit db: State, edit tx: Tx, id: Str, maker: Maker, death: Death, source: Reason) {
   check_later_death_stays(maker.dating, death)
   if death == maker.dating.approved {
     fail calls.invalid("Those are the years that the catalog already has.")
   }
 
-  dating = maker.dating.with_proposal(Proposal(death, user.id))
+  dating = maker.dating.with_proposal(Proposal(death, tx.user_id))
   db.makers.put(id, Maker { ..maker, dating })
   history.record(edit db, edit tx, id, maker.details.name, :proposed(death), source)
 }

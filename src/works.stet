@@ -70,6 +70,10 @@ export mutation add(user: User, edit db: State, edit tx: Tx, details: WorkDetail
   claim if succeeds { is_saved(old db, db, result, details) }
 
   access.permit(user, :catalog)
+  create(edit db, edit tx, details)
+}
+
+pub fn create(edit db: State, edit tx: Tx, details: WorkDetails) -> Text {
   id = tx.new_id()
   check_details(db, id, details)
   note: Text = "By {dated_names(db, details.maker_ids)}."
@@ -190,7 +194,7 @@ export mutation remove(user: User, edit db: State, edit tx: Tx, seen: Seen<Listi
   history.record(edit db, edit tx, id, saved.details.title, :removed, note)
 }
 
-fn check_details(db: State, id: Str, details: WorkDetails) {
+pub fn check_details(db: State, id: Str, details: WorkDetails) {
   same_number = db.works.all_with_key(it => it.number, number_key(details.number)).to_list()
   if same_number.first_where(((other_id, _)) => other_id != id) is some((_, other)) {
     fail calls.invalid("“{other.details.title}” already has that number.", field: "number")
