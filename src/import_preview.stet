@@ -43,8 +43,14 @@ pub fn summarize(db: State, plan: Plan, this_year: Int) -> Summary {
   }
 
   // What replaces something comes first, since it most needs a look.
-  for id, amendment in changes.amendments { summary.list_amendment(db, changes, saved_work(db, id), amendment) }
-  for id, range in changes.ranges { summary.list_range(rights.credited_maker(db, id).details, range) }
+  for id, amendment in changes.amendments {
+    summary.list_amendment(db, changes, saved_work(db, id), amendment)
+  }
+
+  for id, range in changes.ranges {
+    summary.list_range(rights.credited_maker(db, id).details, range)
+  }
+
   for work in changes.new_works { summary.list_new_work(db, changes, work) }
   for maker in changes.new_makers {
     summary.list(maker.details.name, maker.details.about, "New maker", "", described(maker.details))
@@ -60,7 +66,9 @@ pub fn summarize(db: State, plan: Plan, this_year: Int) -> Summary {
   summary
 }
 
-fn saved_work(db: State, id: Str) -> WorkDetails { db.works.get(id)?.details else panic("the plan found it") }
+fn saved_work(db: State, id: Str) -> WorkDetails {
+  db.works.get(id)?.details else panic("the plan found it")
+}
 
 fn saved_makers(ids: [Text]) -> List<Who> { ids.map(id => Who.saved(id)) }
 
@@ -74,32 +82,64 @@ fn Summary.list(edit self, subject: Str, detail: Str, what: Str, was: Str, now: 
   @changes.push(ChangeRow { place: @changes.size, subject, detail, what, was, now })
 }
 
-fn Summary.list_amendment(edit self, db: State, changes: Changes, work: WorkDetails, amendment: Amendment) {
+fn Summary.list_amendment(
+  edit self,
+  db: State,
+  changes: Changes,
+  work: WorkDetails,
+  amendment: Amendment,
+) {
   (title, number) = (work.title, work.number)
   if amendment.title is some(it) { @list(title, number, "Title", it.was, it.now) }
   if amendment.kind is some(it) { @list(title, number, "Kind", it.was.title, it.now.title) }
   if amendment.dated is some(it) { @list(title, number, "Date", it.was, it.now) }
   if amendment.description is some(it) { @list(title, number, "Description", it.was, it.now) }
-  if not amendment.joining.is_empty() { @list(title, number, "Makers added", "", names(db, changes, amendment.joining)) }
+  if not amendment.joining.is_empty() {
+    @list(title, number, "Makers added", "", names(db, changes, amendment.joining))
+  }
 }
 
 fn Summary.list_new_work(edit self, db: State, changes: Changes, work: NewWork) {
   details = work.details
-  lines: [Str] = [details.kind.title, "By {names(db, changes, work.makers)}", details.dated, details.description]
-  @list(details.title, details.number, "New work", "", lines.filter(it => not it.is_empty()).join("\n"))
+  lines: [Str] = [
+    details.kind.title,
+    "By {names(db, changes, work.makers)}",
+    details.dated,
+    details.description,
+  ]
+  @list(
+    details.title,
+    details.number,
+    "New work",
+    "",
+    lines.filter(it => not it.is_empty()).join("\n"),
+  )
 }
 
 fn Summary.list_range(edit self, maker: MakerDetails, range: NewRange) {
-  var was = if range.approved == Span {} { "Unknown" } else { "{range.approved.label()} (approved)" }
+  var was = if range.approved == Span {} {
+    "Unknown"
+  } else {
+    "{range.approved.label()} (approved)"
+  }
+
   if range.waiting is some(waiting) { was += "\n{waiting.label()} (waiting, and will be replaced)" }
-  @list(maker.name, maker.about, "Proposed death years", was, "{range.death.label()}\nSource: {range.source}")
+  @list(
+    maker.name,
+    maker.about,
+    "Proposed death years",
+    was,
+    "{range.death.label()}\nSource: {range.source}",
+  )
 }
 
 fn names(db: State, changes: Changes, makers: [Who]) -> Text {
-  makers.map(who => match who {
-    :saved(id) => described(rights.credited_maker(db, id).details)
-    :added(place) => described(changes.new_makers[place].details)
-  }).join(", ")
+  makers
+    .map(who => match who {
+      :saved(id) => described(rights.credited_maker(db, id).details)
+      :added(place) => described(changes.new_makers[place].details)
+    })
+    .join(", ")
 }
 
 // Makers may share a name.
@@ -138,5 +178,9 @@ fn death_after(db: State, changes: Changes, who: Who) -> Death {
     :added(place) => (Dating(), changes.new_makers[place].range?.death)
   }
 
-  if range is some(death) { dating.with_proposal(Proposal(death, "")).possible() } else { dating.possible() }
+  if range is some(death) {
+    dating.with_proposal(Proposal(death, "")).possible()
+  } else {
+    dating.possible()
+  }
 }

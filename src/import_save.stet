@@ -48,11 +48,24 @@ fn ids_of(credited: [Who], new_ids: [Text]) -> List<Text> {
   })
 }
 
-fn amend_works(edit db: State, edit tx: Tx, before: State, amendments: Map<Text, Amendment>, new_ids: [Text]) {
+fn amend_works(
+  edit db: State,
+  edit tx: Tx,
+  before: State,
+  amendments: Map<Text, Amendment>,
+  new_ids: [Text],
+) {
   for id, amendment in amendments { amend(edit db, edit tx, before, id, amendment, new_ids) }
 }
 
-fn amend(edit db: State, edit tx: Tx, before: State, id: Str, amendment: Amendment, new_ids: [Text]) {
+fn amend(
+  edit db: State,
+  edit tx: Tx,
+  before: State,
+  id: Str,
+  amendment: Amendment,
+  new_ids: [Text],
+) {
   saved = before.works.get(id) else panic("the plan found it")
   was = saved.details
   details = WorkDetails {
@@ -78,6 +91,9 @@ fn amend(edit db: State, edit tx: Tx, before: State, id: Str, amendment: Amendme
 
 fn add_works(edit db: State, edit tx: Tx, new_works: [NewWork], new_ids: [Text]) {
   for work in new_works {
-    _ = works.create(edit db, edit tx, WorkDetails { ..work.details, maker_ids: ids_of(work.makers, new_ids) })
+    _ = works.create(edit db, edit tx, WorkDetails {
+      ..work.details,
+      maker_ids: ids_of(work.makers, new_ids),
+    })
   }
 }

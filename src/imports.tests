@@ -1,7 +1,8 @@
 // The cases of the ticket that asked for imports, and others like them.
 import tasks
+import test_tabs { BrowserTab, css }
 import extra/data_table { Query }
-import server/scenarios { TestClient, anonymous, kill, start }
+import server/scenarios { TestClient, anonymous, becomes_true, kill, start }
 import ../share/import_format { sample }
 import ../share/years { span }
 import ./account { signed_in }
@@ -414,5 +415,114 @@ test "a crash leaves all of an import or none, and a repeat saves it once" {
     expect (catalog.works().size, catalog.history().size - entries) is (2, 0) | (5, 5)
     same_call.send(confirm)
     expect (catalog.works().size, catalog.history().size - entries) == (5, 5)
+  })
+}
+
+// ## The screen
+
+pub fn choose(tab: BrowserTab, file: [u8]) {
+  tab.add_file("works.csv", "text/csv", file)
+  tab.type(css("input[type=file]"), "works.csv")
+}
+
+test "a cataloger previews a file and confirms it, and it then has nothing to save" with test_tabs {
+  play(() => {
+    catalog = open_catalog()
+    tab = catalog.cas.open_tab("/works")
+    tab.click("Import")
+    choose(tab, three_works)
+    expect tab.texts(css(".stats dt"))
+      == ["New works", "Changed works", "Unchanged works", "New makers", "Proposals"]
+    expect tab.texts(css(".stats dd")) == ["3", "0", "0", "1", "1"]
+    expect tab.is_visible("These columns are ignored: Room.")
+    expect tab.texts(css(".entering strong")) == ["Mill", "Tulips"]
+    expect tab.is_visible("Nothing would leave it.") and catalog.works().size == 2
+
+    tab.click("Confirm import")
+    expect tab.address() == "/works" and tab.is_visible("Ice; skaters")
+    tab.click("Import")
+    choose(tab, three_works)
+    expect tab.texts(css(".stats dd")) == ["0", "0", "3", "0", "0"]
+    expect tab.is_visible("The catalog already has all of this, so there's nothing to save.")
+    expect not tab.is_visible("Confirm import")
+
+    choose(tab, barn(1960, 1965))
+    expect tab.texts(css(".leaving strong")) == ["Meadow", "Mill"]
+    expect tab.is_visible("Nothing would enter it.") and tab.count(css(".ignored")) == 0
+  })
+}
+
+test "a preview that's out of date is refused, and can be made again" with test_tabs {
+  play(() => {
+    catalog = open_catalog()
+    tab = catalog.cas.open_tab("/works/import")
+    choose(tab, harbor_at_dusk)
+    expect tab.texts(css(".stats dd")) == ["0", "1", "0", "0", "0"]
+    expect tab.texts(css(".changes .description"))
+      == ["Title", "Harbor", "Harbor at dusk", "Makers added", "", "Cor"]
+    expect tab.has_text(css(".staying tbody"), "Anna, Ben")
+
+    catalog.edit_harbor(was => WorkDetails { ..was, title: "The port" })
+    tab.click("Confirm import")
+    expect tab.has_text(css("main .alert"), "Nothing was saved.")
+      and not tab.is_visible("Confirm import")
+    tab.click("Preview again")
+    expect tab.texts(css(".changes .description"))[..3] == ["Title", "The port", "Harbor at dusk"]
+    tab.set_network(:lost_reply(1))
+    tab.click("Confirm import")
+    expect becomes_true(30s, () => tab.address() == "/works")
+    expect catalog.works()[0] == "H-1 Harbor at dusk, Print, by Anna, Ben, Cor: 2061"
+  })
+}
+
+test "the screen shows errors and refusals, and then offers nothing to confirm" with test_tabs {
+  play(() => {
+    tab = open_catalog().cas.open_tab("/works/import")
+    choose(tab, three_works)
+    choose(tab, four_errors)
+    expect tab.is_visible("4 errors") and not tab.is_visible("Confirm import")
+    expect tab.count(css(".errors tbody tr")) == 4
+    expect tab.texts(css(".errors tbody td"))[..3]
+      == ["3", "Latest death", "Enter a year with four digits."]
+
+    choose(tab, "Number,Title,Maker\n" + ",Mill,Cor\n".repeat(101))
+    expect tab.is_visible("101 errors") and tab.count(css(".errors tbody tr")) == 100
+    expect tab.has_text(css(".errors .alert"), "These are the first 100.")
+
+    choose(tab, "Number,Title\nN-1,Mill")
+    expect tab.is_visible("That file has no Maker column.") and tab.count(css(".errors")) == 0
+    choose(tab, concat(["Number,Title,Maker\nN-2,Ice,Dani", [u8(0xeb)], "l"]))
+    expect tab.has_text(css("main .alert"), "That file isn't UTF-8 text.")
+    choose(tab, "x".repeat(5_000_001))
+    expect tab.has_text(css("main .alert"), "That file is larger than 5 MB.")
+  })
+}
+
+test "the changes and the gallery's works are in pages" with test_tabs {
+  play(() => {
+    tab = open_catalog().cas.open_tab("/works/import")
+    choose(
+      tab,
+      "Number,Title,Maker" + List.filled_by(27, i => "\nN-{i},Study {i + 1},Cor").join(""),
+    )
+    for (part, pages) in [(".changes", "changes"), (".entering", "works that would enter")] {
+      expect tab.count(css("{part} strong")) == 25
+      tab.click(css("[aria-label='Pages of {pages}'] button", text: "2"))
+      expect tab.texts(css("{part} strong")) == ["Study 26", "Study 27"]
+    }
+  })
+}
+
+test "the screen offers a sample, and isn't offered to an officer" with test_tabs {
+  play(() => {
+    tab = invited("cas", :cataloger).open_tab("/works/import")
+    tab.click("Download a sample")
+    expect tab.downloads() is [file] and file.body == sample.bytes
+
+    other = invited("olga", :officer).open_tab("/works")
+    expect not other.is_visible("Import")
+    other.visit("/works/import")
+    expect other.is_visible("Only a cataloger can do that.")
+      and not other.is_visible("Choose a file")
   })
 }

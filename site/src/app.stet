@@ -7,6 +7,7 @@ import ./account_screen
 import ./activity_screen
 import ./calendar_screen
 import ./gallery_screen
+import ./import_screen
 import ./maker_screen
 import ./makers_screen
 import ./people_screen

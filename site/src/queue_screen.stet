@@ -26,7 +26,12 @@ view QueueScreen(edit ranges_page: Int = 1, edit requests_page: Int = 1) at "/re
     <ul class="list queue">
       for waiting in @ranges.rows key waiting.maker.id { <RangeRow waiting={waiting}/> }
     </ul>
-    <Pages label="Pages of ranges" query={@ranges.query} total={@ranges.total} on.change={@ranges_page = value}/>
+    <Pages
+      label="Pages of ranges"
+      query={@ranges.query}
+      total={@ranges.total}
+      on.change={@ranges_page = value}
+    />
   </section>
   <section>
     <h2>"Requests to take makers off"</h2>
@@ -34,7 +39,12 @@ view QueueScreen(edit ranges_page: Int = 1, edit requests_page: Int = 1) at "/re
     <ul class="list queue">
       for request in @requests.rows key request.opened.work_id { <RequestRow request={request}/> }
     </ul>
-    <Pages label="Pages of requests" query={@requests.query} total={@requests.total} on.change={@requests_page = value}/>
+    <Pages
+      label="Pages of requests"
+      query={@requests.query}
+      total={@requests.total}
+      on.change={@requests_page = value}
+    />
   </section>
 }
 
@@ -43,7 +53,12 @@ view Pages(label: Str, query: Query, total: Int, on.change: Int) {
   live page_count = total.ceil_div(query.page_size)
 
   if @page_count > 1 {
-    <Pagination label={label} page={query.page.clamp(1, @page_count)} page_count={@page_count} on.change={on.change(value)}/>
+    <Pagination
+      label={label}
+      page={query.page.clamp(1, @page_count)}
+      page_count={@page_count}
+      on.change={on.change(value)}
+    />
   }
 }
 

@@ -10,7 +10,7 @@ import ./maker_picker { MakerPicker }
 import ./request_panel { leaving_names }
 
 // Someone else may follow a link to these screens, and shouldn't fill in a form only to be refused.
-view ForCatalogers(children: view()) in Office {
+pub view ForCatalogers(children: view()) in Office {
   live me = await Server.account.me()
 
   if @me.may_catalog { children() } else { <h1>"Only a cataloger can do that."</h1> }

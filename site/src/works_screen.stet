@@ -55,6 +55,7 @@ view WorksScreen(
       <Icon name={icons.download}/>"Download all"
     </a>
     if @me.may_catalog {
+      <a class="button" href="/works/import"><Icon name={icons.upload}/>"Import"</a>
       <a class="button primary" href="/works/new"><Icon name={icons.plus}/>"Add a work"</a>
     }
   </header>
