@@ -152,9 +152,10 @@ pub fn attributions_are_recorded(before: State, after: State, tx: Tx) -> Bool {
     }
 
     needed = Private(tx.user_id, Entry { at: tx.now, subject: work.details.title, event, note })
-    is_missing =
-      after.history.all_changes(before.history, (key, _, entry) => key.0 != id or entry != needed)
-    not is_missing
+
+    // An import adds thousands of entries, so this reads only the work's own.
+    entries = after.history.all().under(id).to_list()
+    entries.any(((key, entry)) => entry == needed and not before.history.has(key))
   })
 }
 

@@ -144,6 +144,8 @@ pub const store_options: saved_state.Options = saved_state.Options {
     // So that an admin who leaves can be removed by another.
     top_role: Role.admin.rank(),
   },
+  // An import may rewrite 20,000 works, each with a description of up to 8 KB.
+  max_change_bytes: 256 << 20,
 }
 
 pub State is saved_state.Stored {

@@ -178,6 +178,17 @@ test "the history names a work's old and new makers, with their years" {
   expect not is_allowed(:cataloger, db => add_work_by(edit db, "toorop", note))
 }
 
+test "the entry that names a work's makers is a new one, in that work's history" {
+  var sample = sample_state()
+  entry = Entry { at: Moment.epoch(), subject: "A painting", event: :edited, note: recredited }
+  sample.history.insert(("donkeys", "1"), Private("ann", entry))
+  expect is_allowed_on(sample, :cataloger, db => credit_toorop(edit db))
+  expect not is_allowed_on(sample, :cataloger, db => {
+    credit_toorop(edit db, note: "")
+    record(edit db, "toorop", :edited, recredited)
+  })
+}
+
 test "the history is signed, and never rewritten" {
   expect not is_allowed(:admin, db => db.history.put(("toorop", "2"), entry_by("cas")))
   expect not is_allowed(:admin, db => db.history.put(("israels", "1"), entry_by("ann", "Revised")))
