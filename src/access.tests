@@ -2,6 +2,7 @@ import server/access_test { Customer }
 import server/scenarios { anonymous }
 import server/two_worlds
 import ./account { signed_in }
+import ./imports { fingerprint_of, three_works }
 import ./main { play }
 import ./makers { add_maker, seen_maker }
 import ./museum { open_museum }
@@ -96,6 +97,9 @@ test "only an admin can tell what a colleague's email address is" {
     expect add_picture(olga, dunes) fails _
     _ = olga.post_call(Server.pictures.remove(dunes, picture_id(olga, dunes)))
     _ = olga.post_call(Server.term.set(calls.Edit.of(70, 71), "A new directive"))
+    _ = olga.post_call(
+      Server.imports.confirm(three_works.bytes, fingerprint_of(admin, three_works))
+    )
   })
 }
 

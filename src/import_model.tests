@@ -160,14 +160,17 @@ const opening = Model {
       approved: Span { earliest: 1950, latest: 1957 },
       waiting: Span { latest: 1956 },
     },
+    ModelMaker {
+      name: 1,
+      about: 1,
+      approved: Span { earliest: 1950, latest: 1950 },
+      waiting: Span { earliest: 1950, latest: 1957 },
+    },
   ],
   works: [ModelWork { number: 0, title: 0, makers: [0] }],
 }
 
-test "imports agree with a plain model, do as previewed, and change nothing when repeated" (
-  files: Files,
-) {
-  set_time_limit(2m)
+fn compare(files: [Lines]) {
   var model = copy opening, db = opening.saved()
   var tx = saved_state.fake_tx("ann", Moment.epoch(), Role.admin.rank())
   for lines in files {
@@ -202,4 +205,26 @@ test "imports agree with a plain model, do as previewed, and change nothing when
     expect db.history.size() == entries and contents(db) == contents(next.saved())
     model = next
   }
+}
+
+test "imports agree with a plain model, do as previewed, and change nothing when repeated" (
+  files: Files,
+) {
+  set_time_limit(2m)
+  compare(files)
+}
+
+// Generated files seldom give one maker two ranges in a row.
+test "so does each range that follows another" {
+  line = Line {
+    number: 1,
+    title: 0,
+    name: each(0, 2),
+    about: none,
+    years: each(Years.all),
+    lacks_source: false,
+    is_shouted: false,
+  }
+
+  compare([[line], [Line { ..line, years: each(Years.all) }]])
 }
