@@ -193,7 +193,7 @@ fn compare(files: [Lines]) {
       == model.gallery().filter(it => not next.gallery().has(it)).sorted()
 
     before = copy db
-    import_save.save(edit db, edit tx, plan.changes)
+    _ = import_save.save(edit db, edit tx, plan.changes)
     saved_state.run_rules(before, db, edit tx)
     expect tx.broken_rule is none and contents(db) == contents(next.saved())
     expect db.history.size() - before.history.size()
@@ -201,7 +201,7 @@ fn compare(files: [Lines]) {
 
     (again, entries) = (plan_import(db, sheet, 2027), db.history.size())
     expect again.problems.is_empty() and summarize(db, again, 2027).changes.is_empty()
-    import_save.save(edit db, edit tx, again.changes)
+    _ = import_save.save(edit db, edit tx, again.changes)
     expect db.history.size() == entries and contents(db) == contents(next.saved())
     model = next
   }

@@ -3,13 +3,15 @@
 import calls
 import server/backend { Now, Tx, User }
 import ../share/import_format { out_of_date }
-import ../share/years { dutch_year }
+import ../share/years { Span, dutch_year }
 import ./access
 import ./import_cells { Problem }
 import ./import_file { read_sheet }
-import ./import_plan { plan_import }
+import ./import_plan { Plan, plan_import }
 import ./import_preview { Summary, summarize }
 import ./import_save
+import ./import_spec { is_imported }
+import ./rights
 import ./state { State }
 
 const max_problems_shown = 100
@@ -43,6 +45,39 @@ export mutation confirm(
   file: List<u8>,
   fingerprint: Text,
 ) {
+  // It saves just the changes that the file calls for now, and only if they have that fingerprint.
+  claim if succeeds {
+    access.may(user, :catalog)
+      and read_sheet(file) returns sheet
+      and is_carried_out(
+        old db,
+        db,
+        old tx,
+        plan_import(old db, sheet, dutch_year(old tx.now)),
+        fingerprint,
+      )
+  }
+
+  // Whatever those are, and even for an admin, no range is approved, no maker comes off a work, and
+  // no work is free sooner.
+  claim if succeeds {
+    every id: Text {
+      (db.makers.row(id)?.dating.approved else Span {})
+        == ((old db).makers.row(id)?.dating.approved else Span {})
+    }
+  }
+
+  claim if succeeds {
+    every id: Text {
+      if (old db).works.row(id) is some(was) {
+        db.works.row(id) is some(now)
+          and every maker in was.details.maker_ids { now.details.maker_ids.has(maker) }
+      }
+    }
+  }
+
+  claim if succeeds { rights.no_work_is_free_sooner(old db, db) }
+
   access.permit(user, :catalog)
   plan = plan_import(db, read_sheet(file), dutch_year(tx.now))
   if not plan.problems.is_empty() or plan.changes.fingerprint() != fingerprint {
@@ -51,5 +86,15 @@ export mutation confirm(
     ).with_code(out_of_date)
   }
 
-  import_save.save(edit db, edit tx, plan.changes)
+  _ = import_save.save(edit db, edit tx, plan.changes)
+}
+
+spec fn is_carried_out(before: State, after: State, tx: Tx, plan: Plan, fingerprint: Text) -> Bool {
+  plan.problems.is_empty()
+    and plan.changes.fingerprint() == fingerprint
+    and any maker_ids: List<Text> {
+      any work_ids: List<Text> {
+        is_imported(before, after, tx, plan.changes, maker_ids, work_ids)
+      }
+    }
 }

@@ -77,6 +77,7 @@ pub fn credit(id: Str, maker: Maker) -> Credit {
 // How a work's history names its makers.
 pub fn dated_names(db: State, ids: List<Text>) -> Text {
   claim result == rules.names(db, ids)
+  claim result == rules.names_in(db.makers, ids)
 
   ids.map(id => dated_name(rights.credited_maker(db, id))).join(", ")
 }

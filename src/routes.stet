@@ -31,8 +31,8 @@ pub fn config() -> http.Config {
   }
 }
 
-// A file of 5 MB is a third larger in JSON, and one that's a little too large is told why. A preview
-// has the old values too, which may be 20,000 full descriptions.
+// A file of 5 MB is a third larger in JSON, and one that's a little too large is told why. A
+// preview has the old values too, which may be 20,000 full descriptions.
 const for_imports = http.Options { max_body: 8_000_000, memory: 1 << 30 }
 
 // A file's add_routes serves its queries and mutations.

@@ -1,10 +1,11 @@
 // How saved data may change. `State.rules` holds every change to each of these.
 import server/private_rows { Private }
 import server/saved_state { Tx }
+import server/store
 import ./dating { Dating }
 import ./roles
 import ./roles { Duty }
-import ./state { Entry, Event, State, Work, WorkDetails, term_id }
+import ./state { Entry, Event, Maker, State, Work, WorkDetails, term_id }
 
 fn may(tx: Tx, duty: Duty) -> Bool { roles.with_rank(tx.role).may(duty) }
 
@@ -152,21 +153,50 @@ pub fn attributions_are_recorded(before: State, after: State, tx: Tx) -> Bool {
     }
 
     needed = Private(tx.user_id, Entry { at: tx.now, subject: work.details.title, event, note })
-
-    // An import adds thousands of entries, so this reads only the work's own.
-    entries = after.history.all().under(id).to_list()
-    entries.any(((key, entry)) => entry == needed and not before.history.has(key))
+    has_gained(before, after, id, needed)
   })
+}
+
+// An import adds thousands of entries, so this reads only the subject's own.
+fn has_gained(before: State, after: State, subject_id: Text, needed: Private<Entry>) -> Bool {
+  claim result == is_new_entry(before, after, subject_id, needed)
+
+  keys = after.history.all().under(subject_id).keys()
+  keys.any(key => after.history.get(key) == needed and not before.history.has(key))
+}
+
+pub spec fn is_new_entry(
+  before: State,
+  after: State,
+  subject_id: Text,
+  entry: Private<Entry>,
+) -> Bool {
+  any serial: Text {
+    after.history.row((subject_id, serial)) == entry
+      and before.history.row((subject_id, serial)) is none
+  }
 }
 
 // Makers may share a name, and it's their years that free a work, so an entry has to give both.
 pub fn names(db: State, ids: List<Text>) -> Text {
+  claim result == names_in(db.makers, ids)
+
   credits: List<Text> = ids.map(id => match db.makers.get(id) {
     some(maker) => "{maker.details.name} († {maker.dating.possible().label()})"
     none => "nobody"
   })
 
   credits.join(", ")
+}
+
+// The same for proofs, where no text is too long.
+pub spec fn names_in(makers: store.Table<Text, Maker>, ids: [Text]) -> Text {
+  ids.map(id => name_in(makers, id)).join(", ")
+}
+
+spec fn name_in(makers: store.Table<Text, Maker>, id: Text) -> Text {
+  maker = makers.row(id) else return "nobody"
+  "{maker.details.name} († {maker.dating.possible().label()})"
 }
 
 pub fn history_is_honest(before: State, after: State, tx: Tx) -> Bool {
