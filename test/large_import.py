@@ -15,9 +15,11 @@ HEADER = "Number,Title,Maker,Earliest death,Latest death,Source,Description"
 
 class Server:
     def __init__(self, data):
-        settings = dict(os.environ, ADMIN_EMAIL="admin@example.com", ADMIN_PASSWORD=PASSWORD, DATA=data)
+        program = os.environ["PROGRAM"]
+        admin = {"ADMIN_EMAIL": "admin@example.com", "ADMIN_PASSWORD": PASSWORD}
+        settings = dict(os.environ, DATA=data, **admin)
         with open("server.log", "a") as log:
-            self.process = subprocess.Popen([os.environ["PROGRAM"]], env=settings, stdout=log, stderr=log)
+            self.process = subprocess.Popen([program], env=settings, stdout=log, stderr=log)
 
     def __enter__(self):
         try:
@@ -37,8 +39,8 @@ class Server:
         self.process.wait()
 
     def totals(self):
-        lists = [self.admin(export, query={})["total"] for export in ["collection/list", "roster/list"]]
-        return (*lists, self.admin("review/count"))
+        works, makers = self.admin("collection/list", query={}), self.admin("roster/list", query={})
+        return works["total"], makers["total"], self.admin("review/count")
 
 
 def encoded(lines):
@@ -112,7 +114,8 @@ def check_exports(server):
 def check_extremes(admin):
     too_long = export_of("Study", 1950, rows=ROWS + 1)
     assert "more than 20,000 rows" in refusal(admin, "imports/preview", file=too_long)
-    assert "larger than 5 MB" in refusal(admin, "imports/preview", file=encoded(["x" * (MAX_BYTES + 1)]))
+    too_large = encoded(["x" * (MAX_BYTES + 1)])
+    assert "larger than 5 MB" in refusal(admin, "imports/preview", file=too_large)
 
     # One work gets 20,000 makers who all have the same name, and then as many again.
     for batch in range(2):
@@ -125,8 +128,10 @@ def check_extremes(admin):
     count, first = in_time(admin, "imports/preview", file=wrong)["verdict"]["blocked"]
     assert count == 6 * ROWS and len(first) == 100
 
-    for filler in [",", "\n", ",a"]:
-        preview(admin, encoded([HEADER + filler * ((MAX_BYTES - len(HEADER)) // len(filler))]))
+    # Millions of columns or of blank rows, and a heading with millions of accents on one letter.
+    for filler in [",", ",a", "\n", "\u0301\u0316"]:
+        count = (MAX_BYTES - len(HEADER) - 2) // len(filler.encode())
+        preview(admin, encoded([HEADER + ",a" + filler * count]))
 
 
 def check_kills():
