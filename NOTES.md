@@ -77,5 +77,6 @@
 - A row with a maker description means the maker with that name and description. A row without means the only maker of that name, counting those that the file adds. If nobody fits, the maker is new. New works and makers are spelled as the file first has them.
 - A saved work takes the filled cells, but keeps its number as spelled. Makers that it lacks go after its own, and those that the file omits stay, with no request. A waiting request still waits. Saved makers keep their names and descriptions.
 - Years that equal the maker's approved or waiting range change nothing. Others become a proposal, and one that the usual rules refuse is an error.
+- An import's ranges join the queue in the file's order, with those for saved makers first. In a changed work's history, its old makers have the years that counted before the import.
 - The preview shows how many errors there are, and the first 100 by row.
 - Confirming is refused if the file would now make different changes, or replace different values. For a range, those are the approved and the waiting years. Adding a maker to a work replaces nothing, so a change to its other makers doesn't stop that.
