@@ -1,8 +1,7 @@
 # Notes
 
 ## Open questions
-- **Should a confirmed import be refused if only its effect on the gallery has changed?** It isn't now. The preview's list of works that enter or leave, and of makers who stay, is as of the preview. So if a colleague gives Anna another work meanwhile, the file's later death hides that one too. The alternative lets more of colleagues' work stop an import.
-- **May a row leave Maker empty?** It may now, since an empty cell says nothing, so `H-1,New title,` only retitles a work. A new work still needs a maker in one of its rows, and so does a row that describes a maker or gives years or a source. The alternative is that every row names one.
+There are none.
 
 ## Rules that always hold
 ### Who may see and do what
@@ -22,6 +21,12 @@
 - The officer can't approve a range that has changed since she opened it, even if it was changed back. What she approves is exactly what was proposed.
 - Nobody approves a range that they proposed, or proposes one in another's name.
 - Nothing that a cataloger does makes a saved work's latest release year earlier.
+
+### Approving ranges together
+- A range that isn't ticked is never approved.
+- The ranges that the officer confirms, up to a page's 50, are all approved, or none is and she's told why.
+- Approving ranges together gives every work the same release years as approving them one by one. Each approval has its own entry in its maker's history, under her name.
+- Every rule above holds for each of them, and to tick a range is to open it. So none is approved if one is her own, is no longer waiting, or has changed since she ticked it, even if it was changed back.
 
 ### Taking a maker off a work
 - A maker comes off a saved work only when an officer or admin who didn't ask for it approves exactly the request that they opened. Until then they're on the work for every purpose, and visitors learn nothing of the request.
@@ -51,7 +56,10 @@
 - A maker who is waiting to come off a work keeps their place among its makers. Taking off one who was only just added is a request too.
 - A request has to be opened again if its work's makers are put in another order, and a decision is also refused if one has been given another name or description. A change to the work's other details, its picture or the term doesn't stop one.
 - An admin may withdraw or send back their own request.
-- The queue has the ranges and then the requests, each in pages of 50, with the oldest first.
+- The queue has the ranges and then the requests, each in pages of 50, with the oldest first. All staff see each range's whole source there, and its maker's description.
+- An officer or admin has a tick box for each range that someone else proposed, and one for all of those on the page. Nothing starts ticked, and turning the page of ranges clears the ticks. Sending back, and every decision on a request, is done one at a time.
+- A tick is for the range as it was shown. It goes, with a notice, if the range or its maker's name or description changes, or if the range leaves the page. A range that arrives later isn't ticked.
+- "Approve ticked" asks her to confirm, with the number of ranges, and of works that aren't free today and then would be, each counted once. Canceling keeps the ticks. After approving she's told how many, and is on the same page, or the last if that has gone, with nothing ticked.
 - A maker holds back a work if it isn't free, its release year is uncertain, and their latest possible death is what sets its latest year. If makers tie, it counts for each.
 - Object numbers are compared without regard to case, invisible characters, the spaces around them, how wide a gap is or how an accent was typed. If two saved works already share one in that way, an edit of either's details has to change its number.
 - The calendar counts each work under its latest release year, and the gallery calls it newly free in that year.
@@ -68,6 +76,7 @@
 - The header has Number, Title and Maker, and may have Kind, Date, Description, Maker description, Earliest death, Latest death and Source, each once, in any order and case. The preview names the other columns, which are ignored.
 - Cells are trimmed, and one with nothing visible in it is empty. A row with nothing in the columns that are read is skipped, but counts in the row numbers, as in a spreadsheet. A row may stop short, but a filled cell past the header's end is an error.
 - A row is one maker of one work. Rows that share a number are one work, with its makers in row order, each once.
+- A row may leave Maker empty, unless it describes a maker or gives years or a source. A new work needs a maker in one of its rows.
 - An empty cell says nothing, except that one death year alone leaves the other end unknown. Rows have to agree, letter for letter, on a work's details, and on both ends of a maker's years. A disagreement is the later row's error.
 - The first source that's given for a maker counts, even in a row with no years. Only years that become a proposal need one.
 - The forms' limits apply. Kinds go by their names on screen, in any case. A new work needs a title, and is of the kind Other unless a row says.

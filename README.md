@@ -18,6 +18,7 @@ To import a collection, choose Import under Works. That screen has a sample file
 - Living makers have no latest year, so they count as uncertain and may top the research ranking.
 - Anonymous and corporate works need a stand-in maker with a range, such as "Unknown Delft potter".
 - An import can't clear a field, rename a maker, renumber a work or take a maker off, and there's no undo. A maker who has been renamed or taken off here comes back if a later file still has them as they were, and a range that was sent back is proposed again. The preview shows each of those.
+- Confirming an import isn't refused when only its effect on the gallery has changed since the preview. So if a colleague gives a maker another work meanwhile, the file's later death hides that one too.
 - Other saves wait while an import is saved, which takes about half a second for 20,000 works.
 - The officer's preview of a range leaves out any work that's credited to that maker just as she approves it.
 
