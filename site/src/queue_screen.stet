@@ -65,8 +65,13 @@ view Pages(label: Str, query: Query, total: Int, on.change: Int) {
 view RangeRow(waiting: Waiting) {
   live maker = waiting.maker
 
-  <li>
-    <div><strong>{@maker.details.name}</strong><Byline change={waiting.proposal}/></div>
+  <li class="range">
+    <div>
+      <strong>{@maker.details.name}</strong>
+      if not @maker.details.about.is_blank() { <p class="about">{@maker.details.about}</p> }
+      <blockquote>{waiting.proposal.note}</blockquote>
+      <Byline change={waiting.proposal}/>
+    </div>
     <span class="change">
       "{@maker.approved.label()} → " <b>{@maker.proposed?.label() else ""}</b>
     </span>
