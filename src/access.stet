@@ -36,6 +36,8 @@ pub fn maker(db: State, user: User, id: Str, duty: Duty) -> Maker {
   db.makers.get(id) else fail calls.not_found("That maker isn't in the catalog.")
 }
 
+pub fn find_maker(db: State, _user: User, id: Str) -> Maker? { db.makers.get(id) }
+
 pub fn works(db: State, _user: User) -> Map<Text, Work> { db.works.all().to_map() }
 
 pub fn works_by(db: State, _user: User, maker_id: Str) -> Map<Text, Work> {

@@ -72,8 +72,47 @@ export mutation approve(user: User, edit db: State, edit tx: Tx, seen: Seen<Prof
     fail calls.forbidden("You proposed this range, so someone else has to approve it.")
   }
 
+  save_approval(edit db, edit tx, id, maker, proposal)
+}
+
+fn save_approval(edit db: State, edit tx: Tx, id: Str, maker: Maker, proposal: Proposal) {
   db.makers.put(id, Maker { ..maker, dating: maker.dating.with_approval() })
   history.record(edit db, edit tx, id, maker.details.name, :approved(proposal.death))
+}
+
+// A mutation that fails saves nothing, so a range that's refused undoes those before it.
+export mutation approve_ticked(
+  user: User,
+  edit db: State,
+  edit tx: Tx,
+  ticked: Seen<List<Profile>>,
+) {
+  access.permit(user, :decide)
+  if not (1 <= ticked.value.size <= page_size) {
+    fail calls.invalid("Tick 1 to {page_size} ranges.")
+  }
+
+  for opened in ticked.value { approve_one_of_several(user, edit db, edit tx, opened) }
+}
+
+// Each refusal names the maker, so that she can tell which range stopped the rest.
+fn approve_one_of_several(user: User, edit db: State, edit tx: Tx, opened: Profile) {
+  (id, name) = (opened.id, opened.details.name)
+  maker = access.find_maker(db, user, id)
+    else fail calls.not_found("Nothing was approved. {name} is no longer in the catalog.")
+  proposal = maker.dating.proposal
+    else fail calls.invalid("Nothing was approved. The range for {name} is no longer waiting.")
+  Seen.of(opened).check_unchanged(
+    profile(id, maker),
+    "Nothing was approved. {name} or their range has changed since you ticked it.",
+  )
+  if not access.may_approve(user, maker) {
+    fail calls.forbidden(
+      "Nothing was approved. You proposed the range for {name}, so someone else has to approve it."
+    )
+  }
+
+  save_approval(edit db, edit tx, id, maker, proposal)
 }
 
 export mutation send_back(
