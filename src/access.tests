@@ -41,7 +41,7 @@ const for_catalogers = """
   /_calls/imports/*
   """
 
-const for_officers = "/_calls/review/* /_calls/term/set"
+const for_officers = "/_calls/review/* /_calls/effects/count_freed /_calls/term/set"
 
 fn set_up_staff(name: Str) -> Customer {
   admin = signed_in("admin")

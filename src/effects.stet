@@ -1,4 +1,4 @@
-// What the officer's decision on a proposed range would do to that maker's works.
+// What the officer's decision on proposed ranges would do to their makers' works.
 import fields
 import extra/text_order
 import server/backend { Now, User }
@@ -37,4 +37,24 @@ fn release_if(db: State, work: Work, maker_id: Str, death: Death) -> Span {
   var deaths = rights.deaths(db, work)
   if work.details.maker_ids.find(maker_id) is some(at) { deaths[at] = death }
   release_years(deaths, db.term)
+}
+
+// How many works would become free today if these makers' waiting ranges were all approved.
+export query count_freed(user: User, db: State, now: Now, maker_ids: List<Text>) -> Int {
+  access.permit(user, :decide)
+  (ticked, this_year) = (Set.of(maker_ids), dutch_year(now))
+  access.works(db, user).count((_, work) => {
+    work.details.maker_ids.any(id => ticked.has(id))
+      and not rights.is_free(db, work, this_year)
+      and is_free_if_approved(db, work, ticked, this_year)
+  })
+}
+
+fn is_free_if_approved(db: State, work: Work, ticked: Set<Text>, this_year: Int) -> Bool {
+  deaths = work.details.maker_ids.map(id => {
+    dating = rights.credited_maker(db, id).dating
+    if ticked.has(id) { dating.with_approval().possible() } else { dating.possible() }
+  })
+
+  status(release_years(deaths, db.term), this_year) is :free
 }

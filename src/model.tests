@@ -31,6 +31,7 @@ type Which = Int where 0 <= it <= 2
 type Action =
   | propose(maker: Which, earliest: NearYear?, latest: NearYear?)
   | approve(Which)
+  | approve_ticked(first: Which?, second: Which?)
   | send_back(Which)
   | withdraw(Which)
   | choose_makers(work: Which, first: Which?, second: Which?)
@@ -136,6 +137,7 @@ fn Model.apply(edit self, action: Action) -> List<(Text, Event)>? {
       @makers[maker].approved = range
       [("olga", :approved(range))]
     }
+    :approve_ticked(first, second) => @approve_one_by_one(picked(first, second))
     :send_back(maker) => [("olga", :sent_back(try @makers[maker].waiting.take()))]
     :withdraw(maker) => {
       if @makers[maker].later_death() is not none { return none }
@@ -164,6 +166,15 @@ fn Model.apply(edit self, action: Action) -> List<(Text, Event)>? {
 
 fn picked(first: Which?, second: Which?) -> List<Int> {
   [first, second].filter_map(choice => choice.map(it => Int(it)))
+}
+
+// If any of them would be refused, none is approved.
+fn Model.approve_one_by_one(edit self, ticked: List<Int>) -> List<(Text, Event)>? {
+  if ticked.is_empty() { return none }
+  var approved = copy self, done = List<(Text, Event)>()
+  for maker in ticked { done = (try approved.apply(:approve(Which(maker)))) + done }
+  self = approved
+  done
 }
 
 // Those who are left out keep their places, and those who are chosen fill the rest in order.
@@ -210,6 +221,9 @@ fn Office.send(self, model: Model, action: Action) -> Bool {
       )
     )
     :approve(maker) => @olga.post_call(Server.review.approve(seen[maker]))
+    :approve_ticked(first, second) => @olga.post_call(
+      Server.review.approve_ticked(Seen.of(picked(first, second).map(it => seen[it].value)))
+    )
     :send_back(maker) => @olga.post_call(Server.review.send_back(seen[maker], "No"))
     :withdraw(maker) => @cas.post_call(Server.ranges.withdraw(seen[maker]))
     :choose_makers(which, first, second) => {
@@ -285,6 +299,14 @@ fn compare_previews(reader: TestClient, model: Model) {
     theirs = model.works.filter(work => work.makers.has(i))
     expect told.map(it => (it.release, it.status, it.status_if_sent_back))
       == theirs.map(work => (approved.release(work), approved.status(work), sent_back.status(work)))
+  }
+
+  choices: List<List<Int>> = [[0], [1], [2], [0, 1], [0, 2], [1, 2], [0, 1, 2]]
+  for ticked in choices {
+    var approved = copy model
+    if approved.approve_one_by_one(ticked) is none { continue }
+    expect reader.send(Server.effects.count_freed(ticked.map(it => model.makers[it].id)))
+      == approved.count(:free) - model.count(:free)
   }
 }
 

@@ -15,6 +15,7 @@ import server/scenarios { TestClient, anonymous, kill, start }
 import ../share/years { Year, span }
 import ./account { signed_in }
 import ./collection
+import ./effects
 import ./gallery { free_titles }
 import ./history { Change }
 import ./imports { import_all }
@@ -95,6 +96,32 @@ test "all staff see each range's latest source in full, and its maker's descript
 }
 
 // ## Approving together
+
+test "a work counts once if the ticked ranges would free it, and not if it's free already" {
+  play(() => {
+    queue = open_queue()
+    Queue { olga, anna, cor, eva, fien, .. } = queue
+    propose(queue.cas, anna, 1902, 1908)
+    counts: List<(List<Text>, Int)> = [
+      ([cor], 1),
+      ([eva], 0),
+      ([cor, eva], 2),
+      ([cor, eva, fien], 2),
+      ([anna], 0),
+      ([cor, cor], 1),
+    ]
+    for (ticked, freed) in counts {
+      expect olga.send(Server.effects.count_freed(ticked)) == freed
+    }
+
+    // Approving a later death leaves "Meadow" hidden, and an earlier one then frees it.
+    propose(queue.cas, anna, 1960, 1965)
+    expect olga.send(Server.effects.count_freed([anna])) == 0
+    olga.send(Server.review.approve(seen_maker(olga, anna)))
+    propose(queue.cas, anna, 1950, 1956)
+    expect olga.send(Server.effects.count_freed([anna])) == 1
+  })
+}
 
 test "ranges that are approved together have the effects that they have one by one" {
   play(() => {

@@ -122,7 +122,10 @@ def bloated_queries(maker):
         yield "gallery/browse", {"wanted": {"search": text}}
         yield "roster/suggest", {"typed": text}
         yield "history/recent", {"before": text}
+        yield "effects/count_freed", {"maker_ids": [text]}
     yield "roster/credits", {"ids": [maker] * 10_000}
+    yield "effects/count_freed", {"maker_ids": [maker] * 10_000}
+    yield "effects/count_freed", {"maker_ids": [str(number) for number in range(20_000)]}
 
 
 def check_costs(officer):
