@@ -16,7 +16,7 @@ import ./works { describe_new_makers }
 
 pub type Reason = state.Reason
 
-pub data Waiting { maker: Profile, proposal: Change }
+pub data Waiting { maker: Profile, proposal: Change, may_approve: Bool }
 
 const page_size = 50
 
@@ -27,7 +27,11 @@ export query queue(user: User, db: State, page: Int) -> ServerPage<Waiting> {
     if maker.dating.proposal is none { continue }
     proposal = history.of(db, user, id).first_where(change => change.event is :proposed(_))
       else panic("each proposal is in the history")
-    waiting.push(Waiting { maker: profile(id, maker), proposal })
+    waiting.push(Waiting {
+      maker: profile(id, maker),
+      proposal,
+      may_approve: access.may_approve(user, maker),
+    })
   }
 
   Query { page, page_size }.page_of(waiting.sorted_by(it => it.proposal.id[..]))

@@ -9,9 +9,9 @@
 //   Fien               1957        Barn
 import calls { Edit, Seen }
 import tasks
-import test_tabs { css }
+import test_tabs { BrowserTab, css }
 import extra/data_table { Query }
-import server/scenarios { TestClient, anonymous, kill, start }
+import server/scenarios { TestClient, anonymous, becomes_true, kill, start, wait }
 import ../share/years { Year, span }
 import ./account { signed_in }
 import ./collection
@@ -26,12 +26,20 @@ import ./ranges
 import ./review
 import ./small_museum { add_approved }
 import ./state { Reason }
-import ./works { add_work }
+import ./works { add_work, choose_makers }
 
 with scenarios
 
 // Cas is a cataloger, and Olga is the officer. The rest are ids.
-data Queue { cas: TestClient, olga: TestClient, anna: Text, cor: Text, eva: Text, fien: Text }
+data Queue {
+  cas: TestClient,
+  olga: TestClient,
+  anna: Text,
+  cor: Text,
+  eva: Text,
+  fien: Text,
+  harbor: Text,
+}
 
 fn open_queue() -> Queue {
   (cas, olga) = (invited("cas", :cataloger), invited("olga", :officer))
@@ -45,9 +53,9 @@ fn open_queue() -> Queue {
   _ = add_work(cas, "Meadow", [anna])
   _ = add_work(cas, "Ice", [cor])
   _ = add_work(cas, "Mill", [cor, eva])
-  _ = add_work(cas, "Harbor", [ben, eva])
+  harbor = add_work(cas, "Harbor", [ben, eva])
   _ = add_work(cas, "Barn", [fien])
-  Queue { cas, olga, anna, cor, eva, fien }
+  Queue { cas, olga, anna, cor, eva, fien, harbor }
 }
 
 fn propose(cataloger: TestClient, id: Str, earliest: Year, latest: Year, source: Reason = "RKD") {
@@ -270,5 +278,230 @@ test "a crash leaves all of them approved or none, and a second try approves eac
     kill()
     start([])
     expect queue.waiting().is_empty() and queue.history()[3..] == before
+  })
+}
+
+// ## Ticking
+
+fn ticked_in(tab: BrowserTab) -> List<Text> {
+  tab.texts(css(".range:has(input) strong")).filter(name => tab.is_checked("Tick {name}"))
+}
+
+// Opens the confirmation, and returns what it says.
+fn ask(tab: BrowserTab) -> Text {
+  tab.click("Approve ticked")
+  tab.texts(css("dialog h2, dialog [role=status]")).join(" ")
+}
+
+fn turn_to(tab: BrowserTab, page: Int) {
+  tab.click(css("[aria-label='Pages of ranges'] button", text: "{page}"))
+}
+
+fn makers_in(first: Int, last: Int) -> List<Text> {
+  List.filled_by(last - first + 1, i => "Maker {first + i}")
+}
+
+test "the confirmation counts ranges and works, and canceling keeps the ticks" with test_tabs {
+  play(() => {
+    queue = open_queue()
+    (tab, history) = (queue.olga.open_tab("/review"), queue.history())
+    expect ticked_in(tab).is_empty() and tab.is_disabled("Approve ticked")
+
+    tab.click("Tick Cor")
+    expect ask(tab) == "Approve 1 range? 1 work would become free today."
+    tab.click("Cancel")
+    expect ticked_in(tab) == ["Cor"]
+
+    tab.click("Tick Cor")
+    tab.click("Tick Eva")
+    expect ask(tab) == "Approve 1 range? No works would become free today."
+    tab.press("escape")
+    expect ticked_in(tab) == ["Eva"]
+
+    tab.click("Tick Cor")
+    expect ask(tab) == "Approve 2 ranges? 2 works would become free today."
+    tab.click("Cancel")
+    expect ticked_in(tab) == ["Cor", "Eva"] and queue.history() == history
+
+    tab.reload()
+    expect ticked_in(tab).is_empty() and tab.is_disabled("Approve ticked")
+  })
+}
+
+test "she approves two, and the one that isn't ticked still waits" with test_tabs {
+  play(() => {
+    queue = open_queue()
+    (tab, before) = (queue.olga.open_tab("/review"), queue.history())
+    tab.click("Tick Cor")
+    tab.click("Tick Eva")
+    tab.click("Approve ticked")
+    tab.click("Approve")
+    expect tab.is_visible("2 ranges were approved.") and tab.count(css("dialog[open]")) == 0
+    expect tab.texts(css(".range strong")) == ["Fien"] and ticked_in(tab).is_empty()
+    expect tab.texts(css("nav .badge")) == ["1"] and tab.count(css(".lost-ticks")) == 0
+    expect free_titles() == "Mill, Ice, Meadow" and queue.history()[2..] == before
+    expect queue.history()[..2].map(it => "{it.author} {it.subject}") == ["olga Eva", "olga Cor"]
+  })
+}
+
+test "one box ticks and unticks the whole page" with test_tabs {
+  play(() => {
+    queue = open_queue()
+    tab = queue.olga.open_tab("/review")
+    tab.click("Tick Eva")
+    tab.click("Tick the whole page")
+    expect ticked_in(tab) == ["Cor", "Eva", "Fien"]
+    tab.click("Tick the whole page")
+    expect ticked_in(tab).is_empty() and tab.is_disabled("Approve ticked")
+
+    tab.click("Tick the whole page")
+    expect ask(tab) == "Approve 3 ranges? 2 works would become free today."
+    tab.click("Approve")
+    expect tab.is_visible("No ranges are waiting.") and not tab.is_visible("Approve ticked")
+    expect queue.releases()[0] == "Barn 2028" and free_titles() == "Mill, Ice, Meadow"
+  })
+}
+
+test "a work that a later death hides stays hidden, and isn't counted" with test_tabs {
+  play(() => {
+    queue = open_queue()
+    propose(queue.cas, queue.anna, 1960, 1965)
+    tab = queue.olga.open_tab("/review")
+    tab.click("Tick Anna")
+    tab.click("Tick Cor")
+    expect ask(tab) == "Approve 2 ranges? 1 work would become free today."
+    tab.click("Approve")
+    expect queue.releases()[3] == "Meadow 2031–2036" and free_titles() == "Ice"
+  })
+}
+
+test "turning the page clears the ticks, and she stays on hers until it has gone" with test_tabs {
+  set_time_limit(2m)
+  play(() => {
+    queue = open_queue()
+    queue.fill_up_to(120)
+    tab = queue.olga.open_tab("/review")
+    tab.click("Tick the whole page")
+    turn_to(tab, 2)
+    expect ticked_in(tab).is_empty() and tab.is_disabled("Approve ticked")
+    turn_to(tab, 1)
+    expect ticked_in(tab).is_empty()
+
+    turn_to(tab, 2)
+    tab.click("Tick the whole page")
+    tab.click("Tick Maker 51")
+    expect not tab.is_checked("Tick the whole page")
+    expect ask(tab) == "Approve 49 ranges? No works would become free today."
+    tab.click("Approve")
+    expect tab.texts(css("nav .badge")) == ["71"] and ticked_in(tab).is_empty()
+    expect tab.texts(css(".range strong")) == makers_in(51, 51) + makers_in(101, 120)
+    expect tab.address() == "/review?ranges_page=2"
+
+    tab.click("Tick the whole page")
+    tab.click("Approve ticked")
+    tab.click("Approve")
+    expect tab.is_visible("21 ranges were approved.") and ticked_in(tab).is_empty()
+    expect tab.texts(css(".range strong")) == ["Cor", "Eva", "Fien"] + makers_in(4, 50)
+    expect tab.address() == "/review"
+  })
+}
+
+test "others have no tick boxes, and nor has a request or an admin's own range" with test_tabs {
+  play(() => {
+    (queue, admin) = (open_queue(), signed_in("admin"))
+    choose_makers(queue.cas, queue.harbor, [queue.eva])
+    propose(admin, queue.anna, 1902, 1908)
+    for person in [queue.cas, invited("rita", :reader)] {
+      theirs = person.open_tab("/review")
+      expect theirs.count(css("main input, .own")) == 0 and not theirs.is_visible("Approve ticked")
+    }
+
+    tab = admin.open_tab("/review")
+    expect tab.count(css(".queue input")) == 3
+    expect tab.texts(css(".range:has(.own) strong")) == ["Anna"]
+    tab.click("Tick the whole page")
+    expect ask(tab) == "Approve 3 ranges? 2 works would become free today."
+    tab.click("Approve")
+    expect tab.texts(css(".queue strong")) == ["Anna", "Take Ben off Harbor"]
+    expect tab.is_disabled("Tick the whole page")
+  })
+}
+
+// ## Colleagues' changes
+
+test "a range that changes loses its tick, and one that arrives has none" with test_tabs {
+  play(() => {
+    queue = open_queue()
+    tab = queue.olga.open_tab("/review")
+    tab.click("Tick the whole page")
+    propose(queue.cas, queue.cor, 1940, 1941)
+    propose(queue.cas, queue.cor, 1940, 1950)
+    propose(queue.cas, queue.anna, 1902, 1908)
+    expect becomes_true(5s, () => tab.is_visible("Tick Anna"))
+    expect ticked_in(tab) == ["Eva", "Fien"] and not tab.is_checked("Tick the whole page")
+    expect tab.is_visible("No longer ticked, since the range has changed or left this page: Cor.")
+
+    wait(1s)
+    is_ticked_again = each(true, false)
+    if is_ticked_again {
+      tab.click("Tick Cor")
+      expect tab.count(css(".lost-ticks")) == 0
+    }
+
+    tab.click("Approve ticked")
+    tab.click("Approve")
+    expect queue.waiting().join(" ") == if is_ticked_again { "Anna" } else { "Cor Anna" }
+  })
+}
+
+test "a range that changes while she's confirming stops them all, and she's told why"
+    with test_tabs {
+  play(() => {
+    queue = open_queue()
+    tab = queue.olga.open_tab("/review")
+    tab.click("Tick the whole page")
+    tab.click("Approve ticked")
+    if each(true, false) {
+      propose(queue.cas, queue.eva, 1900, 1901)
+      wait(5s)
+      tab.click("Approve")
+    } else {
+      tab.set_network(:late_request(2s))
+      tab.click("Approve")
+      propose(queue.cas, queue.eva, 1900, 1901)
+    }
+
+    why = "Nothing was approved. Eva or their range has changed since you ticked it."
+    expect becomes_true(10s, () => tab.has_text(css("dialog[open]"), why))
+    expect queue.waiting() == ["Cor", "Fien", "Eva"]
+
+    tab.set_network(:ok)
+    wait(5s)
+    tab.click("Cancel")
+    expect ticked_in(tab) == ["Cor", "Fien"]
+  })
+}
+
+test "an open confirmation counts a work that a colleague adds meanwhile" with test_tabs {
+  play(() => {
+    queue = open_queue()
+    tab = queue.olga.open_tab("/review")
+    tab.click("Tick Cor")
+    tab.click("Approve ticked")
+    _ = add_work(queue.cas, "Skaters", [queue.cor])
+    expect becomes_true(5s, () => tab.is_visible("2 works would become free today."))
+  })
+}
+
+test "if the reply is lost, each is still approved once, and she's told so" with test_tabs {
+  play(() => {
+    queue = open_queue()
+    (tab, before) = (queue.olga.open_tab("/review"), queue.history())
+    tab.click("Tick Cor")
+    tab.click("Approve ticked")
+    tab.set_network(:lost_reply(1))
+    tab.click("Approve")
+    expect becomes_true(30s, () => tab.is_visible("1 range was approved."))
+    expect queue.history()[1..] == before and tab.count(css(".lost-ticks")) == 0
   })
 }

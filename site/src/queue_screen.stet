@@ -1,15 +1,20 @@
 // The ranges and requests that are waiting for the rights officer.
 import extra/data_table { Query }
 import extra/data_table/pagination { Pagination }
+import extra/data_table/selection
 import widgets/relative_time
+import ../../src/account
 import ../../src/history { Change }
+import ../../src/makers { Profile }
 import ../../src/requests { Outlook, Pending }
 import ../../src/review { Waiting }
+import ./approve_ticked { ApproveTickedDialog }
 import ./layout { Office }
 import ./request_panel { leaving_names }
 import ./timeline { StatusLabel }
 
 view QueueScreen(edit ranges_page: Int = 1, edit requests_page: Int = 1) at "/review" in Office {
+  live me = await Server.account.me()
   live ranges = await Server.review.queue(@ranges_page)
   live requests = await Server.review.request_queue(@requests_page)
 
@@ -23,9 +28,13 @@ view QueueScreen(edit ranges_page: Int = 1, edit requests_page: Int = 1) at "/re
   <section>
     <h2>"Ranges of death years"</h2>
     if @ranges.total == 0 { <p class="empty">"No ranges are waiting."</p> }
-    <ul class="list queue">
-      for waiting in @ranges.rows key waiting.maker.id { <RangeRow waiting={waiting}/> }
-    </ul>
+    // The key clears the ticks when the page is turned.
+    <RangeList
+      key={@ranges_page}
+      rows={@ranges.rows}
+      may_decide={@me.may_decide}
+      on.approved={@ranges_page = shown_page(@ranges.query, @ranges.total)}
+    />
     <Pages
       label="Pages of ranges"
       query={@ranges.query}
@@ -49,28 +58,108 @@ view QueueScreen(edit ranges_page: Int = 1, edit requests_page: Int = 1) at "/re
 }
 
 // Decisions shorten a queue, and the server then sends its last page for one that has gone.
+fn shown_page(query: Query, total: Int) -> Size {
+  query.page.clamp(1, max(1, total.ceil_div(query.page_size)))
+}
+
 view Pages(label: Str, query: Query, total: Int, on.change: Int) {
   live page_count = total.ceil_div(query.page_size)
 
   if @page_count > 1 {
     <Pagination
       label={label}
-      page={query.page.clamp(1, @page_count)}
+      page={shown_page(query, total)}
       page_count={@page_count}
       on.change={on.change(value)}
     />
   }
 }
 
-view RangeRow(waiting: Waiting) {
+view RangeList(rows: List<Waiting>, may_decide: Bool, on.approved) {
+  var ticks = selection.empty<Profile>()
+  var confirming: List<Profile>? = none
+
+  // The page follows other people's changes, so a tick only counts for the range as it was ticked.
+  live tickable = rows.filter(it => it.may_approve).map(it => it.maker)
+  live ticked = @tickable.filter(maker => @ticks.picked.get(maker.id) == maker)
+  live lost = @ticks.picked.values().filter(maker => not @tickable.has(maker))
+
+  fn tick(maker: Profile, is_ticked: Bool) {
+    @ticks.set([(maker.id, maker)], false)  // It may have an earlier range of theirs.
+    @ticks.set([(maker.id, maker)], is_ticked)
+  }
+
+  fn tick_page(is_ticked: Bool) {
+    @ticks = selection.empty()
+    @ticks.set(@tickable.map(maker => (maker.id, maker)), is_ticked)
+  }
+
+  if may_decide and not rows.is_empty() {
+    <div class="row">
+      <label>
+        <input
+          type="checkbox"
+          data-never-store=""
+          checked={not @ticked.is_empty() and @ticked == @tickable}
+          disabled={@tickable.is_empty()}
+          on.change={tick_page(checked)}
+        />
+        "Tick the whole page"
+      </label>
+      <button class="primary end" disabled={@ticked.is_empty()} on.click={@confirming = @ticked}>
+        "Approve ticked"
+      </button>
+    </div>
+  }
+  if @confirming is none and not @lost.is_empty() {
+    names = @lost.map(maker => maker.details.name).join(", ")
+    <p class="alert warning lost-ticks" role="status">
+      "No longer ticked, since the range has changed or left this page: {names}."
+    </p>
+  }
+  <ul class="list queue">
+    for waiting in rows key waiting.maker.id {
+      <RangeRow
+        waiting={waiting}
+        may_decide={may_decide}
+        is_ticked={@ticked.has(waiting.maker)}
+        on.tick={tick(waiting.maker, value)}
+      />
+    }
+  </ul>
+  if @confirming is some(confirming) {
+    <ApproveTickedDialog
+      ticked={confirming}
+      on.cancel={@confirming = none}
+      on.approved={
+        (@ticks, @confirming) = (selection.empty(), none)
+        await on.approved()
+      }
+    />
+  }
+}
+
+view RangeRow(waiting: Waiting, may_decide: Bool, is_ticked: Bool, on.tick: Bool) {
   live maker = waiting.maker
 
   <li class="range">
+    if waiting.may_approve {
+      <input
+        type="checkbox"
+        data-never-store=""
+        aria-label="Tick {@maker.details.name}"
+        checked={is_ticked}
+        on.change={on.tick(checked)}
+      />
+    }
     <div>
       <strong>{@maker.details.name}</strong>
       if not @maker.details.about.is_blank() { <p class="about">{@maker.details.about}</p> }
       <blockquote>{waiting.proposal.note}</blockquote>
       <Byline change={waiting.proposal}/>
+      if may_decide and not waiting.may_approve {
+        <p class="own">"You proposed this range, so someone else has to approve it."</p>
+      }
     </div>
     <span class="change">
       "{@maker.approved.label()} → " <b>{@maker.proposed?.label() else ""}</b>

@@ -1,0 +1,37 @@
+// Asks the rights officer to confirm the ranges that she has ticked, and approves them.
+import calls { Seen }
+import widgets/dialog
+import widgets/toasts
+import ../../src/effects
+import ../../src/makers { Profile }
+import ../../src/review
+
+// `ticked` stays as it was when this opened, so the server refuses it if a range has changed since.
+pub view ApproveTickedDialog(ticked: List<Profile>, on.cancel, on.approved) {
+  live freed = Server.effects.count_freed(ticked.map(maker => maker.id))
+  live ranges = ticked.size.with_noun("range", "ranges")
+
+  <dialog.AlertDialog aria-label="Approve {@ranges}?" on.close={on.cancel()}>
+    <h2>"Approve {@ranges}?"</h2>
+    <form
+      on.submit={
+        news = "{ticked.size.with_noun("range was", "ranges were")} approved."
+        await Server.review.approve_ticked(Seen.of(ticked))
+        toasts.show(news, kind: :success)
+        await on.approved()
+      }
+    >
+      <p class="alert" class.warning={(@freed else 0) > 0} role="status">
+        match @freed {
+          none => "Counting the works…"
+          some(0) => "No works would become free today."
+          some(count) => "{count.with_noun("work", "works")} would become free today."
+        }
+      </p>
+      <footer>
+        <button type="button" on.click={on.cancel()}>"Cancel"</button>
+        <button class="primary" disabled={@freed is none}>"Approve"</button>
+      </footer>
+    </form>
+  </dialog.AlertDialog>
+}
