@@ -40,6 +40,9 @@ pub fn find_maker(db: State, _user: User, id: Str) -> Maker? { db.makers.get(id)
 
 pub fn works(db: State, _user: User) -> Map<Text, Work> { db.works.all().to_map() }
 
+// The same as a list, which a proof can count.
+pub fn work_rows(db: State, _user: User) -> List<(Text, Work)> { db.works.all().to_list() }
+
 pub fn works_by(db: State, _user: User, maker_id: Str) -> Map<Text, Work> {
   db.works.all_with_key(it => it.maker, maker_id).to_map()
 }

@@ -5,6 +5,7 @@ import server/backend { Now, User }
 import ../share/copyright { Status, release_years, status }
 import ../share/years { Death, Span, dutch_year }
 import ./access
+import ./approval_spec { would_be_free }
 import ./collection
 import ./collection { WorkRow }
 import ./rights
@@ -41,9 +42,16 @@ fn release_if(db: State, work: Work, maker_id: Str, death: Death) -> Span {
 
 // How many works would become free today if these makers' waiting ranges were all approved.
 export query count_freed(user: User, db: State, now: Now, maker_ids: List<Text>) -> Int {
+  claim if succeeds {
+    result == db.works.entries().count(((_, work)) => {
+      would_be_free(db, work, maker_ids, dutch_year(now))
+        and not rights.every_term_has_passed(db, work, dutch_year(now))
+    })
+  }
+
   access.permit(user, :decide)
   (ticked, this_year) = (Set.of(maker_ids), dutch_year(now))
-  access.works(db, user).count((_, work) => {
+  access.work_rows(db, user).count(((_, work)) => {
     work.details.maker_ids.any(id => ticked.has(id))
       and not rights.is_free(db, work, this_year)
       and is_free_if_approved(db, work, ticked, this_year)
@@ -51,6 +59,12 @@ export query count_freed(user: User, db: State, now: Now, maker_ids: List<Text>)
 }
 
 fn is_free_if_approved(db: State, work: Work, ticked: Set<Text>, this_year: Int) -> Bool {
+  claim every ids: List<Text> {
+    if (every id: Text { ids.has(id) == ticked.has(id) }) {
+      result == would_be_free(db, work, ids, this_year)
+    }
+  }
+
   deaths = work.details.maker_ids.map(id => {
     dating = rights.credited_maker(db, id).dating
     if ticked.has(id) { dating.with_approval().possible() } else { dating.possible() }

@@ -4,9 +4,11 @@ import extra/data_table { Query, ServerPage }
 import server/backend { Now, Tx, User }
 import ../share/years { dutch_year }
 import ./access
+import ./approval_spec { are_approved, is_approvable }
 import ./dating { Proposal }
 import ./history
 import ./history { Change }
+import ./import_spec { goes_on }
 import ./makers { Profile, dated_names, is_as_opened, is_redated, profile }
 import ./requests
 import ./requests { OpenedRequest, Pending, is_dropped, is_still_open }
@@ -67,6 +69,7 @@ export mutation approve(user: User, edit db: State, edit tx: Tx, seen: Seen<Prof
     is_redated(old db, db, seen.value, approved: seen.value.proposed, proposed: none)
   }
 
+  claim if succeeds { are_approved(old db, db, [seen.value.id]) }
   claim rights.no_work_widens(old db, db)
 
   id = seen.value.id
@@ -91,16 +94,45 @@ export mutation approve_ticked(
   edit tx: Tx,
   ticked: Seen<List<Profile>>,
 ) {
+  // She can approve up to 50 of other people's ranges just when each is the revision that she
+  // ticked. Then those are all approved, and no other is.
+  spec ids = ticked.value.map(it => it.id)
+  claim succeeds
+    == (access.may(user, :decide) and 1 <= ids.size <= 50 and every i in 0..ids.size {
+      is_approvable(old db, user, ticked.value[i]) and not ids[..i].has(ids[i])
+    })
+
+  claim if succeeds { are_approved(old db, db, ids) }
+
+  // She saves no years but those that she saw, and widens no work's.
+  claim if succeeds {
+    every opened in ticked.value { db.makers.row(opened.id)?.dating.approved == opened.proposed }
+  }
+
+  claim if succeeds { rights.no_work_widens(old db, db) }
+
   access.permit(user, :decide)
   if not (1 <= ticked.value.size <= page_size) {
     fail calls.invalid("Tick 1 to {page_size} ranges.")
   }
 
-  for opened in ticked.value { approve_one_of_several(user, edit db, edit tx, opened) }
+  for at, opened in ticked.value {
+    invariant goes_on(old db, db, old tx, tx) and are_approved(old db, db, ids[..at])
+    invariant every i in 0..at {
+      is_approvable(old db, user, ticked.value[i]) and not ids[..i].has(ids[i])
+    }
+
+    approve_one_of_several(user, edit db, edit tx, opened)
+  }
 }
 
 // Each refusal names the maker, so that she can tell which range stopped the rest.
 fn approve_one_of_several(user: User, edit db: State, edit tx: Tx, opened: Profile) {
+  claim succeeds == (access.may(user, :decide) and is_approvable(old db, user, opened))
+  claim if succeeds {
+    goes_on(old db, db, old tx, tx) and are_approved(old db, db, [opened.id])
+  }
+
   (id, name) = (opened.id, opened.details.name)
   maker = access.find_maker(db, user, id)
     else fail calls.not_found("Nothing was approved. {name} is no longer in the catalog.")

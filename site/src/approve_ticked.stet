@@ -6,7 +6,6 @@ import ../../src/effects
 import ../../src/makers { Profile }
 import ../../src/review
 
-// `ticked` stays as it was when this opened, so the server refuses it if a range has changed since.
 pub view ApproveTickedDialog(ticked: List<Profile>, on.cancel, on.approved) {
   live freed = Server.effects.count_freed(ticked.map(maker => maker.id))
   live ranges = ticked.size.with_noun("range", "ranges")
@@ -16,6 +15,7 @@ pub view ApproveTickedDialog(ticked: List<Profile>, on.cancel, on.approved) {
     <form
       on.submit={
         news = "{ticked.size.with_noun("range was", "ranges were")} approved."
+        // allow(unchecked-edit): this is a copy from when they were ticked, which no refresh changes.
         await Server.review.approve_ticked(Seen.of(ticked))
         toasts.show(news, kind: :success)
         await on.approved()
