@@ -427,7 +427,7 @@ test "others have no tick boxes, and nor has a request or an admin's own range" 
   })
 }
 
-// ## Colleagues' changes
+// ## Colleagues' changes, the network and the browser
 
 test "a range that changes loses its tick, and one that arrives has none" with test_tabs {
   play(() => {
@@ -503,5 +503,29 @@ test "if the reply is lost, each is still approved once, and she's told so" with
     tab.click("Approve")
     expect becomes_true(30s, () => tab.is_visible("1 range was approved."))
     expect queue.history()[1..] == before and tab.count(css(".lost-ticks")) == 0
+  })
+}
+
+test "she can't confirm until the works have been counted" with test_tabs {
+  play(() => {
+    tab = open_queue().olga.open_tab("/review")
+    tab.click("Tick Cor")
+    tab.set_network(:offline)
+    expect ask(tab) == "Approve 1 range? Counting the works…"
+    wait(2m)
+    expect tab.is_disabled("Approve")
+    tab.set_network(:ok)
+    expect becomes_true(1m, () => tab.is_visible("1 work would become free today."))
+    expect tab.is_enabled("Approve")
+  })
+}
+
+test "the browser's Back brings no ticks with it" with test_tabs {
+  play(() => {
+    tab = open_queue().olga.open_tab("/review")
+    tab.click("Tick Cor")
+    tab.click("Open Eva")
+    tab.back()
+    expect tab.is_visible("Tick Cor") and ticked_in(tab).is_empty()
   })
 }
