@@ -9,6 +9,8 @@ Open http://127.0.0.1:8080, choose "For staff", and invite a cataloger and a rig
 
 To import a collection, choose Import under Works. That screen has a sample file, and shows what yours would change before anything is saved.
 
+To approve several ranges at once, tick them under Review, up to a page of 50, and choose "Approve ticked". It says how many works that would free today before anything is saved.
+
 ## Limits
 - A new work's makers are taken as entered, even if it was removed and entered again, and a cataloger may rename a maker. The officer approves neither, and the history shows both.
 - "Free since" and "Newly free" allow for a waiting range. So visitors may work out its latest year, and an old work may be called newly free.
@@ -20,7 +22,7 @@ To import a collection, choose Import under Works. That screen has a sample file
 - An import can't clear a field, rename a maker, renumber a work or take a maker off, and there's no undo. A maker who has been renamed or taken off here comes back if a later file still has them as they were, and a range that was sent back is proposed again. The preview shows each of those.
 - Confirming an import isn't refused when only its effect on the gallery has changed since the preview. So if a colleague gives a maker another work meanwhile, the file's later death hides that one too.
 - Other saves wait while an import is saved, which takes about half a second for 20,000 works.
-- The officer's preview of a range leaves out any work that's credited to that maker just as she approves it.
+- The officer's preview of a range leaves out any work that's credited to that maker just as she approves it. Likewise, the count of works that ticked ranges would free follows colleagues' changes while she's confirming, and confirming isn't refused when only that count has changed.
 
 ## What's proved
 Each proof is about calls that don't panic, and takes Stet's store and server library on trust. Nothing about the page is proved.
@@ -55,6 +57,12 @@ Each proof is about calls that don't panic, and takes Stet's store and server li
 - Every change to a work, a request, a maker or the term adds to its history under its author's name, and no entry is ever changed. When a work is added or its makers change, the entry names the new makers and any old ones, with their death years. What other entries say is only tested.
 - No mutation gives a work a maker who doesn't exist, or removes a maker who has works. Looking a maker up by their full name always finds them, however many others match.
 
+**Approving ranges together**
+- It succeeds exactly when an officer or an admin sends 1 to 50 ranges, each once, that are all waiting, someone else's, and still as the page sent them, down to the revision. Each is then approved with just those years, and its maker's history gains one entry. Every other maker, the works, the requests and the term are as they were.
+- Every work gets the same release years as if those ranges had been approved one by one, in any order, and none are widened.
+- The count for the confirmation is exactly the number of works that aren't free today, and would be once those makers' ranges were approved.
+- That the page sends just the ticked ranges, as they were when she ticked them, and what a refusal says, are only tested. That a refusal or a crash saves none of them rests on the store, and is tested.
+
 **Imports**
 - Confirming succeeds only for a cataloger or an admin, and only if the changes that are worked out from the file at that moment have no errors, and have the fingerprint (SHA-256) that the page sent. It then adds just those makers and works, proposes just those years in the importer's name, and edits just those details. Every other maker and work is as it was, and the same requests wait.
 - Whatever the file, and even for an admin, an import approves no range, takes no maker off a work, and makes no saved work's latest release year earlier. All that's said above of every mutation holds for it too.
@@ -63,20 +71,22 @@ Each proof is about calls that don't panic, and takes Stet's store and server li
 ## What's checked or tested
 - Every save checks that a work has a maker, that a request names some of its work's makers and leaves one, that a new number is its own, that a range doesn't end before it begins, and that only an admin sets another person's name. It checks the proved rules in `State.rules` again too.
 - Scenes use each screen as each kind of person, and read its figures and drawings back against a museum that was worked out by hand (src/museum.tests and src/small_museum.tests). They include screens that are out of date, races, lost replies, crashes and midnight on New Year's Eve.
-- src/model.tests runs generated proposals, requests, decisions, changes of makers and changes of term. After each, it compares the works, the gallery, the calendar, the ranking, the officer's previews and the history with a plain model.
+- src/model.tests runs generated proposals, requests, decisions, approvals of several ranges, changes of makers and changes of term. After each, it compares the works, the gallery, the calendar, the ranking, the officer's previews and the history with a plain model.
 - src/imports.tests has worked examples of imports, with colleagues' changes, a race and crashes. src/import_model.tests compares generated files with a plain model, in their errors, their counts, the gallery and what's saved, and imports each one twice.
+- src/ticking.tests has worked examples of approving ranges together, with ranges that change while they're ticked, a race, crashes and a lost reply.
 - Every route is tried with every role, and tests cover who may join. Others compare all that a visitor is sent, with and without a hidden work, a source, a waiting range or a request.
 - The one-line definitions in share/years.stet, such as what four digits or an exact year is, are used by both the code and the claims, and are only tested.
 - test/large_collection.py compares the built server with a plain model, on 10,000 works. Each list reads the whole catalog, which takes 15 to 40 ms at that size. It also blows up each text and list that a query takes, apart from a file to import, and sees that none then costs three times what listing every work does. Then it makes some 6,600 requests, and a page of their queue takes about 30 ms.
 - test/large_import.py imports 20,000 rows and 5 MB into the built server, and then a file that changes every work. It also tries 40,000 makers on one work, and files that are all errors, columns or blank rows. Each preview or save has to take under 10 seconds, and takes about a second at most. It kills the server while it saves, and finds all of the import or none.
+- test/large_approval.py approves a full page among 20,000 works and 2,000 waiting ranges. The count and the approval each have to take under 2 seconds, and take about 20 ms and 5 ms. It kills the server while it saves, and finds all 50 approved or none.
 - test/old_data.py starts the built server on data that was saved before there were requests. A release from then won't start on data in which one has been made.
 
 Run `stet prove` and `stet test --scripts`. They need Node 22.15 or later and Chromium, and the scripts need Python 3.
 
 ## Finding your way
-Start with share/copyright.stet for the arithmetic, src/state.stet and src/rules.stet for what's saved and how it may change, and src/access.stet for who sees what. src/privacy.stet proves that the gallery hides the rest. An import starts in src/imports.stet, and goes through import_file, import_cells, import_makers and import_plan to import_preview or import_save. The other files in src/ export what the screens in site/src/ call.
+Start with share/copyright.stet for the arithmetic, src/state.stet and src/rules.stet for what's saved and how it may change, and src/access.stet for who sees what. src/privacy.stet proves that the gallery hides the rest, and src/approval_spec.stet that approving ranges together is like approving them one by one. An import starts in src/imports.stet, and goes through import_file, import_cells, import_makers and import_plan to import_preview or import_save. The other files in src/ export what the screens in site/src/ call.
 
-The page uses Stet's look, data tables, pagination, dialogs, toasts, menus, tooltips, multi-select, uploads and zooming. It leaves out the range slider, since a range may have an unknown end, and tabs and shortcuts, since each screen is short. The review queue, the people and a work's makers are plain lists, since they have nothing to sort. An import's old and new values are table cells, since the diff view is for whole documents and code. Stet has no part for charts, so those are drawn here.
+The page uses Stet's look, data tables, pagination, dialogs, toasts, menus, tooltips, multi-select, uploads and zooming. It leaves out the range slider, since a range may have an unknown end, and tabs and shortcuts, since each screen is short. The review queue, the people and a work's makers are plain lists, since they have nothing to sort. The queue keeps its ticks in the data table's `selection`. An import's old and new values are table cells, since the diff view is for whole documents and code. Stet has no part for charts, so those are drawn here.
 
 ## Putting it online
 For a hosting service, run `stet release --verify --target x86_64-linux-gnu` and then `stet deploy docker`, which adds a Dockerfile and out/backup. Ship everything in out/, and give it these settings. `stet doc DEPLOY BACKUPS` has the rest.
