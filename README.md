@@ -25,48 +25,52 @@ To approve several ranges at once, tick them under Review, up to a page of 50, a
 - The officer's preview of a range leaves out any work that's credited to that maker just as she approves it. Likewise, the count of works that ticked ranges would free follows colleagues' changes while she's confirming, and confirming isn't refused when only that count has changed.
 
 ## What's proved
-Each proof is about calls that don't panic, and takes Stet's store and server library on trust. Nothing about the page is proved.
+Each proof is about calls that don't panic, and takes Stet's store and server library on trust. Nothing about the page is proved: what it shows, and that it sends just what someone opened or ticked, are only tested. REVIEWS.md has a case where a tick that had gone comes back.
+
+Below, "unchanged" means that what's saved is still what the page sent. A range or a request that was changed and changed back counts as changed. A maker's name or description that was changed back doesn't.
 
 **Release years**
 - A work is judged free exactly when the term has passed for every maker's approved latest year, and for any range that's waiting. The year turns at midnight in the Netherlands, which is taken to be UTC+1.
-- The earliest and latest release years are exactly those that the makers' saved ranges allow, and a work is "in copyright" exactly when some maker's term runs however early they died. That covers what's sent for a work's page, and each row that's made for a list. Which rows a staff list has, and that it goes by this year, are only tested.
+- The earliest and latest release years are exactly those that the makers' saved ranges allow, and a work is "in copyright" exactly when some maker's term runs however early they died. That covers a work's page, its row in a list, and what a request to take makers off would make of it.
 - In whichever year of their range a maker died, their heirs get the whole term.
-- Narrowing a range never widens the release years. No saved work's are widened by an approval, a sending back or a withdrawal, or by a proposal that's within the years that already counted.
+- Narrowing a range never widens the release years. Nor does approving a range, sending it back, withdrawing it, or proposing one within the years that already counted.
 - A maker's saved years have four digits, and working out release years from them can't overflow.
-- A maker whose year is known never holds a work back, and a work that's delayed by doubt always has a maker who does. Those who do are exactly the ones who may have died last, and nobody holds back a work that's free or whose year is certain. Counting and ranking those works is only tested.
+- A work is held back by exactly those of its makers who may have died last, unless it's free or its year is certain. So a maker whose year is known never holds one back, and a work that's delayed by doubt always has a maker who does.
+- Only tested: which rows the staff's lists and queues have, that they go by this year, the calendar's counts, the research ranking, the download, and the officer's previews of a single range or a new term.
 
 **Visitors**
-- The gallery shows only works that are free at the time of the request, with their saved details and a "free since" year that allows for approved and waiting ranges. It counts them all, and a visitor who turns the pages comes to each one. What a search or a filter finds, the order, and the count of new works are only tested.
+- The gallery shows only works that are free at that moment, with their saved details and a "free since" year that allows for approved and waiting ranges. It counts them all, and a visitor who turns the pages comes to each one. What a search or a filter finds, the order, and the count of new works are only tested.
 - A visitor can open a work exactly when it's free.
-- The visitors' picture route sends only the picture of the work that was asked for, only while that's free, and without the name that its file had. No other route sends them an upload. That the picture does arrive, and that a hidden one is refused like a missing one, are only tested.
-- Browsing and opening a work give the same replies and refusals whatever the hidden works, the requests to take makers off, the history and the staff are. They're also the same for any waiting ranges that leave the same works free since the same years. That says nothing of timing or of how ids are made, and the visitors' other routes are only tested.
+- A visitor is sent only the picture of the work that they asked for, only while that's free, and without the name that its file had. They're sent no other upload. That the picture does arrive, and that a hidden one is refused like a missing one, are only tested.
+- Browsing and opening a work tell a visitor nothing of hidden works, requests to take makers off, the history or the staff. Of a waiting range, they tell only what it does to which works are free, and since when. That says nothing of timing or of how ids are made, and the visitors' other routes are only tested.
 
 **Who can free a work**
-- No mutation by a cataloger makes a saved work's latest release year earlier. Nor does an admin's edit of a work, proposal or withdrawal. A maker's latest year gets earlier only by an approval or a sending back.
-- In every mutation, a maker comes off a work only if someone else's request was waiting, the caller is an officer or an admin, and just the makers that it names come off.
-- Approving a request, sending it back and withdrawing it each succeed exactly when the caller has the role, and the request, the work's makers and their years are still as the page sent them, down to each revision. To be approved it has to be someone else's. Sending back and withdrawing change no work.
-- A request gets a revision that its work has never had whenever it or the work's makers change. That the page sends what she opened is only tested.
-- The release years and status that are worked out for a request, now and if it's approved, are exactly what the makers' saved ranges allow. Which requests the queue has, its count, and that it goes by this year, are only tested.
+- Nothing that a cataloger does makes a saved work's latest release year earlier. Nor does an admin's edit of a work, proposal or withdrawal. This doesn't stop a cataloger from removing a work and entering it again with fewer makers, or from renaming a maker (see Limits).
+- A maker's latest year gets earlier only when an officer or an admin approves a range or sends one back.
+- A maker comes off a work only when an officer or an admin approves someone else's request, and then just the makers that it names come off.
+- Approving a request, sending it back and withdrawing it each succeed exactly when the caller has the role, and the request, the work's makers and their years are unchanged. To be approved it has to be someone else's. Sending back and withdrawing change no work.
 
 **Changes**
-- Approving, sending back, withdrawing and proposing a range each succeed exactly when the caller has the role, the maker is still as the page sent them, down to the revision, and the call makes sense. For a decision or a withdrawal, a range has to be waiting, and to be approved it has to be someone else's. A proposal has to be in order, differ from the approved range, and not begin in the future. A waiting range that ends later than the approved one can't be withdrawn, or replaced by one that ends earlier than it does.
-- Each of those makes a new revision, and changes no other maker. An approval saves just the years that were sent. That the page sends the revision that she opened is only tested.
-- In every mutation, only a cataloger or an admin proposes a range or makes a request, or changes works or makers in any way but an approval. Only an officer or an admin approves either, or sets the term. Nobody approves their own.
-- Adding or editing a work saves just the details and makers that were sent, and changes no other work, except that an edit keeps any makers who were left out. It then needs a reason, and makes a request for just those. Other edits leave a request waiting, and removing the work ends it. That those makers keep their places is only tested. Editing a maker's details leaves their approved and waiting years alone. That a valid one of these is accepted is only tested.
+- Only a cataloger or an admin enters, edits or removes works and makers, proposes a range or makes a request. Only an officer or an admin approves a range or a request, or sets the term. Nobody approves their own.
+- Approving a range, sending it back and withdrawing it each succeed exactly when the caller has the role, the range is waiting, and it and its maker are unchanged. To be approved it has to be someone else's, and just the years that were sent are saved.
+- Proposing a range succeeds exactly when the caller has the role, the maker and their years are unchanged, and the range is in order, differs from the approved one and doesn't begin in the future.
+- There's one exception to those two. A waiting range that ends later than the approved one can't be withdrawn, or replaced by one that ends earlier than it does. None of these four steps changes another maker.
+- Adding or editing a work saves just the details and makers that were sent, and changes no other work. But an edit that leaves makers out keeps them on, needs a reason, and makes a request for just those. Other edits leave a request waiting, and removing the work ends it. Editing a maker's details leaves their years alone. Only tested: that a valid addition or edit is accepted, and that an edit keeps the work's picture and the places of makers who were left out.
 - Setting the term succeeds exactly when an officer or an admin changes the one that they saw, and saves just what they sent.
-- Every change to a work, a request, a maker or the term adds to its history under its author's name, and no entry is ever changed. When a work is added or its makers change, the entry names the new makers and any old ones, with their death years. What other entries say is only tested.
-- No mutation gives a work a maker who doesn't exist, or removes a maker who has works. Looking a maker up by their full name always finds them, however many others match.
+- Every change to a work, a request, a maker or the term adds to its history under its author's name, and no entry is ever changed. When a work is added or its makers change, the entry names the new makers and any old ones, with their death years. What other entries say is only tested, and so is that the source shown with a range is its own.
+- A work is never given a maker who doesn't exist, and a maker who has works is never removed. Typing a maker's full name in a work's form always finds them, however many others match.
 
 **Approving ranges together**
-- It succeeds exactly when an officer or an admin sends 1 to 50 ranges, each once, that are all waiting, someone else's, and still as the page sent them, down to the revision. Each is then approved with just those years, and its maker's history gains one entry. Every other maker, the works, the requests and the term are as they were.
+- It succeeds exactly when an officer or an admin sends 1 to 50 ranges, each once, that are all waiting, someone else's and unchanged. Each is then approved with just those years, and its maker's history gains one entry. Every other maker, the works, the requests and the term are as they were.
 - Every work gets the same release years as if those ranges had been approved one by one, in any order, and none are widened.
-- The count for the confirmation is exactly the number of works that aren't free today, and would be once those makers' ranges were approved.
-- That the page sends just the ticked ranges, as they were when she ticked them, and what a refusal says, are only tested. That a refusal or a crash saves none of them rests on the store, and is tested.
+- The confirmation's count is exactly the number of works that aren't free today, and would be once those ranges were approved. That's as of when it's counted (see Limits).
+- What a refusal says is only tested. That a refusal or a crash saves none of the ranges rests on the store, and is tested.
 
 **Imports**
-- Confirming succeeds only for a cataloger or an admin, and only if the changes that are worked out from the file at that moment have no errors, and have the fingerprint (SHA-256) that the page sent. It then adds just those makers and works, proposes just those years in the importer's name, and edits just those details. Every other maker and work is as it was, and the same requests wait.
-- Whatever the file, and even for an admin, an import approves no range, takes no maker off a work, and makes no saved work's latest release year earlier. All that's said above of every mutation holds for it too.
-- Reading the file, finding its errors, matching its rows with the catalog and keeping each range's source are only tested. So is that the preview lists those same changes and their effect on the gallery, that a valid import is accepted, and that the same file then changes nothing.
+- Only a cataloger or an admin can confirm an import, and only if no errors are found in the file at that moment. It then adds just the makers and works, proposes just the years, and edits just the details that were worked out from the file. The proposals are in the importer's name, every other maker and work is as it was, and the same requests wait.
+- Whatever the file, and even for an admin, an import approves no range, takes no maker off a work, and makes no saved work's latest release year earlier. The rules above about roles and the history hold for it too.
+- That it saves what the preview showed is only partly proved. The changes have to have the fingerprint that the page sent. That different changes have different fingerprints, and that the preview lists those changes and their effect on the gallery, are only tested.
+- Also only tested: reading the file, finding its errors, matching its rows with the catalog, keeping each range's source, that a valid import is accepted, and that the same file then changes nothing.
 
 ## What's checked or tested
 - Every save checks that a work has a maker, that a request names some of its work's makers and leaves one, that a new number is its own, that a range doesn't end before it begins, and that only an admin sets another person's name. It checks the proved rules in `State.rules` again too.
