@@ -11,6 +11,7 @@ There are none.
 - Only a **cataloger** enters or imports works and makers, previews an import, proposes or withdraws a range of death years, and makes or withdraws a request to take makers off a work.
 - Only a **rights officer** approves a range or a request, sends one back, or sets the term.
 - An **admin** may do both of those jobs, and alone invites people and gives them roles. Nobody joins uninvited.
+- Nobody joins on the invitation of someone who's no longer an active admin, unless it was sent before the app recorded senders. When an admin is disabled or loses that role, their invitations that nobody has accepted end as if withdrawn, and restoring the admin doesn't bring them back.
 
 ### Copyright
 - A work is called free only from the New Year after the full term has passed for every maker's latest possible death year.
@@ -48,6 +49,7 @@ There are none.
 - An import never approves a range, takes a maker off a work, or makes a saved work's latest release year earlier. Its ranges are the importer's proposals, and every rule above holds for it.
 
 ## Other rules that a user would notice
+- An invitation that's sent again belongs to whoever sent it last. Giving the invited person another role, or their asking for a new link, doesn't change whose it is.
 - The term is 70 years until an officer sets another, from 1 to 200.
 - The New Year begins at midnight in the Netherlands.
 - Either end of a range may be unknown. A new maker has neither, and a living one has no latest year, so their works aren't free.

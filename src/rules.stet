@@ -4,10 +4,18 @@ import server/saved_state { Tx }
 import server/store
 import ./dating { Dating }
 import ./roles
-import ./roles { Duty }
+import ./roles { Duty, Role }
 import ./state { Entry, Event, Maker, State, Work, WorkDetails, term_id }
 
 fn may(tx: Tx, duty: Duty) -> Bool { roles.with_rank(tx.role).may(duty) }
+
+// A change to an account isn't among the changed rows, so this reads them all. There's at most one
+// for each colleague.
+pub fn inviters_are_admins(after: State, tx: Tx) -> Bool {
+  after.inviters.all().values().all(id => {
+    tx.members.get(id) is some(member) and member.role == Role.admin.rank() and not member.disabled
+  })
+}
 
 // Tests each maker whose years have changed. A new maker starts with nothing known.
 fn all_redated(

@@ -121,6 +121,10 @@ pub const term_id = "term"
 pub type State {
   // Colleagues' names, by user id. Show these to others, and not email addresses.
   pub names: store.Table<Text, Name> = store.Table(),
+
+  // The admin who last invited each colleague, by that colleague's id. Invitations from before this
+  // was saved have no row.
+  pub inviters: store.Table<Text, Text> = store.Table(),
   pub makers: store.Table<Text, Maker> = store.Table(),  // by id
   pub works: store.Table<Text, Work, store.InMemory, WorkIndexes> = store.Table(),  // by id
   pub requests: store.Table<Text, Request> = store.Table(),  // by the work's id
@@ -157,12 +161,17 @@ pub State is saved_state.Stored {
   // This runs after every change, whichever mutation made it. If a rule is broken, nothing is
   // saved. Each `proved require` has the prover show that no mutation ever does break one.
   fn rules(before: State, after: State, edit tx: saved_state.Tx) {
-    State { names, makers: _, works, requests: _, term: _, history: _ } = after
+    State { names, inviters: _, makers: _, works, requests: _, term: _, history: _ } = after
 
     only_own_name = names.all_changes(before.names, (member_id, _, _) => member_id == tx.user_id)
     tx.guard_rule(
       "only an admin can set someone else's name",
       only_own_name or tx.role == Role.admin.rank(),
+    )
+
+    tx.guard_rule(
+      "no invitation outlasts its sender's time as an active admin",
+      rules.inviters_are_admins(after, tx),
     )
 
     // A unique index would keep the server from starting if two saved works already shared a key.

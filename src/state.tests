@@ -84,6 +84,10 @@ test "only an admin can set someone else's name" {
   expect not is_allowed(:officer, db => db.names.put("bo", "Bo"))
 }
 
+test "an invitation isn't kept for a sender who isn't an active admin" {
+  expect not is_allowed(:admin, db => db.inviters.put("els", "dirk"))
+}
+
 test "only a cataloger adds, edits or removes a maker" {
   id = each("toorop", "new")
   dating = sample_state().makers.get(id)?.dating else Dating()
