@@ -25,7 +25,7 @@ import ./people { invited }
 import ./ranges
 import ./review
 import ./small_museum { add_approved }
-import ./state { Reason }
+import ./state { Line, Reason }
 import ./works { add_work, choose_makers }
 
 with scenarios
@@ -527,5 +527,85 @@ test "the browser's Back brings no ticks with it" with test_tabs {
     tab.click("Open Eva")
     tab.back()
     expect tab.is_visible("Tick Cor") and ticked_in(tab).is_empty()
+  })
+}
+
+// ## A tick that has gone
+
+fn describe(cataloger: TestClient, id: Str, about: Line) {
+  was = seen_maker(cataloger, id).value.details
+  _ = cataloger.send(Server.makers.update(id, Edit.of(was, MakerDetails { ..was, about })))
+  wait(5s)
+}
+
+fn notice_for(names: Str) -> Text {
+  "No longer ticked, since the range has changed or left this page: {names}."
+}
+
+test "a tick stays gone, with its notice, when the maker's description is changed back"
+    with test_tabs {
+  play(() => {
+    queue = open_queue()
+    tab = queue.olga.open_tab("/review")
+    tab.click("Tick Cor")
+    tab.click("Tick Fien")
+    describe(queue.cas, queue.cor, "painter")
+    expect tab.is_visible(notice_for("Cor"))
+    tab.click("Tick Eva")
+    describe(queue.cas, queue.cor, "etcher")
+    expect ticked_in(tab) == ["Eva", "Fien"] and tab.is_visible(notice_for("Cor"))
+
+    expect ask(tab) == "Approve 2 ranges? No works would become free today."
+    tab.click("Approve")
+    expect queue.waiting() == ["Cor"] and free_titles() == "Meadow"
+    tab.click("Tick Cor")
+    tab.click("Approve ticked")
+    tab.click("Approve")
+    expect free_titles() == "Mill, Ice, Meadow"
+  })
+}
+
+test "a tick stays gone when its range leaves her page and returns" with test_tabs {
+  play(() => {
+    (queue, admin) = (open_queue(), signed_in("admin"))
+    queue.fill_up_to(51)
+    tab = queue.olga.open_tab("/review?ranges_page=2")
+    tab.click("Tick Maker 51")
+    propose(queue.cas, queue.anna, 1900, 1905)
+    admin.send(Server.review.approve(seen_maker(admin, queue.eva)))
+    expect becomes_true(5s, () => tab.is_visible(notice_for("Maker 51")))
+
+    admin.send(Server.review.approve(seen_maker(admin, queue.fien)))
+    expect becomes_true(5s, () => tab.is_visible("Tick Maker 51"))
+    expect ticked_in(tab).is_empty() and tab.is_disabled("Approve ticked")
+    expect tab.is_visible(notice_for("Maker 51"))
+  })
+}
+
+test "a tick that goes while she's confirming stops them all, even if its range is as it was"
+    with test_tabs {
+  play(() => {
+    (queue, admin) = (open_queue(), signed_in("admin"))
+    queue.fill_up_to(52)
+    tab = queue.olga.open_tab("/review?ranges_page=2")
+    tab.click("Tick the whole page")
+    tab.click("Approve ticked")
+    why = if each(true, false) {
+      id = queue.olga.send(Server.review.queue(2)).rows[0].maker.id
+      describe(queue.cas, id, "painter")
+      describe(queue.cas, id, "")
+      "Maker 51 or their range has changed since you ticked it."
+    } else {
+      admin.send(Server.review.approve(seen_maker(admin, queue.eva)))
+      wait(5s)
+      "The range for Maker 51 is no longer waiting on this page."
+    }
+
+    history = queue.history()
+    tab.click("Approve")
+    expect queue.history() == history
+    expect tab.has_text(css("dialog[open]"), "Nothing was approved. {why}")
+    tab.click("Cancel")
+    expect ticked_in(tab) == ["Maker 52"] and tab.is_visible(notice_for("Maker 51"))
   })
 }
