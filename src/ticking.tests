@@ -21,7 +21,7 @@ import ./history { Change }
 import ./imports { import_all }
 import ./main { play }
 import ./makers { MakerDetails, Profile, add_maker, seen_maker }
-import ./people { invited }
+import ./people { id_of, invited }
 import ./ranges
 import ./review
 import ./small_museum { add_approved }
@@ -607,5 +607,103 @@ test "a tick that goes while she's confirming stops them all, even if its range 
     expect tab.has_text(css("dialog[open]"), "Nothing was approved. {why}")
     tab.click("Cancel")
     expect ticked_in(tab) == ["Maker 52"] and tab.is_visible(notice_for("Maker 51"))
+  })
+}
+
+type Ranged = cor | eva | fien
+
+const all_three: List<Text> = ["Cor", "Eva", "Fien"]
+
+// Most of these can be undone by another.
+type Meanwhile = redescribe(Ranged) | propose_again(Ranged) | withdraw(Ranged) | demote_and_restore
+type Step = click(Ranged) | colleague(Meanwhile)
+type Steps = List<Step> where it.size <= 8
+type Meanwhiles = List<Meanwhile> where it.size <= 2
+
+// What her screen should have, by the makers' names. Only her own click adds to `ticked`, or takes
+// from `gone`.
+data Screen { ticked: List<Text>, gone: List<Text> = [] }
+
+fn Queue.profile(self, which: Ranged) -> Profile {
+  seen_maker(@cas, [@cor, @eva, @fien][Int(which)]).value
+}
+
+// Returns the names of those whose ticks it takes away.
+fn Queue.change(self, change: Meanwhile) -> List<Text> {
+  :redescribe(which) | :propose_again(which) | :withdraw(which) = change else {
+    admin = signed_in("admin")
+    admin.send(Server.people.set_role(id_of(admin, "olga"), :reader))
+    wait(5s)
+    admin.send(Server.people.set_role(id_of(admin, "olga"), :officer))
+    return all_three
+  }
+
+  maker = @profile(which)
+  match change {
+    :redescribe(_) =>
+      describe(@cas, maker.id, if maker.details.about == "etcher" { "" } else { "etcher" })
+    :propose_again(_) => propose(@cas, maker.id, 1940, 1950)
+    else => if maker.proposed is not none { @cas.send(Server.ranges.withdraw(Seen.of(maker))) }
+  }
+
+  [maker.details.name]
+}
+
+fn Screen.follow(edit self, queue: Queue, change: Meanwhile) {
+  changed = queue.change(change)
+  wait(5s)
+  @gone += @ticked.filter(name => changed.has(name))
+  @ticked.retain(name => not changed.has(name))
+}
+
+fn Screen.compare(self, tab: BrowserTab) {
+  expect ticked_in(tab).sorted() == @ticked.sorted()
+  notice = tab.texts(css(".lost-ticks")).join("")
+  expect all_three.filter(name => notice.contains(name)) == @gone.sorted()
+}
+
+test "whatever colleagues do, she approves just the ticks that she gave and that haven't gone" (
+  steps: Steps,
+  while_confirming: Meanwhiles,
+) with test_tabs {
+  set_time_limit(5m)
+  play(() => {
+    queue = open_queue()
+    tab = queue.olga.open_tab("/review")
+    tab.click("Tick the whole page")
+    var screen = Screen { ticked: all_three }
+    for step in steps {
+      match step {
+        :colleague(change) => screen.follow(queue, change)
+        :click(which) => {
+          name = queue.profile(which).details.name
+          if not queue.waiting().has(name) { continue }
+          tab.click("Tick {name}")
+          screen.gone.retain(it => it != name)
+          if screen.ticked.find(name) is some(at) {
+            _ = screen.ticked.remove(at)
+          } else {
+            screen.ticked.push(name)
+          }
+        }
+      }
+
+      screen.compare(tab)
+    }
+
+    confirmed = copy screen.ticked
+    if confirmed.is_empty() { return }
+    tab.click("Approve ticked")
+    for change in while_confirming { screen.follow(queue, change) }
+    waiting = queue.waiting()
+    tab.click("Approve")
+    if screen.ticked == confirmed {
+      expect queue.waiting() == waiting.filter(name => not confirmed.has(name))
+    } else {
+      expect queue.waiting() == waiting
+        and tab.has_text(css("dialog[open]"), "Nothing was approved.")
+      tab.click("Cancel")
+      screen.compare(tab)
+    }
   })
 }
