@@ -24,7 +24,7 @@ There are none.
 - Nothing that a cataloger does makes a saved work's latest release year earlier.
 
 ### Approving ranges together
-- A range that isn't ticked is never approved.
+- A range is approved from the queue only on a tick that the officer gave, and that hasn't gone since. One that has gone stays gone until she ticks that range again, and if it goes while she's confirming, none is approved.
 - The ranges that the officer confirms, up to a page's 50, are all approved, or none is and she's told why.
 - Approving ranges together gives every work the same release years as approving them one by one. Each approval has its own entry in its maker's history, under her name.
 - Every rule above holds for each of them, and to tick a range is to open it. So none is approved if one is her own, is no longer waiting, or has changed since she ticked it, even if it was changed back.
@@ -60,7 +60,7 @@ There are none.
 - An admin may withdraw or send back their own request.
 - The queue has the ranges and then the requests, each in pages of 50, with the oldest first. All staff see each range's whole source there, and its maker's description.
 - An officer or admin has a tick box for each range that someone else proposed, and one for all of those on the page. Nothing starts ticked, and turning the page of ranges clears the ticks. Sending back, and every decision on a request, is done one at a time.
-- A tick is for the range as it was shown. It goes, with a notice, if the range or its maker's name or description changes, or if the range leaves the page. A range that arrives later isn't ticked.
+- A tick is for the range as it was shown. It goes, with a notice, if the range or its maker's name or description changes, or if the range leaves the page. No colleague's change takes the notice away: it stays until she ticks that range again, uses the box for the whole page, approves others or leaves the page. A description that's changed and changed back before her page has heard of it leaves the tick. A range that arrives later isn't ticked.
 - "Approve ticked" asks her to confirm, with the number of ranges, and of works that aren't free today and then would be, each counted once. Canceling keeps the ticks. After approving she's told how many, and is on the same page, or the last if that has gone, with nothing ticked.
 - A maker holds back a work if it isn't free, its release year is uncertain, and their latest possible death is what sets its latest year. If makers tie, it counts for each.
 - Object numbers are compared without regard to case, invisible characters, the spaces around them, how wide a gap is or how an accent was typed. If two saved works already share one in that way, an edit of either's details has to change its number.

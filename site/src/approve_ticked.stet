@@ -6,7 +6,9 @@ import ../../src/effects
 import ../../src/makers { Profile }
 import ../../src/review
 
-pub view ApproveTickedDialog(ticked: List<Profile>, on.cancel, on.approved) {
+// `why_not` is there once one of the ticks has gone. The server can't always tell, since the range
+// may only have left her page, or be as it was again.
+pub view ApproveTickedDialog(ticked: List<Profile>, why_not: Text?, on.cancel, on.approved) {
   live freed = Server.effects.count_freed(ticked.map(maker => maker.id))
   live ranges = ticked.size.with_noun("range", "ranges")
 
@@ -14,6 +16,7 @@ pub view ApproveTickedDialog(ticked: List<Profile>, on.cancel, on.approved) {
     <h2>"Approve {@ranges}?"</h2>
     <form
       on.submit={
+        if why_not is some(why) { fail calls.invalid("Nothing was approved. {why}") }
         news = "{ticked.size.with_noun("range was", "ranges were")} approved."
         // allow(unchecked-edit): this is a copy from when they were ticked, which no refresh changes.
         await Server.review.approve_ticked(Seen.of(ticked))

@@ -75,22 +75,47 @@ view Pages(label: Str, query: Query, total: Int, on.change: Int) {
   }
 }
 
+// A tick that has gone. `why` is what she's told if she was confirming it.
+data LostTick { name: Text, why: Text }
+
+fn lost_tick(maker: Profile, rows: [Waiting]) -> LostTick {
+  name = maker.details.name
+  why: Text = if rows.any(it => it.maker.id == maker.id and it.maker != maker) {
+    "{name} or their range has changed since you ticked it."
+  } else {
+    "The range for {name} is no longer waiting on this page."
+  }
+
+  LostTick { name, why }
+}
+
 view RangeList(rows: List<Waiting>, may_decide: Bool, on.approved) {
   var ticks = selection.empty<Profile>()
+  var lost = Map<Text, LostTick>()  // by the maker's id
   var confirming: List<Profile>? = none
 
   // The page follows other people's changes, so a tick only counts for the range as it was ticked.
   live tickable = rows.filter(it => it.may_approve).map(it => it.maker)
   live ticked = @tickable.filter(maker => @ticks.picked.get(maker.id) == maker)
-  live lost = @ticks.picked.values().filter(maker => not @tickable.has(maker))
+
+  // One that doesn't count is dropped, or it would count again if the change were undone.
+  task drop_lost_ticks {
+    restart on @tickable
+
+    for maker in @ticks.picked.values() {
+      if @tickable.has(maker) { continue }
+      @ticks.set([(maker.id, maker)], false)
+      @lost[maker.id] = lost_tick(maker, rows)
+    }
+  }
 
   fn tick(maker: Profile, is_ticked: Bool) {
-    @ticks.set([(maker.id, maker)], false)  // It may have an earlier range of theirs.
+    @lost.retain((id, _) => id != maker.id)
     @ticks.set([(maker.id, maker)], is_ticked)
   }
 
   fn tick_page(is_ticked: Bool) {
-    @ticks = selection.empty()
+    (@ticks, @lost) = (selection.empty(), Map())
     @ticks.set(@tickable.map(maker => (maker.id, maker)), is_ticked)
   }
 
@@ -112,7 +137,7 @@ view RangeList(rows: List<Waiting>, may_decide: Bool, on.approved) {
     </div>
   }
   if @confirming is none and not @lost.is_empty() {
-    names = @lost.map(maker => maker.details.name).join(", ")
+    names = @lost.values().map(it => it.name).join(", ")
     <p class="alert warning lost-ticks" role="status">
       "No longer ticked, since the range has changed or left this page: {names}."
     </p>
@@ -130,9 +155,10 @@ view RangeList(rows: List<Waiting>, may_decide: Bool, on.approved) {
   if @confirming is some(confirming) {
     <ApproveTickedDialog
       ticked={confirming}
+      why_not={confirming.filter_map(maker => @lost.get(maker.id)?.why).first()}
       on.cancel={@confirming = none}
       on.approved={
-        (@ticks, @confirming) = (selection.empty(), none)
+        (@ticks, @lost, @confirming) = (selection.empty(), Map(), none)
         await on.approved()
       }
     />
