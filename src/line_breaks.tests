@@ -1,0 +1,79 @@
+// Line breaks in what a form shows on one line: a title, a number, a date, and a maker's name and
+// description.
+import calls { Edit }
+import test_tabs { BrowserTab, css }
+import extra/data_table { Query }
+import server/scenarios { TestClient, wait }
+import ./collection
+import ./imports { import_all, open_catalog, previewed }
+import ./main { play }
+import ./makers { MakerDetails }
+import ./works { WorkDetails, edit_of }
+
+with scenarios, test_tabs
+
+fn add_to(tab: BrowserTab, label: Str, more: Str) { tab.type(label, tab.value(label) + more) }
+
+fn saved_work(cas: TestClient, id: Str) -> WorkDetails {
+  cas.send(Server.works.page(id)).work.details
+}
+
+test "an import reads a line break as a space, except in a description" {
+  play(() => {
+    cas = open_catalog().cas
+    file = "Number,Title,Date,Description,Maker\n"
+      + "N-1,\"Mill \n\nat dusk\",\"c.\n1905\",\"One\nTwo\",\"Els\nde Wit\"\n"
+      + "N-1,Mill at dusk,,,Anna"
+    expect previewed(cas, file).changes.map(it => "{it.subject}: {it.now}")
+      == ["Mill at dusk: Other\nBy Els de Wit, Anna\nc. 1905\nOne\nTwo", "Els de Wit: Els de Wit"]
+
+    import_all(cas, file)
+    row = copy cas.send(Server.collection.list(Query { search: "N-1" })).rows[0]
+    saved = saved_work(cas, row.id)
+    expect (saved.title, saved.dated, saved.description) == ("Mill at dusk", "c. 1905", "One\nTwo")
+    expect row.makers == "Els de Wit, Anna" and previewed(cas, file).changes.is_empty()
+
+    tab = cas.open_tab("/works/{row.id}")
+    tab.click("Edit")
+    add_to(tab, "Title", " II")
+    tab.click("Save")
+    expect saved_work(cas, row.id) == WorkDetails { ..saved, title: "Mill at dusk II" }
+  })
+}
+
+test "a title that was saved with a line break is shown, and edited, with its words apart" {
+  play(() => {
+    catalog = open_catalog()
+    details = WorkDetails { number: "N-1", title: "Mill\nat dusk", maker_ids: [catalog.anna] }
+    id = catalog.cas.send(Server.works.add(details))
+    tab = catalog.cas.open_tab("/works/{id}/edit")
+    expect tab.value("Title") == "Mill at dusk"
+    add_to(tab, "Title", " II")
+    if each(false, true) { tab.reload() }
+    tab.click("Save")
+    expect saved_work(catalog.cas, id).title == "Mill at dusk II"
+  })
+}
+
+test "showing such a title doesn't undo a colleague's change to it" {
+  play(() => {
+    catalog = open_catalog()
+    was = WorkDetails { number: "N-1", title: "Mill\nat dusk", maker_ids: [catalog.anna] }
+    id = catalog.cas.send(Server.works.add(was))
+    tab = catalog.cas.open_tab("/works/{id}/edit")
+    tab.type("Date", "1905")
+    _ = catalog.dirk.send(Server.works.update(id, edit_of(was, WorkDetails {
+      ..was,
+      title: "Barn",
+    })))
+
+    wait(5s)
+    if each(false, true) { tab.reload() }
+    expect tab.value("Title") == "Barn" and tab.value("Date") == "1905"
+    tab.click("Save")
+
+    // The first press points out the change.
+    if tab.address() != "/works/{id}" { tab.click("Save") }
+    expect saved_work(catalog.cas, id) == WorkDetails { ..was, title: "Barn", dated: "1905" }
+  })
+}
