@@ -1,13 +1,15 @@
 // Line breaks in what a form shows on one line: a title, a number, a date, and a maker's name and
 // description.
-import calls { Edit }
 import test_tabs { BrowserTab, css }
 import extra/data_table { Query }
 import server/scenarios { TestClient, wait }
+import ../share/import_format { Column }
 import ./collection
-import ./imports { import_all, open_catalog, previewed }
+import ./import_file { read_sheet }
+import ./imports { errors_in, import_all, open_catalog, previewed }
 import ./main { play }
-import ./makers { MakerDetails }
+import ./makers { MakerDetails, seen_maker }
+import ./people { invited }
 import ./works { WorkDetails, edit_of }
 
 with scenarios, test_tabs
@@ -75,5 +77,82 @@ test "showing such a title doesn't undo a colleague's change to it" {
     // The first press points out the change.
     if tab.address() != "/works/{id}" { tab.click("Save") }
     expect saved_work(catalog.cas, id) == WorkDetails { ..was, title: "Barn", dated: "1905" }
+  })
+}
+
+test "a limit applies to a cell once it's on one line" {
+  play(() => {
+    cas = open_catalog().cas
+    for (rest, errors) in [(295, 0), (296, 1)] {
+      file = "Number,Title,Maker\nN-1,\"Mill \r\n\r\n {"x".repeat(rest)}\",Anna"
+      expect errors_in(cas, file).size == errors
+    }
+  })
+}
+
+// ## Whatever is between the words
+
+table Gap   | written: Str  | on_one_line: Str {
+  space     | " "           | " "
+  wide      | " \u{a0}"     | " \u{a0}"
+  unix      | "\n"          | " "
+  windows   | "\r\n"        | " "
+  old_mac   | "\r"          | " "
+  padded    | "\u{a0} \n\t" | " "
+  blank     | "\n \r\n\n"   | " "
+  soft      | "\u{b}"       | " "
+  separator | "\u{2028}"    | " "
+}
+
+type Gaps = List<Gap> where it.size <= 4
+
+// Returns some words as they're written, and as they read on one line.
+fn words(gaps: [Gap]) -> (Text, Text) {
+  (
+    "a" + gaps.map(it => "{it.written}b").join(""),
+    "a" + gaps.map(it => "{it.on_one_line}b").join(""),
+  )
+}
+
+test "an import keeps the words of each column apart" (gaps: Gaps) {
+  (written, on_one_line) = words(gaps)
+  header = Column.all.map(it => it.heading).join(",")
+  row = copy read_sheet("{header}\n{Column.all.map(_ => "\"{written}\"").join(",")}").rows[0]
+  for column in [Column.number, :title, :dated, :maker, :about] {
+    expect row.cell(column) == on_one_line
+  }
+
+  for column in [Column.description, :source] {
+    expect row.cell(column) == written.replace("\r\n", "\n")
+  }
+}
+
+test "each one-line field shows a saved value's words apart, and an edit keeps them so" (
+  gaps: Gaps,
+) {
+  set_time_limit(5m)
+  play(() => {
+    (cas, (written, shown)) = (invited("cas", :cataloger), words(gaps))
+    maker = cas.send(Server.makers.add(MakerDetails { name: written, about: written }))
+    was = WorkDetails {
+      number: written,
+      title: written,
+      dated: written,
+      description: "One\nTwo",
+      maker_ids: [maker],
+    }
+
+    (id, edited) = (cas.send(Server.works.add(was)), shown + " II")
+    tab = cas.open_tab("/works/{id}/edit")
+    for label in ["Title", "Object number", "Date"] { add_to(tab, label, " II") }
+    tab.click("Save")
+    expect saved_work(cas, id)
+      == WorkDetails { ..was, number: edited, title: edited, dated: edited }
+
+    tab.visit("/makers/{maker}")
+    tab.click("Edit")
+    for label in ["Name", "Description"] { add_to(tab, label, " II") }
+    tab.click("Save")
+    expect seen_maker(cas, maker).value.details == MakerDetails { name: edited, about: edited }
   })
 }
