@@ -71,12 +71,14 @@ There are none.
 - A work has at most one picture, of up to 3 MB. Its bytes are sent just as they were uploaded. Visitors get it under the work's id, and never learn the file's own name.
 - When a cataloger types a maker's name, the form offers everyone who has just that name, and then up to 20 others whose name or description matches.
 - What's entered in a work's form stays on that device, for that account, until it's saved or canceled. A dialog with a form ignores a click beside it, and Escape cancels it.
+- If a title, a number, a date, or a maker's name or description was saved with a line break, its form shows a space there, and an edit of that field saves one.
 - A search reads only its first 200 bytes.
 
 ### An import's file
 - It's UTF-8 CSV, with or without a byte-order mark, separated by commas or semicolons. It has up to 5,000,000 bytes, and 20,000 rows besides the header and blank ones.
 - The header has Number, Title and Maker, and may have Kind, Date, Description, Maker description, Earliest death, Latest death and Source, each once, in any order and case. The preview names the other columns, which are ignored.
 - Cells are trimmed, and one with nothing visible in it is empty. A row with nothing in the columns that are read is skipped, but counts in the row numbers, as in a spreadsheet. A row may stop short, but a filled cell past the header's end is an error.
+- Description and Source keep their line breaks. In the other columns, each run of them, with the spaces around it, is read as one space, before rows are compared or a limit is applied.
 - A row is one maker of one work. Rows that share a number are one work, with its makers in row order, each once.
 - A row may leave Maker empty, unless it describes a maker or gives years or a source. A new work needs a maker in one of its rows.
 - An empty cell says nothing, except that one death year alone leaves the other end unknown. Rows have to agree, letter for letter, on a work's details, and on both ends of a maker's years. A disagreement is the later row's error.

@@ -3,6 +3,7 @@ import calls
 import csv
 import unicode
 import ../share/import_format { Column, max_bytes, max_rows, too_large }
+import ../share/lines { on_one_line }
 import ./state { number_key }
 
 // `number` is what a spreadsheet shows beside the row, and `cells` has one for each Column.
@@ -118,16 +119,20 @@ fn column_named(heading: Str) -> Column? { columns_by_key.get(number_key(heading
 
 fn Header.pick(self, number: Int, cells: [Text]) -> Row {
   picked: List<Text> = Column.all.map(column => {
-    if @places.get(column) is some(at) and at < cells.size { tidied(cells[at]) } else { "" }
+    if @places.get(column) is some(at) and at < cells.size { tidied(cells[at], column) } else { "" }
   })
 
   stray = cells[min(@width, cells.size)..].find_where(cell => not is_invisible(cell))
   Row { number, cells: picked, stray_at: stray.map(at => @width + at + 1) }
 }
 
-// A form saves a line break as LF, so a CR LF would look like a change.
-fn tidied(cell: Str) -> Text {
-  if is_invisible(cell) { "" } else { unicode.trim(cell).replace("\r\n", "\n") }
+fn tidied(cell: Str, column: Column) -> Text {
+  if is_invisible(cell) { return "" }
+  match column {
+    // A form saves a line break as LF, so a CR LF would look like a change.
+    :description | :source => unicode.trim(cell).replace("\r\n", "\n")
+    else => on_one_line(unicode.trim(cell))
+  }
 }
 
 fn is_invisible(cell: Str) -> Bool {

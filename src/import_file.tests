@@ -25,7 +25,7 @@ test "the header decides the separator, whatever the cells hold" {
 test "blank rows are skipped, and rows are numbered as in a spreadsheet" {
   file =
     "Number,Title,Maker,Room\n\n1,\"Two\r\nlines\",\u{a0}Vos \n,,,\n \u{200b},,,3\n2,\u{200b}\n"
-  expect rows_of(file) == ["3: 1|Two\nlines|Vos", "6: 2"]
+  expect rows_of(file) == ["3: 1|Two lines|Vos", "6: 2"]
 }
 
 test "other columns are named, and a cell past the last one is noticed" {

@@ -80,6 +80,41 @@ test "showing such a title doesn't undo a colleague's change to it" {
   })
 }
 
+test "if a colleague has changed the title that she's editing, she's asked whose to keep" {
+  play(() => {
+    catalog = open_catalog()
+    was = WorkDetails { number: "N-1", title: "Mill\nat dusk", maker_ids: [catalog.anna] }
+    id = catalog.cas.send(Server.works.add(was))
+    tab = catalog.cas.open_tab("/works/{id}/edit")
+    add_to(tab, "Title", " II")
+    _ = catalog.dirk.send(Server.works.update(id, edit_of(was, WorkDetails {
+      ..was,
+      title: "Barn",
+    })))
+
+    wait(5s)
+    tab.click("Save")
+    expect tab.value("Title") == "Mill at dusk II" and saved_work(catalog.cas, id).title == "Barn"
+    tab.click("Use theirs")
+    expect tab.value("Title") == "Barn"
+  })
+}
+
+test "a maker's dialog that's canceled starts again from what's saved" {
+  play(() => {
+    cas = invited("cas", :cataloger)
+    id = cas.send(Server.makers.add(MakerDetails { name: "Els\nde Wit" }))
+    tab = cas.open_tab("/makers/{id}")
+    tab.click("Edit")
+    add_to(tab, "Name", " II")
+    tab.click("Cancel")
+    tab.click("Edit")
+    expect tab.value("Name") == "Els de Wit"
+    tab.click("Save")
+    expect tab.texts(css(".history p")) == ["cas added Els de Wit"]
+  })
+}
+
 test "a limit applies to a cell once it's on one line" {
   play(() => {
     cas = open_catalog().cas

@@ -1,6 +1,7 @@
 // The dialogs that say who a maker is.
 import editing { Draft }
 import widgets/dialog
+import ../../share/lines { on_one_line }
 import ../../src/makers { MakerDetails, Profile }
 import ./layout { Field }
 
@@ -49,11 +50,21 @@ pub view EditMakerDialog(maker: Profile, on.close) {
   </dialog.AlertDialog>
 }
 
+// Older imports saved line breaks, so the one-line fields don't show the draft just as it is.
 view MakerFields(edit maker: Draft<MakerDetails>) {
-  <Field label="Name" value={edit @maker.name} required autofocus/>
+  <Field
+    label="Name"
+    value={on_one_line(@maker.name.text())}
+    on.input={editing.enter(edit @maker.name, value)}
+    form-part={edit @maker.name}
+    required
+    autofocus
+  />
   <Field
     label="Description"
     hint="Such as “Poster designer, born in Haarlem in 1889”. Visitors can read this."
-    value={edit @maker.about}
+    value={on_one_line(@maker.about.text())}
+    on.input={editing.enter(edit @maker.about, value)}
+    form-part={edit @maker.about}
   />
 }

@@ -2,6 +2,7 @@
 import drafts
 import editing { Draft }
 import router
+import ../../share/lines { on_one_line }
 import ../../src/account
 import ../../src/works { Kind, WorkDetails, WorkEdit }
 import ./layout { Field, Office }
@@ -112,10 +113,23 @@ view EditWorkScreen(id: Text) at "/works/{id}/edit" in ForCatalogers {
   }
 }
 
+// Older imports saved line breaks, so the one-line fields don't show the draft just as it is.
 view WorkFields(edit work: Draft<WorkDetails>, saved_makers: List<Text> = [], on.new_maker) {
-  <Field label="Title" value={edit @work.title} required/>
+  <Field
+    label="Title"
+    value={on_one_line(@work.title.text())}
+    on.input={editing.enter(edit @work.title, value)}
+    form-part={edit @work.title}
+    required
+  />
   <div class="columns">
-    <Field label="Object number" value={edit @work.number} required/>
+    <Field
+      label="Object number"
+      value={on_one_line(@work.number.text())}
+      on.input={editing.enter(edit @work.number, value)}
+      form-part={edit @work.number}
+      required
+    />
     <div>
       <label>
         "Kind"
@@ -124,7 +138,13 @@ view WorkFields(edit work: Draft<WorkDetails>, saved_makers: List<Text> = [], on
         </select>
       </label>
     </div>
-    <Field label="Date" placeholder="c. 1925" value={edit @work.dated}/>
+    <Field
+      label="Date"
+      placeholder="c. 1925"
+      value={on_one_line(@work.dated.text())}
+      on.input={editing.enter(edit @work.dated, value)}
+      form-part={edit @work.dated}
+    />
   </div>
   <MakerPicker chosen={edit @work.maker_ids} saved={saved_makers} on.new_maker={on.new_maker()}/>
   <div>
