@@ -1,5 +1,5 @@
 import tasks
-import test_tabs { css }
+import test_tabs { BrowserTab, css }
 import server/scenarios { TestClient, anonymous }
 import ../share/years { span }
 import ./gallery { free_titles }
@@ -248,6 +248,30 @@ test "the form says that taking a maker off has to wait, and saves the rest at o
     // The form starts again from the saved makers, so saving it again wouldn't ask a second time.
     tab.click("Edit")
     expect tab.count(css(".asking")) == 0 and tab.count(css(".waiting")) == 1
+  })
+}
+
+fn put_ben_back(tab: BrowserTab) {
+  tab.type(css("#makers"), "ben")
+  tab.click(css("[role=option]", text: "Ben († 1990)"))
+}
+
+test "a reason that's too long stops a save only while a maker is left out" with test_tabs {
+  play(() => {
+    museum = open_small_museum()
+    tab = museum.cas.open_tab("/works/{museum.harbor}/edit")
+    tab.press_in(css("#makers"), "backspace")
+    tab.type("Why should they come off?", "x".repeat(2_001))
+    tab.click("Save")
+    expect tab.is_visible("Explain this, in up to 2,000 characters.")
+
+    put_ben_back(tab)
+    tab.type("Title", "Harbor at dusk")
+    if each(false, true) { tab.reload() }
+    tab.click("Save")
+    page = museum.cas.send(Server.works.page(museum.harbor))
+    expect page.work.details.title == "Harbor at dusk" and page.request is none
+    expect page.history.map(it => it.event) == [:edited, :added] and page.history[0].note == ""
   })
 }
 
