@@ -275,6 +275,56 @@ test "a reason that's too long stops a save only while a maker is left out" with
   })
 }
 
+type Typed = nothing | spaces | sentence | too_long
+
+table typed_reason(typed: Typed) -> Text {
+  :nothing  => ""
+  :spaces   => " \n"
+  :sentence => "He only framed it."
+  :too_long => "x".repeat(2_001)
+}
+
+type FormStep = take_ben_out_or_back | type_reason(Typed) | reload
+type FormSteps = List<FormStep> where it.size <= 5
+
+test "whatever was typed as a reason counts just while the form leaves a maker out" (
+  first: Typed,
+  steps: FormSteps,
+) with test_tabs {
+  set_time_limit(5m)
+  play(() => {
+    museum = open_small_museum()
+    tab = museum.cas.open_tab("/works/{museum.harbor}/edit")
+    tab.type("Title", "Harbor at dusk")
+    var is_ben_out = false, reason = Typed.nothing
+    for step in [FormStep.take_ben_out_or_back, :type_reason(first)] + steps {
+      match step {
+        :take_ben_out_or_back => {
+          if is_ben_out { put_ben_back(tab) } else { tab.press_in(css("#makers"), "backspace") }
+          is_ben_out = not is_ben_out
+        }
+        :type_reason(typed) => if is_ben_out {
+          tab.type("Why should they come off?", typed_reason(typed))
+          reason = typed
+        }
+        :reload => tab.reload()
+      }
+    }
+
+    tab.click("Save")
+    page = museum.cas.send(Server.works.page(museum.harbor))
+    notes: List<Text> = match (is_ben_out, reason) {
+      (false, _) => [""]
+      (true, :sentence) => [typed_reason(reason), ""]
+      (true, _) => []
+    }
+
+    expect page.history[..page.history.size - 1].map(it => it.note) == notes
+    expect (page.request is not none) == (notes.size == 2)
+    expect (page.work.details.title == "Harbor") == notes.is_empty()
+  })
+}
+
 test "a cataloger alone can't free a work by taking a maker off it" with test_tabs {
   play(() => {
     museum = open_small_museum()
