@@ -31,7 +31,7 @@ There are none.
 
 ### Taking a maker off a work
 - A maker comes off a saved work only when an officer or admin who didn't ask for it approves exactly the request that they opened. Until then they're on the work for every purpose, and visitors learn nothing of the request.
-- A save that leaves a maker out, also in a swap, needs a reason and has to leave at least one. It becomes the work's only request, replacing any other, and the rest of the edit is saved at once.
+- A save that leaves a maker out, also in a swap, needs a reason and has to leave at least one. It becomes the work's only request, replacing any other, and the rest of the edit is saved at once. A reason that comes with any other save is ignored, and isn't saved.
 - The officer approves a whole request, or sends it back with a reason. A decision is refused if the request, the work's makers or any of their years have changed since she opened it, even if they were changed back.
 - Each step is in the work's history, with any reason, and the names and years of the makers that it's about.
 - Any cataloger may withdraw a request. Other edits leave it waiting, and removing the work ends it.

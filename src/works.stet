@@ -83,8 +83,9 @@ pub fn create(edit db: State, edit tx: Tx, details: WorkDetails) -> Text {
 }
 
 // A maker who is left out of `details` stays on the work, and `reason` goes with a request to take
-// them off. It's part of the edit so that the form's draft keeps it through a reload.
-pub data WorkEdit { details: WorkDetails, reason: Reason? = none }
+// them off. It's part of the edit so that the form's draft keeps it through a reload. It has no
+// limit here, since a draft also keeps one that's no longer asked for, and that's ignored.
+pub data WorkEdit { details: WorkDetails, reason: Text? = none }
 
 export mutation update(
   user: User,
@@ -125,13 +126,18 @@ export mutation update(
 
   leaving = saved.details.maker_ids.filter(it => not typed.maker_ids.has(it))
   if not leaving.is_empty() {
-    why = reason else fail calls.invalid("Say why a maker should come off.", field: "reason")
-    requests.ask(edit db, edit tx, id, details.title, leaving, why)
+    requests.ask(edit db, edit tx, id, details.title, leaving, checked_reason(reason))
   } else if details.maker_ids != saved.details.maker_ids {
     requests.renew(edit db, id)
   }
 
   WorkEdit { details }
+}
+
+fn checked_reason(typed: Text?) -> Reason {
+  text = typed else fail calls.invalid("Say why a maker should come off.", field: "reason")
+  Reason.of(text)
+    else fail calls.invalid("Explain this, in up to 2,000 characters.", field: "reason")
 }
 
 // Each maker who was left out keeps their place, so that visitors can't tell from the order.
@@ -164,14 +170,15 @@ spec fn is_requested(
   id: Text,
   leaving: [Text],
   author_id: Text,
-  reason: Reason?,
+  reason: Text?,
 ) -> Bool {
   (was, now) = (before.requests.row(id), after.requests.row(id))
   after.requests.differs_only_at(before.requests, id)
     and if leaving.is_empty() {
       now?.leaving == was?.leaving and now?.author_id == was?.author_id
     } else {
-      reason is not none
+      reason is some(text)
+        and Reason.of(text) is not none
         and now is some(request)
         and request.leaving == leaving
         and request.author_id == author_id

@@ -261,7 +261,7 @@ test "a reason that's too long stops a save only while a maker is left out" with
     museum = open_small_museum()
     tab = museum.cas.open_tab("/works/{museum.harbor}/edit")
     tab.press_in(css("#makers"), "backspace")
-    tab.type("Why should they come off?", "x".repeat(2_001))
+    tab.paste("Why should they come off?", "x".repeat(2_001))
     tab.click("Save")
     expect tab.is_visible("Explain this, in up to 2,000 characters.")
 
@@ -304,7 +304,8 @@ test "whatever was typed as a reason counts just while the form leaves a maker o
           is_ben_out = not is_ben_out
         }
         :type_reason(typed) => if is_ben_out {
-          tab.type("Why should they come off?", typed_reason(typed))
+          tab.type("Why should they come off?", "")
+          tab.paste("Why should they come off?", typed_reason(typed))
           reason = typed
         }
         :reload => tab.reload()
