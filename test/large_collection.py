@@ -30,6 +30,7 @@ def client():
         )
         return json.loads(opener.open(request, timeout=60).read() or "null")
 
+    call.download = lambda: opener.open(f"{os.environ['URL']}/release-years.csv", timeout=60).read()
     return call
 
 
