@@ -6,7 +6,7 @@ import time
 from large_collection import PASSWORD, client, sign_in_staff
 from large_import import MAKERS, ROWS, Server, encoded
 
-HEADER = "Number,Title,Maker,Earliest death,Latest death,Source,Description"
+HEADER = "Number,Title,Maker,Earliest death,Latest death,Source,Description,Maker description"
 MAX_SECONDS = 3
 
 
