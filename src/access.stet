@@ -3,6 +3,7 @@
 import calls
 import server/backend { User }
 import server/private_rows { Private }
+import server/store
 import ./rights
 import ./roles
 import ./roles { Duty, Role }
@@ -28,8 +29,9 @@ table refusal(duty: Duty) -> Str {
   :decide  => "Only a rights officer can do that."
 }
 
-// Every maker, by id. Anyone who has an account may read the catalog.
-pub fn makers(db: State, _user: User) -> Map<Text, Maker> { db.makers.all().to_map() }
+// Anyone who has an account may read the catalog. It can be too large for a request to copy, so
+// this and `works` give one row at a time.
+pub fn makers(db: State, _user: User) -> store.Iter<Text, Maker> { db.makers.all() }
 
 pub fn maker(db: State, user: User, id: Str, duty: Duty) -> Maker {
   permit(user, duty)
@@ -38,18 +40,27 @@ pub fn maker(db: State, user: User, id: Str, duty: Duty) -> Maker {
 
 pub fn find_maker(db: State, _user: User, id: Str) -> Maker? { db.makers.get(id) }
 
-pub fn works(db: State, _user: User) -> Map<Text, Work> { db.works.all().to_map() }
+pub fn works(db: State, _user: User) -> store.Iter<Text, Work> { db.works.all() }
 
-// The same as a list, which a proof can count.
-pub fn work_rows(db: State, _user: User) -> List<(Text, Work)> { db.works.all().to_list() }
+pub type WorksOfMaker = store.Iter<Text, Work, store.InMemory, store.ByIndex<Text>>
 
-pub fn works_by(db: State, _user: User, maker_id: Str) -> Map<Text, Work> {
-  db.works.all_with_key(it => it.maker, maker_id).to_map()
+pub fn works_by(db: State, _user: User, maker_id: Str) -> WorksOfMaker {
+  db.works.all_with_key(it => it.maker, maker_id)
 }
 
 pub fn work(db: State, user: User, id: Str, duty: Duty) -> Work {
   permit(user, duty)
   db.works.get(id) else fail calls.not_found("That work isn't in the catalog.")
+}
+
+// The ids of the makers who have a range waiting.
+pub fn makers_with_proposals(db: State, user: User) -> List<Text> {
+  var ids = List<Text>()
+  for row in makers(db, user) {
+    if row.read(maker => maker.dating.proposal is not none) { ids.push(row.key()) }
+  }
+
+  ids
 }
 
 // The ids of the works that have a request waiting.
@@ -80,17 +91,15 @@ pub spec fn free_rows(db: State, this_year: Int) -> List<(Text, Work)> {
   db.works.entries().filter(((_, saved)) => rights.every_term_has_passed(db, saved, this_year))
 }
 
-pub fn free_works(db: State, this_year: Int) -> List<(Text, Work)> {
-  claim identical(result, free_rows(db, this_year))
-  claim every id: Text {
-    if has_free_work(db, id, this_year) {
-      any row in result { row.0 == id }
-    }
+pub fn free_ids(db: State, this_year: Int) -> List<Text> {
+  claim result == free_rows(db, this_year).map(it => it.0)
+
+  var ids = List<Text>()
+  for row in db.works.all() {
+    if rights.is_free(db, row.value(), this_year) { ids.push(row.key()) }
   }
 
-  var free = db.works.all().to_list()
-  free.retain(((_, saved)) => rights.is_free(db, saved, this_year))
-  free
+  ids
 }
 
 // A work that isn't free is refused just as one that doesn't exist is.

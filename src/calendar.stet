@@ -1,9 +1,11 @@
 // The works that each New Year will free.
 import server/backend { Now, User }
-import ../share/years { Year, dutch_year }
+import ../share/copyright { status }
+import ../share/years { Span, Year, dutch_year }
 import ./access
 import ./collection
 import ./collection { WorkRow }
+import ./rights
 import ./state { State }
 
 // How many works are called free from this year on. `at_the_latest` counts those that research
@@ -28,21 +30,28 @@ export query around(user: User, db: State, now: Now, year: Year?) -> Calendar {
   this_year = dutch_year(now)
   chosen_year: Int = year else (this_year + 1)
   first = chosen_year - (chosen_year - this_year).floor_mod(years_shown)
-  works = collection.rows(db, access.works(db, user), this_year)
+  var releases = List<Span>(), chosen = List<WorkRow>()
+  for it in access.works(db, user) {
+    work = it.value()
+    release = rights.release_years(db, work)
+    releases.push(release)
+    if release.latest == chosen_year { chosen.push(collection.row(db, it.key(), work, this_year)) }
+  }
+
   Calendar {
     this_year,
-    free: works.count(work => work.status is :free),
-    possibly_free: works.count(work => work.status is :uncertain),
-    in_copyright: works.count(work => work.status is :protected),
-    open_ended: works.count(work => work.release.latest is none),
-    years: List.filled_by(years_shown, i => new_year(works, first + i)),
+    free: releases.count(it => status(it, this_year) is :free),
+    possibly_free: releases.count(it => status(it, this_year) is :uncertain),
+    in_copyright: releases.count(it => status(it, this_year) is :protected),
+    open_ended: releases.count(it => it.latest is none),
+    years: List.filled_by(years_shown, i => new_year(releases, first + i)),
     chosen_year,
-    works: works.filter(work => work.release.latest == chosen_year),
+    works: collection.by_title(chosen),
   }
 }
 
-fn new_year(works: [WorkRow], year: Int) -> NewYear {
-  freed = works.filter(work => work.release.latest == year)
-  exact = freed.count(work => work.release.is_exact())
+fn new_year(releases: [Span], year: Int) -> NewYear {
+  freed = releases.filter(it => it.latest == year)
+  exact = freed.count(it => it.is_exact())
   NewYear { year, exact, at_the_latest: freed.size - exact }
 }

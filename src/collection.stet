@@ -41,19 +41,34 @@ pub fn row(db: State, id: Str, work: Work, this_year: Int) -> WorkRow {
   }
 }
 
-// The rows for these works, in the order of their titles.
-pub fn rows(db: State, works: Map<Text, Work>, this_year: Int) -> List<WorkRow> {
-  var listed = works.map((id, work) => row(db, id, work, this_year))
-  text_order.sort_by(edit listed, work => work.title)
-  listed
+// The rows of the works that are wanted, in the order of their titles.
+pub fn rows(
+  db: State,
+  user: User,
+  this_year: Int,
+  is_wanted: fn(WorkRow) -> Bool,
+) -> List<WorkRow> {
+  var listed = List<WorkRow>()
+  for it in access.works(db, user) {
+    work = row(db, it.key(), it.value(), this_year)
+    if is_wanted(work) { listed.push(work) }
+  }
+
+  by_title(listed)
+}
+
+pub fn by_title(take works: List<WorkRow>) -> List<WorkRow> {
+  text_order.sort_by(edit works, work => work.title)
+  works
 }
 
 export query list(user: User, db: State, now: Now, query: Query) -> ServerPage<WorkRow> {
   (statuses, kinds) = (table_query.ticked(query, "status"), table_query.ticked(query, "kind"))
-  var found = rows(db, access.works(db, user), dutch_year(now))
-  found.retain(work => statuses.is_empty() or statuses.has(work.status.name))
-  found.retain(work => kinds.is_empty() or kinds.has(work.kind.name))
-  found.retain(work => search.matches("{work.title} {work.makers} {work.number}", query.search))
+  var found = rows(db, user, dutch_year(now), work => {
+    (statuses.is_empty() or statuses.has(work.status.name))
+      and (kinds.is_empty() or kinds.has(work.kind.name))
+      and search.matches("{work.title} {work.makers} {work.number}", query.search)
+  })
 
   order = table_query.order(query, "title")
   match order.field {
@@ -68,5 +83,6 @@ export query list(user: User, db: State, now: Now, query: Query) -> ServerPage<W
 }
 
 export query by_maker(user: User, db: State, now: Now, id: Text) -> List<WorkRow> {
-  rows(db, access.works_by(db, user, id), dutch_year(now))
+  this_year = dutch_year(now)
+  by_title(access.works_by(db, user, id).map(it => row(db, it.key(), it.value(), this_year)))
 }

@@ -19,10 +19,11 @@ pub Effect is fields.Fields
 export query of_proposal(user: User, db: State, now: Now, id: Text) -> List<Effect> {
   (dating, this_year) = (access.maker(db, user, id, :read).dating, dutch_year(now))
   proposal = dating.proposal else return []
-  var effects = access.works_by(db, user, id).map((work_id, work) => {
+  var effects = access.works_by(db, user, id).map(it => {
+    work = it.value()
     release = release_if(db, work, id, proposal.death)
     Effect {
-      work: collection.row(db, work_id, work, this_year),
+      work: collection.row(db, it.key(), work, this_year),
       release,
       status: status(release, this_year),
       status_if_sent_back: status(release_if(db, work, id, dating.approved), this_year),
@@ -51,11 +52,17 @@ export query count_freed(user: User, db: State, now: Now, maker_ids: List<Text>)
 
   access.permit(user, :decide)
   (ticked, this_year) = (Set.of(maker_ids), dutch_year(now))
-  access.work_rows(db, user).count(((_, work)) => {
-    work.details.maker_ids.any(id => ticked.has(id))
-      and not rights.is_free(db, work, this_year)
-      and is_free_if_approved(db, work, ticked, this_year)
-  })
+  var freed = 0
+  for it in access.works(db, user) {
+    work = it.value()
+    if work.details.maker_ids.any(id => ticked.has(id))
+        and not rights.is_free(db, work, this_year)
+        and is_free_if_approved(db, work, ticked, this_year) {
+      freed += 1
+    }
+  }
+
+  freed
 }
 
 fn is_free_if_approved(db: State, work: Work, ticked: Set<Text>, this_year: Int) -> Bool {

@@ -66,74 +66,71 @@ pub data Wall {
 const page_size = 24
 
 export query browse(db: State, now: Now, wanted: Wanted) -> Wall by anyone {
+  spec all = cards(db, wanted, dutch_year(now))
   claim succeeds and every shown in result.works { is_of_free_work(shown, db, now) }
   claim succeeds and result.free == access.free_rows(db, dutch_year(now)).size
-  claim succeeds and identical(result, wall(exhibits(db, dutch_year(now)), wanted, dutch_year(now)))
+  claim succeeds
+    and identical(
+      (result.works.map(it => it.id), Wall { ..result, works: [] }),
+      bare_wall(all, wanted.page, dutch_year(now)),
+    )
 
   // A visitor who only turns the pages comes to each free work.
   claim succeeds and every id: Text {
     if access.has_free_work(db, id, dutch_year(now))
-        and wanted == Wanted { page: page_of(exhibits(db, dutch_year(now)), id) } {
+        and wanted == Wanted { page: page_of(all, id) } {
       shows(result.works, id) and 1 <= wanted.page <= result.page_count
     }
   }
 
   this_year = dutch_year(now)
-  wall(exhibits(db, this_year), wanted, this_year)
+  (ids, wall) = bare_wall(cards(db, wanted, this_year), wanted.page, this_year)
+  Wall { ..wall, works: ids.map(id => exhibit(db, id, access.free_work(db, id, this_year))) }
 }
 
-pub fn exhibits(db: State, this_year: Int) -> List<Exhibit> {
-  spec rows = access.free_rows(db, this_year)
-  claim result.size == rows.size
-  claim every i in 0..rows.size {
-    result[i].id == rows[i].0 and describes(result[i], db, rows[i].1)
-  }
+// What it takes to count, find and order a free work. A whole gallery's exhibits could be too much
+// for a request to hold.
+pub data Card { id: Text, kind: Kind, free_since: Int, title_key: Text, is_wanted: Bool }
 
-  claim every id: Text {
-    if access.has_free_work(db, id, this_year) { shows(result, id) }
+fn card(work: Exhibit, wanted: Wanted, this_year: Int) -> Card {
+  Card {
+    id: work.id,
+    kind: work.kind,
+    free_since: work.free_since,
+    title_key: text_order.sort_key(work.title),
+    is_wanted: is_wanted(work, wanted, this_year),
   }
-
-  access.free_works(db, this_year).map(((id, work)) => exhibit(db, id, work))
 }
 
-// This isn't given the catalog, so its counts and its order can't depend on anything that's hidden.
-fn wall(all: [Exhibit], wanted: Wanted, this_year: Int) -> Wall {
-  spec listed = newest_first(all.filter(work => is_wanted(work, wanted, this_year)))
-  claim every shown in result.works { all.has(shown) }
-  claim every i in 0..listed.size {
-    if wanted.page == i / page_size + 1 { result.works.get(i % page_size) == listed[i] }
-  }
+pub fn cards(db: State, wanted: Wanted, this_year: Int) -> List<Card> {
+  access.free_ids(db, this_year).map(id => {
+    card(exhibit(db, id, access.free_work(db, id, this_year)), wanted, this_year)
+  })
+}
 
-  claim every id: Text {
-    if shows(all, id) and wanted == Wanted { page: page_of(all, id) } {
-      shows(result.works, id) and 1 <= wanted.page <= result.page_count
-    }
-  }
-
-  claim result.free == all.size
-
-  found = newest_first(all.filter(work => is_wanted(work, wanted, this_year)))
-  prove if wanted == Wanted { page: wanted.page } {
-    identical(all.filter(work => is_wanted(work, wanted, this_year)), all)
-  }
-
+// Returns the ids of the page's works, and the rest of the wall. This isn't given the catalog, so
+// its counts and its order can't depend on anything that's hidden.
+fn bare_wall(all: [Card], wanted_page: Int, this_year: Int) -> (List<Text>, Wall) {
+  found = newest_first(all.filter(it => it.is_wanted))
   page_count = max(1, found.size.ceil_div(page_size))
-  page = wanted.page.clamp(1, page_count)
-  Wall {
-    works: found[(page - 1) * page_size..min(page * page_size, found.size)],
+  page = wanted_page.clamp(1, page_count)
+  wall = Wall {
+    works: [],
     page,
     page_count,
     free: all.size,
     newly_free: all.count(work => work.free_since == this_year),
     kinds: Kind.all.filter(kind => all.any(work => work.kind == kind)),
   }
+
+  (found[(page - 1) * page_size..min(page * page_size, found.size)].map(it => it.id), wall)
 }
 
 // Works that were freed in the same year are in the order of their titles.
-fn newest_first(take works: List<Exhibit>) -> List<Exhibit> {
+fn newest_first(take works: List<Card>) -> List<Card> {
   claim is_permutation(result, old works)
 
-  works.sort_by(work => (-work.free_since, text_order.sort_key(work.title)))
+  works.sort_by(work => (-work.free_since, work.title_key[..]))
   works
 }
 
@@ -190,6 +187,6 @@ spec fn shows(works: [Exhibit], id: Str) -> Bool {
   any shown in works { shown.id == id }
 }
 
-spec fn page_of(all: [Exhibit], id: Str) -> Int {
+spec fn page_of(all: [Card], id: Str) -> Int {
   (newest_first(all).find_where(shown => shown.id == id) else 0) / page_size + 1
 }

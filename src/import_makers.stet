@@ -42,7 +42,8 @@ type Namesakes { makers: Map<Text, Map<Text, List<Who>>> = Map() }
 // A row with no description counts the makers that later rows add, so those are noted first.
 fn Namesakes.of(db: State, rows: [Statement]) -> Namesakes {
   var makers = Map<Text, Map<Text, List<Who>>>()
-  for (id, maker) in db.makers.all().to_list() {
+  for saved in db.makers.all() {
+    (id, maker) = (saved.key(), saved.value())
     makers
       .get_or_insert(number_key(maker.details.name), Map())
       .get_or_insert(number_key(maker.details.about), [])

@@ -151,7 +151,8 @@ fn described(maker: MakerDetails) -> Text {
 
 // A range affects all of its maker's works, so this looks at those outside the file too.
 fn Summary.compare_galleries(edit self, db: State, changes: Changes, this_year: Int) {
-  for (id, work) in db.works.all().to_list() {
+  for row in db.works.all() {
+    (id, work) = (row.key(), row.value())
     joining = changes.amendments.get(id)?.joining else []
     release = release_after(db, changes, saved_makers(work.details.maker_ids) + joining)
     match (rights.is_free(db, work, this_year), status(release, this_year) is :free) {

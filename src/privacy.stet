@@ -40,13 +40,6 @@ pub fn browsing_is_the_same(a: State, b: State, now: Now, wanted: Wanted) -> Pro
   first = outcome(() => gallery.browse(a, now, wanted))
   second = outcome(() => gallery.browse(b, now, wanted))
 
-  // A reply is made from the exhibits alone, and those are the same in both catalogs.
-  (_in_a, _in_b) = (gallery.exhibits(a, dutch_year(now)), gallery.exhibits(b, dutch_year(now)))
-  spec rows = access.free_rows(a, dutch_year(now))
-  prove every i in 0..rows.size { identical(_in_a[i], _in_b[i]) } by {
-    exhibits_agree(a, b, rows[i].1, _in_a[i], _in_b[i])
-  }
-
   proof_only(identical(first, second))
 }
 

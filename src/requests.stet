@@ -78,17 +78,21 @@ pub fn pending(db: State, user: User, id: Str, work: Work, this_year: Int) -> Pe
 
   request = try db.requests.get(id)
   opened = as_opened(db, id, work, request)
-  asked = history.of(db, user, id).first_where(change => change.event is :asked_to_take_off(_))
-    else panic("each request is in the history")
   Pending {
     version: "{opened.revision}-{opened.makers.sum(maker => maker.revision)}",
     opened,
     title: work.details.title,
-    asked,
+    asked: asking(db, user, id),
     today: outlook(db, work, this_year),
     if_approved: outlook(db, if_approved(work, request), this_year),
     may_approve: access.may_approve_request(user, request),
   }
+}
+
+// The entry in which the work's waiting request was made.
+pub fn asking(db: State, user: User, id: Str) -> Change {
+  history.of(db, user, id).first_where(change => change.event is :asked_to_take_off(_))
+    else panic("each request is in the history")
 }
 
 // This replaces any request that the work had.

@@ -34,8 +34,8 @@ export query ranking(user: User, db: State, now: Now, query: Query) -> Ranking {
 
 fn holdups(db: State, user: User, this_year: Int) -> List<Holdup> {
   var by_maker = Map<Text, Holdup>()
-  for _, work in access.works(db, user) {
-    credits = work.details.maker_ids.map(id => credit(id, rights.credited_maker(db, id)))
+  for row in access.works(db, user) {
+    credits = row.value().details.maker_ids.map(id => credit(id, rights.credited_maker(db, id)))
     release = release_years(credits.map(maker => maker.death), db.term)
     for maker in credits {
       if not holds_back(maker.death, release, db.term, this_year) { continue }

@@ -24,35 +24,58 @@ const page_size = 50
 
 // One page of the ranges that are waiting, with the one that has waited longest first.
 export query queue(user: User, db: State, page: Int) -> ServerPage<Waiting> {
-  var waiting = List<Waiting>()
-  for id, maker in access.makers(db, user) {
-    if maker.dating.proposal is none { continue }
-    proposal = history.of(db, user, id).first_where(change => change.event is :proposed(_))
-      else panic("each proposal is in the history")
-    waiting.push(Waiting {
-      maker: profile(id, maker),
-      proposal,
-      may_approve: access.may_approve(user, maker),
-    })
-  }
+  queue_page(
+    access.makers_with_proposals(db, user),
+    page,
+    id => proposal_of(db, user, id),
+    id => {
+      maker = access.maker(db, user, id, :read)
+      Waiting {
+        maker: profile(id, maker),
+        proposal: proposal_of(db, user, id),
+        may_approve: access.may_approve(user, maker),
+      }
+    },
+  )
+}
 
-  Query { page, page_size }.page_of(waiting.sorted_by(it => it.proposal.id[..]))
+fn proposal_of(db: State, user: User, id: Str) -> Change {
+  history.of(db, user, id).first_where(change => change.event is :proposed(_))
+    else panic("each proposal is in the history")
 }
 
 // The same for the requests to take makers off.
 export query request_queue(user: User, db: State, now: Now, page: Int) -> ServerPage<Pending> {
-  var waiting = List<Pending>()
-  for id in access.works_with_requests(db, user) {
-    request = requests.pending(db, user, id, access.work(db, user, id, :read), dutch_year(now))
-    waiting.push(request else panic("it has a request"))
-  }
+  queue_page(
+    access.works_with_requests(db, user),
+    page,
+    id => requests.asking(db, user, id),
+    id => {
+      requests.pending(db, user, id, access.work(db, user, id, :read), dutch_year(now))
+        else panic("it has a request")
+    },
+  )
+}
 
-  Query { page, page_size }.page_of(waiting.sorted_by(it => it.asked.id[..]))
+// Sources and reasons don't count towards the catalog's limit, so only one page's are kept.
+fn queue_page<T: Owned + Copy, E>(
+  ids: [Text],
+  page: Int,
+  waits_since: fn(Str) -> Change,
+  shown: fn(Str) -> T fails E,
+) -> ServerPage<T> {
+  var places = ids.map(id => (waits_since(id).id, id))
+  places.sort()
+  found = Query { page, page_size }.page_of(places)
+  ServerPage {
+    rows: found.rows.map(((_, id)) => shown(id)),
+    total: found.total,
+    query: found.query,
+  }
 }
 
 export query count(user: User, db: State) -> Int {
-  access.makers(db, user).count((_, maker) => maker.dating.proposal is not none)
-    + access.works_with_requests(db, user).size
+  access.makers_with_proposals(db, user).size + access.works_with_requests(db, user).size
 }
 
 spec fn can_decide(db: State, user: User, opened: Profile) -> Bool {

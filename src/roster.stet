@@ -51,7 +51,7 @@ fn row(db: State, id: Str, maker: Maker) -> MakerRow {
 
 export query list(user: User, db: State, query: Query) -> ServerPage<MakerRow> {
   standings = table_query.ticked(query, "standing")
-  var found = access.makers(db, user).map((id, maker) => row(db, id, maker))
+  var found = access.makers(db, user).map(it => row(db, it.key(), it.value()))
   found.retain(maker => standings.is_empty() or standings.has(maker.standing.name))
   found.retain(maker => search.matches("{maker.name} {maker.about}", query.search))
 
@@ -78,7 +78,7 @@ export query suggest(user: User, db: State, typed: Text) -> List<Credit> {
     }
   }
 
-  all = access.makers(db, user).map((id, maker) => credit(id, maker))
+  all = access.makers(db, user).map(it => credit(it.key(), it.value()))
   name = unicode.name_key(typed)
   named = all.filter(maker => unicode.name_key(maker.name) == name)
   others = all.filter(maker => {

@@ -28,12 +28,14 @@ import ./works
 pub fn config() -> http.Config {
   http.Config {
     logged_params: ["id"],  // The log shows each mutation's id, so it mustn't be a secret.
+    // A list of every work takes more than the default once the catalog is nearly full, and an
+    // import's preview may have the old values of 20,000 full descriptions.
+    memory: 1 << 30,
   }
 }
 
-// A file of 5 MB is a third larger in JSON, and one that's a little too large is told why. A
-// preview has the old values too, which may be 20,000 full descriptions.
-const for_imports = http.Options { max_body: 8_000_000, memory: 1 << 30 }
+// A file of 5 MB is a third larger in JSON, and one that's a little too large is told why.
+const for_imports = http.Options { max_body: 8_000_000 }
 
 // A file's add_routes serves its queries and mutations.
 pub fn add(edit router: backend.Router) {

@@ -4,13 +4,12 @@ import server/backend { Request, User }
 import server/http
 import server/sheets
 import ../share/years { dutch_year }
-import ./access
 import ./collection
 import ./state { database }
 
 pub fn download(user: User, request: Request) -> http.Response {
   this_year = dutch_year(Clock.now())
-  works = database.read(request, db => collection.rows(db, access.works(db, user), this_year))
+  works = database.read(request, db => collection.rows(db, user, this_year, _ => true))
   var sheet = csv.Writer.for_people(',', [:codes, :words, :words])
   sheet.write_row(["Number", "Title", "Makers", "Earliest release", "Latest release", "Status"])
   for work in works {

@@ -20,11 +20,15 @@ export query changes(user: User, db: State) -> List<Change> { history.of(db, use
 
 // How many more works would be free today under another term. It's negative for fewer.
 export query preview(user: User, db: State, now: Now, term: Term) -> Int {
-  (works, this_year) = (access.works(db, user), dutch_year(now))
-  would_be_free = works.count(
-    (_, work) => status(release_years(rights.deaths(db, work), term), this_year) is :free
-  )
-  would_be_free - works.count((_, work) => rights.is_free(db, work, this_year))
+  this_year = dutch_year(now)
+  var gained = 0
+  for row in access.works(db, user) {
+    work = row.value()
+    if status(release_years(rights.deaths(db, work), term), this_year) is :free { gained += 1 }
+    if rights.is_free(db, work, this_year) { gained -= 1 }
+  }
+
+  gained
 }
 
 export mutation set(
