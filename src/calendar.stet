@@ -1,4 +1,5 @@
 // The works that each New Year will free.
+import extra/data_table { Query, ServerPage }
 import server/backend { Now, User }
 import ../share/copyright { status }
 import ../share/years { Span, Year, dutch_year }
@@ -20,13 +21,19 @@ pub data Calendar {
   open_ended: Int,  // Works with no latest year aren't in any NewYear.
   years: List<NewYear>,
   chosen_year: Int,
-  works: List<WorkRow>,
+  works: ServerPage<WorkRow>,  // of the chosen year
 }
 
 const years_shown = 20
 
 // The stretch of years that has `year` in it, which is next year unless one is chosen.
-export query around(user: User, db: State, now: Now, year: Year?) -> Calendar {
+export query around(
+  user: User,
+  db: State,
+  now: Now,
+  year: Year?,
+  query: Query = Query {},
+) -> Calendar {
   this_year = dutch_year(now)
   chosen_year: Int = year else (this_year + 1)
   first = chosen_year - (chosen_year - this_year).floor_mod(years_shown)
@@ -46,7 +53,7 @@ export query around(user: User, db: State, now: Now, year: Year?) -> Calendar {
     open_ended: releases.count(it => it.latest is none),
     years: List.filled_by(years_shown, i => new_year(releases, first + i)),
     chosen_year,
-    works: collection.by_title(chosen),
+    works: query.page_of(collection.by_title(chosen)),
   }
 }
 

@@ -82,7 +82,14 @@ export query list(user: User, db: State, now: Now, query: Query) -> ServerPage<W
   query.page_of(found)
 }
 
-export query by_maker(user: User, db: State, now: Now, id: Text) -> List<WorkRow> {
+export query by_maker(
+  user: User,
+  db: State,
+  now: Now,
+  id: Text,
+  query: Query = Query {},
+) -> ServerPage<WorkRow> {
   this_year = dutch_year(now)
-  by_title(access.works_by(db, user, id).map(it => row(db, it.key(), it.value(), this_year)))
+  theirs = access.works_by(db, user, id).map(it => row(db, it.key(), it.value(), this_year))
+  query.page_of(by_title(theirs))
 }

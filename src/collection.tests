@@ -1,7 +1,8 @@
 import test_tabs { css }
 import server/scenarios
+import ./imports { import_all }
 import ./main { play }
-import ./museum { open_museum }
+import ./museum { Museum, open_museum }
 
 with scenarios, test_tabs
 
@@ -68,5 +69,30 @@ test "a maker's page lists their works, including those that they share" {
     tab = museum.cas.open_tab("/makers/{museum.mondriaan}")
     expect tab.texts(css("td strong")) == ["Harbor", "Red Mill"]
     expect not tab.is_visible("Remove")
+  })
+}
+
+// Gives Lena Vos, who has four works, 27 more of her own. They're free in 2031 at the latest.
+pub fn add_studies(museum: Museum) {
+  rows = List.filled_by(27, i => "\nN-{i},Study {i + 1},Lena Vos")
+  import_all(museum.cas, "Number,Title,Maker" + rows.join(""))
+}
+
+test "a maker's works and a year's are in pages, and another year starts at its first" {
+  play(() => {
+    museum = open_museum()
+    add_studies(museum)
+    tab = museum.cas.open_tab("/makers/{museum.vos}")
+    expect tab.count(css("td strong")) == 25
+    tab.click(css("[aria-label='Pages of Their works'] button", text: "2"))
+    expect tab.texts(css("td strong")) == List.filled_by(6, i => Text("Study {i + 22}"))
+
+    tab.visit("/calendar")
+    tab.click("2031: 30 works")
+    tab.click(css("[aria-label^='Pages of'] button", text: "2"))
+    expect tab.texts(css("td strong")) == List.filled_by(5, i => Text("Study {i + 23}"))
+    tab.click("2028: 1 work")
+    tab.click("2031: 30 works")
+    expect tab.texts(css("td strong"))[..4] == ["Almanac", "Dunes", "Harbor", "Study 1"]
   })
 }

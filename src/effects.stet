@@ -1,5 +1,6 @@
 // What the officer's decision on proposed ranges would do to their makers' works.
 import fields
+import extra/data_table { Query, ServerPage }
 import extra/text_order
 import server/backend { Now, User }
 import ../share/copyright { Status, release_years, status }
@@ -10,16 +11,45 @@ import ./collection
 import ./collection { WorkRow }
 import ./rights
 import ./state { State, Work }
+import ./table_query
 
 // `release` and `status` are what the work would have after an approval.
 pub data Effect { work: WorkRow, release: Span, status: Status, status_if_sent_back: Status }
 
 pub Effect is fields.Fields
 
-export query of_proposal(user: User, db: State, now: Now, id: Text) -> List<Effect> {
-  (dating, this_year) = (access.maker(db, user, id, :read).dating, dutch_year(now))
+// One page of a maker's works, and how many on any page would become free by each decision.
+pub data Effects { page: ServerPage<Effect>, freed_if_approved: Int, freed_if_sent_back: Int }
+
+export query of_proposal(
+  user: User,
+  db: State,
+  now: Now,
+  id: Text,
+  query: Query = Query {},
+) -> Effects {
+  var effects = all_effects(db, user, id, dutch_year(now))
+  order = table_query.order(query, "work.title")
+  text_order.sort_by(edit effects, effect => effect.work.title)
+  if order.field == "status" {
+    effects.sort_by(it => if order.is_descending { -Int(it.status) } else { Int(it.status) })
+  } else if order.is_descending {
+    effects.reverse()
+  }
+
+  Effects {
+    page: query.page_of(effects),
+    freed_if_approved: effects.count(it => it.work.status is not :free and it.status is :free),
+    freed_if_sent_back: effects.count(
+      it => it.work.status is not :free and it.status_if_sent_back is :free
+    ),
+  }
+}
+
+fn all_effects(db: State, user: User, id: Str, this_year: Int) -> List<Effect> {
+  dating = access.maker(db, user, id, :read).dating
   proposal = dating.proposal else return []
-  var effects = access.works_by(db, user, id).map(it => {
+  access.works_by(db, user, id).map(it => {
     work = it.value()
     release = release_if(db, work, id, proposal.death)
     Effect {
@@ -29,9 +59,6 @@ export query of_proposal(user: User, db: State, now: Now, id: Text) -> List<Effe
       status_if_sent_back: status(release_if(db, work, id, dating.approved), this_year),
     }
   })
-
-  text_order.sort_by(edit effects, effect => effect.work.title)
-  effects
 }
 
 // The work's release years if one of its makers had this range.

@@ -1,5 +1,6 @@
 import test_tabs { css }
 import server/scenarios
+import ./collection { add_studies }
 import ./gallery { free_titles }
 import ./main { play }
 import ./museum { open_museum }
@@ -36,5 +37,22 @@ test "she's told if sending a range back would free a work, and one that's free 
     tab = museum.olga.open_tab("/review")
     tab.click("Open Piet Mondriaan")
     expect tab.texts(css(".effects")) == [summary]
+  })
+}
+
+test "the works are sorted and counted across all their pages" {
+  play(() => {
+    museum = open_museum()
+    add_studies(museum)
+    propose_range(museum.cas, museum.vos, 1942, 1950)
+    tab = museum.olga.open_tab("/review")
+    tab.click("Open Lena Vos")
+    tab.click("Status if approved")
+    expect tab.texts(css("td .status")) == List.filled(25, Text("Free"))
+    tab.click(css("nav button", text: "2"))
+    expect tab.texts(css("td strong"))[3..] == ["Study 27", "Almanac", "Station"]
+    expect tab.texts(css(".effects")) == ["Approving this makes 29 works free today."]
+    tab.click("Approve")
+    expect tab.is_visible("The range was approved.")
   })
 }

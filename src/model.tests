@@ -297,7 +297,9 @@ fn compare_previews(reader: TestClient, model: Model) {
     _ = sent_back.apply(:send_back(Which(i)))
     told = reader.send(Server.effects.of_proposal(maker.id))
     theirs = model.works.filter(work => work.makers.has(i))
-    expect told.map(it => (it.release, it.status, it.status_if_sent_back))
+    expect told.freed_if_approved == approved.count(:free) - model.count(:free)
+    expect told.freed_if_sent_back == sent_back.count(:free) - model.count(:free)
+    expect told.page.rows.map(it => (it.release, it.status, it.status_if_sent_back))
       == theirs.map(work => (approved.release(work), approved.status(work), sent_back.status(work)))
   }
 

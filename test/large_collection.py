@@ -120,6 +120,10 @@ def bloated_queries(maker):
         for export in ["gallery/one", "works/page", "makers/page", "collection/by_maker",
                        "effects/of_proposal"]:
             yield export, {"id": text}
+        for export in ["calendar/around", "collection/by_maker", "effects/of_proposal"]:
+            for part in ["search", "filter", "sort"]:
+                of_maker = {} if export == "calendar/around" else {"id": maker}
+                yield export, {"query": {part: text}, **of_maker}
         yield "gallery/browse", {"wanted": {"search": text}}
         yield "roster/suggest", {"typed": text}
         yield "history/recent", {"before": text}

@@ -1,5 +1,6 @@
 // The staff's first screen: how much is free, and what each New Year will add.
 import icons { Icon }
+import extra/data_table { Query }
 import widgets/tooltips
 import ../../share/years { Year }
 import ../../src/calendar { Calendar, NewYear }
@@ -7,10 +8,16 @@ import ./layout { Office }
 import ./timeline { StatusLabel }
 import ./work_table { WorkTable }
 
-view CalendarScreen(edit year: Year? = none) at "/calendar" in Office {
-  live shown = await Server.calendar.around(@year)
+view CalendarScreen(
+  edit year: Year? = none,
+  edit page: Int = 1,
+  edit page_size: Int = 25,
+) at "/calendar" in Office {
+  live shown = await Server.calendar.around(@year, Query { page: @page, page_size: @page_size })
   live chosen = @shown.chosen_year
   live stretch = @shown.years.size
+
+  fn choose(other: Int) { (@year, @page) = (Year.of(other), 1) }
 
   <title>"Calendar"</title>
   <header>
@@ -26,19 +33,15 @@ view CalendarScreen(edit year: Year? = none) at "/calendar" in Office {
       <button
         class="icon ghost end"
         aria-label="Earlier years"
-        on.click={@year = Year.of(@chosen - @stretch)}
+        on.click={choose(@chosen - @stretch)}
       >
         <Icon name={icons.chevron_left}/>
       </button>
-      <button
-        class="icon ghost"
-        aria-label="Later years"
-        on.click={@year = Year.of(@chosen + @stretch)}
-      >
+      <button class="icon ghost" aria-label="Later years" on.click={choose(@chosen + @stretch)}>
         <Icon name={icons.chevron_right}/>
       </button>
     </div>
-    <Chart new_years={@shown.years} chosen={@chosen} on.choose={@year = Year.of(value)}/>
+    <Chart new_years={@shown.years} chosen={@chosen} on.choose={choose(value)}/>
     <p class="legend muted">
       <span><i class="exact"></i>"In exactly that year"</span>
       <span><i class="at-the-latest"></i>"In that year at the latest"</span>
@@ -57,6 +60,7 @@ view CalendarScreen(edit year: Year? = none) at "/calendar" in Office {
       this_year={@shown.this_year}
       label="That year's works"
       empty="No work becomes free on that day."
+      on.query={(@page, @page_size) = (value.page, value.page_size)}
     />
   </section>
 }

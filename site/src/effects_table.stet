@@ -1,15 +1,14 @@
 // Shows the officer what her decision would do, before she makes it.
-import extra/data_table { column }
-import ../../src/effects { Effect }
+import extra/data_table { Query, ServerPage, column }
+import ../../src/effects { Effect, Effects }
 import ./timeline { StatusLabel }
 import ./work_table { WorkTitle }
 
 // A proposal of a later death keeps works out of the gallery, so sending one back can free some
 // too.
-pub view EffectsSummary(effects: List<Effect>) {
-  live not_free = effects.filter(effect => effect.work.status is not :free)
-  live if_approved = @not_free.count(effect => effect.status is :free)
-  live if_sent_back = @not_free.count(effect => effect.status_if_sent_back is :free)
+pub view EffectsSummary(effects: Effects) {
+  live if_approved = effects.freed_if_approved
+  live if_sent_back = effects.freed_if_sent_back
 
   <p class="alert effects" class.warning={@if_approved + @if_sent_back > 0}>
     if @if_approved > 0 {
@@ -22,14 +21,21 @@ pub view EffectsSummary(effects: List<Effect>) {
   </p>
 }
 
-pub view EffectsTable(effects: List<Effect>) {
+pub view EffectsTable(effects: ServerPage<Effect>, on.query: Query) {
   live columns = [
     column("work.title", "Work", cell_class: "wrap"),
     column("before", "Release year now", has_data: false),
     column("after", "If approved", has_data: false),
     column("status", "Status if approved"),
   ]
-  live table = data_table.table(effects, effect => effect.work.id, @columns)
+  live table = data_table.table(
+    effects.rows,
+    effect => effect.work.id,
+    @columns,
+    effects.query,
+    server_total: effects.total,
+    on.query: on.query(value),
+  )
 
   <data_table.Table
     table={@table}
@@ -37,7 +43,7 @@ pub view EffectsTable(effects: List<Effect>) {
     empty="This maker has no works yet."
     cell={EffectCell}
   />
-  if effects.size > data_table.Query {}.page_size { <data_table.Footer table={@table}/> }
+  if effects.total > Query {}.page_size { <data_table.Footer table={@table}/> }
 }
 
 view EffectCell(effect: Effect, field: Text) {

@@ -1,6 +1,7 @@
 // All that's known of one maker.
 import calls
 import router
+import extra/data_table { Query }
 import widgets/dialog
 import ../../src/account
 import ../../src/collection
@@ -12,18 +13,23 @@ import ./layout { Office }
 import ./maker_forms { EditMakerDialog }
 import ./work_table { WorkTable }
 
-view MakerScreen(id: Text) at "/makers/{id}" in Office {
+view MakerScreen(
+  id: Text,
+  edit works_page: Int = 1,
+  edit page_size: Int = 25,
+) at "/makers/{id}" in Office {
   live me = await Server.account.me()
   live page = await Server.makers.page(id)
   live law = await Server.term.current()
-  live works = await Server.collection.by_maker(id)
+  live works =
+    await Server.collection.by_maker(id, Query { page: @works_page, page_size: @page_size })
   live maker = @page.maker
 
   <title>{@maker.details.name}</title>
   <header>
     <hgroup><h1>{@maker.details.name}</h1><p>{@maker.details.about}</p></hgroup>
     if @me.may_catalog {
-      <MakerButtons maker={@maker} has_works={not @works.is_empty()}/>
+      <MakerButtons maker={@maker} has_works={@works.total > 0}/>
     }
   </header>
   <DeathPanel maker={@maker} history={@page.history} me={@me}/>
@@ -34,6 +40,7 @@ view MakerScreen(id: Text) at "/makers/{id}" in Office {
       this_year={@law.year}
       label="Their works"
       empty="None of their works has been entered yet."
+      on.query={(@works_page, @page_size) = (value.page, value.page_size)}
     />
   </section>
   <section><h2>"History"</h2><HistoryList changes={@page.history}/></section>

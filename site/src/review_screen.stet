@@ -1,5 +1,6 @@
 // One proposed range, for the rights officer to decide on.
 import calls
+import extra/data_table { Query }
 import ../../src/account
 import ../../src/effects
 import ../../src/makers { Profile }
@@ -12,10 +13,21 @@ import ./layout { Office }
 
 // The address names the revision that was opened. The page follows other people's changes, and
 // without that, a new range could slip in under the Approve button.
-view ReviewScreen(id: Text, revision: Int) at "/review/{id}/{revision}" in Office {
+view ReviewScreen(
+  id: Text,
+  revision: Int,
+  edit sort: Text = "",
+  edit works_page: Int = 1,
+  edit page_size: Int = 25,
+) at "/review/{id}/{revision}" in Office {
   live me = await Server.account.me()
   live page = await Server.makers.page(id)
-  live effects = await Server.effects.of_proposal(id)
+  live effects = await Server.effects.of_proposal(id, Query {
+    sort: @sort,
+    page: @works_page,
+    page_size: @page_size,
+  })
+
   live maker = @page.maker
 
   <title>"Review {@maker.details.name}"</title>
@@ -38,7 +50,13 @@ view ReviewScreen(id: Text, revision: Int) at "/review/{id}/{revision}" in Offic
         <RangeDecision maker={@maker} may_approve={@page.may_approve}/>
       }
     </div>
-    <section><h2>"Their works"</h2><EffectsTable effects={@effects}/></section>
+    <section>
+      <h2>"Their works"</h2>
+      <EffectsTable
+        effects={@effects.page}
+        on.query={(@sort, @works_page, @page_size) = (value.sort, value.page, value.page_size)}
+      />
+    </section>
   }
   <section><h2>"History"</h2><HistoryList changes={@page.history}/></section>
 }

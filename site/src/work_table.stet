@@ -1,5 +1,5 @@
 // How works are shown in a table.
-import extra/data_table { Column, FilterOption, column }
+import extra/data_table { Column, FilterOption, Query, ServerPage, column }
 import ../../share/copyright { Status }
 import ../../src/collection { WorkRow }
 import ../../src/works { Kind }
@@ -16,18 +16,31 @@ pub fn work_columns() -> List<Column> {
   ]
 }
 
-// A plain table of some works, in the order that they're given.
-pub view WorkTable(works: List<WorkRow>, this_year: Int, label: Str, empty: Str) {
+// A plain table of one page of works, in the order that they're given.
+pub view WorkTable(
+  works: ServerPage<WorkRow>,
+  this_year: Int,
+  label: Str,
+  empty: Str,
+  on.query: Query,
+) {
   live columns =
     work_columns().map(it => Column { ..it, sortable: false, has_data: it.field != "release" })
-  live table = data_table.table(works, work => work.id, @columns)
+  live table = data_table.table(
+    works.rows,
+    work => work.id,
+    @columns,
+    works.query,
+    server_total: works.total,
+    on.query: on.query(value),
+  )
 
   <data_table.Table table={@table} label={label} empty={empty}>
     view cell(work, field) {
       <WorkCell work={work} field={field} this_year={this_year}/>
     }
   </data_table.Table>
-  if works.size > data_table.Query {}.page_size {
+  if works.total > Query {}.page_size {
     <data_table.Footer table={@table} label="Pages of {label}"/>
   }
 }
