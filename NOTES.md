@@ -37,6 +37,7 @@ There are none.
 - Any cataloger may withdraw a request. Other edits leave it waiting, and removing the work ends it.
 
 ### The catalog
+- However large a catalog the app has accepted, its screens and the download still work. So no save or import takes it past the limit in README.md: that's refused with the reason, and saves nothing. A catalog that's already larger still starts, and can change in any way that doesn't make it larger.
 - Every work has at least one maker, and a maker who has works can't be removed.
 - No work is given an object number that another has.
 - A range never ends before it begins, and each year that's saved for a maker has four digits.
@@ -91,5 +92,5 @@ There are none.
 - A saved work takes the filled cells, but keeps its number as spelled. Makers that it lacks go after its own, and those that the file omits stay, with no request. A waiting request still waits. Saved makers keep their names and descriptions.
 - Years that equal the maker's approved or waiting range change nothing. Others become a proposal, and one that the usual rules refuse is an error.
 - An import's ranges join the queue in the file's order, with those for saved makers first. In a changed work's history, its old makers have the years that counted before the import.
-- The preview shows how many errors there are, and the first 100 by row.
+- The preview shows how many errors there are, and the first 100 by row. If there are none and the file doesn't fit in the catalog, it says only that.
 - Confirming is refused if the file would now make different changes, or replace different values. For a range, those are the approved and the waiting years. Adding a maker to a work replaces nothing, so a change to its other makers doesn't stop that.

@@ -32,6 +32,8 @@ SHAPES = {
     "the longest makers": lambda n: f"{n},T,{widest(n, 100)},{YEARS},,{widest(n, 200)}",
     "the longest sources": lambda n: f"{n},T,{n},1900,1950,{'x' * 2_000},",
     "one work by everyone": lambda n: f"1,T,Maker {n},{YEARS},",
+    # A work can't have many more of these, since the store refuses the entry that would name them.
+    "works by 60,000 of the longest names": lambda n: f"{n // 60_000},T,{widest(n, 100)},{YEARS},",
 }
 
 
@@ -41,7 +43,7 @@ def check(data, row):
 
     with Server(data):
         admin, officer = sign_in_staff()
-        catalog, per_file = Catalog(admin), min(ROWS, MAX_BYTES // (len(row(10**6).encode()) + 20))
+        catalog, per_file = Catalog(admin), min(ROWS, MAX_BYTES // (len(row(10**6).encode()) + 50))
         left_over = rows_from(catalog.fill(rows_from, per_file), per_file)
         assert catalog.offer(left_over[: catalog.count_fitting(left_over)])
 

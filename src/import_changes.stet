@@ -3,6 +3,7 @@ import codec
 import json { Json }
 import sha256
 import ../share/years { Death, Span }
+import ./capacity
 import ./state { Description, Kind, Line, MakerDetails, Reason, Title, WorkDetails }
 
 // A maker has no id until they're saved, so a new one goes by their place in `new_makers`.
@@ -33,6 +34,20 @@ pub data Changes {
   ranges: Map<Text, NewRange> = Map(),  // by the saved maker's id
   new_works: List<NewWork> = [],
   amendments: Map<Text, Amendment> = Map(),  // by the saved work's id
+}
+
+// How much larger they make the catalog. It's negative if they make it smaller.
+pub fn Changes.growth(self) -> Int {
+  @new_makers.sum(maker => Int(capacity.of_maker(maker.details)))
+    + @new_works.sum(work => capacity.of_work(work.details) + work.makers.size * capacity.per_maker)
+    + @amendments.values().sum(it => it.growth())
+}
+
+fn Amendment.growth(self) -> Int {
+  (@title.map(it => Int(it.now.size) - it.was.size) else 0)
+    + (@dated.map(it => Int(it.now.size) - it.was.size) else 0)
+    + (@description.map(it => Int(it.now.size) - it.was.size) else 0)
+    + @joining.size * capacity.per_maker
 }
 
 Who is Json

@@ -2,6 +2,7 @@
 // ticket, and compares the two after each. Names, numbers and titles are small numbers here.
 import server/saved_state
 import ../share/years { Span, span }
+import ./capacity
 import ./dating { Dating, Proposal }
 import ./import_file { read_sheet }
 import ./import_plan { plan_import }
@@ -196,6 +197,7 @@ fn compare(files: [Lines]) {
     _ = import_save.save(edit db, edit tx, plan.changes)
     saved_state.run_rules(before, db, edit tx)
     expect tx.broken_rule is none and contents(db) == contents(next.saved())
+    expect capacity.used(db) - capacity.used(before) == plan.changes.growth()
     expect db.history.size() - before.history.size()
       == summary.new_works + changed + summary.new_makers + summary.proposals
 

@@ -5,6 +5,7 @@ import server/backend { Now, Tx, User }
 import ../share/import_format { out_of_date }
 import ../share/years { Span, dutch_year }
 import ./access
+import ./capacity
 import ./import_cells { Problem }
 import ./import_file { read_sheet }
 import ./import_plan { Plan, plan_import }
@@ -30,6 +31,8 @@ export query preview(user: User, db: State, now: Now, file: List<u8>) -> Preview
   count = plan.problems.size
   verdict: Verdict = if count > 0 {
     :blocked(count, plan.problems[..min(count, max_problems_shown)])
+  } else if not capacity.has_room(db, plan.changes.growth()) {
+    fail calls.invalid(capacity.full)
   } else {
     :ready(summarize(db, plan, dutch_year(now)), plan.changes.fingerprint())
   }

@@ -35,7 +35,8 @@ pub fn config() -> http.Config {
 }
 
 // A file of 5 MB is a third larger in JSON, and one that's a little too large is told why.
-const for_imports = http.Options { max_body: 8_000_000 }
+// Removing a work sends back its makers' ids, which in a full catalog could be 6 MB.
+const large_bodies = http.Options { max_body: 8_000_000 }
 
 // A file's add_routes serves its queries and mutations.
 pub fn add(edit router: backend.Router) {
@@ -45,7 +46,7 @@ pub fn add(edit router: backend.Router) {
   effects.add_routes(edit router)
   gallery.add_routes(edit router)
   history.add_routes(edit router)
-  router.with(for_imports, group => imports.add_routes(edit group))
+  router.with(large_bodies, group => imports.add_routes(edit group))
   makers.add_routes(edit router)
   people.add_routes(edit router)
   pictures.add_routes(edit router)
@@ -56,7 +57,7 @@ pub fn add(edit router: backend.Router) {
   review.add_routes(edit router)
   roster.add_routes(edit router)
   term.add_routes(edit router)
-  works.add_routes(edit router)
+  router.with(large_bodies, group => works.add_routes(edit group))
   router.stream("GET /pictures/all/:id", pictures.send_to_staff)
   router.stream("GET /pictures/free/:id", pictures.send_to_visitor)
   router.read("GET /release-years.csv", spreadsheet.download)

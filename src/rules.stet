@@ -1,11 +1,10 @@
 // How saved data may change. `State.rules` holds every change to each of these.
 import server/private_rows { Private }
 import server/saved_state { Tx }
-import server/store
 import ./dating { Dating }
 import ./roles
 import ./roles { Duty, Role }
-import ./state { Entry, Event, Maker, State, Work, WorkDetails, term_id }
+import ./state { Entry, Event, Makers, State, Work, WorkDetails, term_id }
 
 fn may(tx: Tx, duty: Duty) -> Bool { roles.with_rank(tx.role).may(duty) }
 
@@ -58,7 +57,8 @@ pub fn makers_come_off_as_asked(before: State, after: State, tx: Tx) -> Bool {
 }
 
 fn has_lost_maker(was: Work, now: Work) -> Bool {
-  was.details.maker_ids.any(id => not now.details.maker_ids.has(id))
+  credited = Set.of(now.details.maker_ids)
+  was.details.maker_ids.any(id => not credited.has(id))
 }
 
 pub fn requests_are_signed(before: State, after: State, tx: Tx) -> Bool {
@@ -198,11 +198,11 @@ pub fn names(db: State, ids: List<Text>) -> Text {
 }
 
 // The same for proofs, where no text is too long.
-pub spec fn names_in(makers: store.Table<Text, Maker>, ids: [Text]) -> Text {
+pub spec fn names_in(makers: Makers, ids: [Text]) -> Text {
   ids.map(id => name_in(makers, id)).join(", ")
 }
 
-spec fn name_in(makers: store.Table<Text, Maker>, id: Text) -> Text {
+spec fn name_in(makers: Makers, id: Text) -> Text {
   maker = makers.row(id) else return "nobody"
   "{maker.details.name} († {maker.dating.possible().label()})"
 }

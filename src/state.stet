@@ -9,6 +9,7 @@ import server/saved_state
 import server/store
 import ../share/copyright { Term }
 import ../share/years { Span }
+import ./capacity
 import ./dating { Dating }
 import ./rights
 import ./roles
@@ -26,6 +27,16 @@ pub type Reason = Text
 
 pub data MakerDetails { name: Name, about: Line = "" }
 pub data Maker { details: MakerDetails, dating: Dating = Dating() }
+
+pub data MakerIndexes { size: store.Index<Int> }
+
+pub MakerIndexes is store.Indexes<Text, Maker> {
+  fn add_keys(edit self, _id: Text, maker: Maker) {
+    @size.add_amount(capacity.total, capacity.of_maker(maker.details))
+  }
+}
+
+pub type Makers = store.Table<Text, Maker, store.InMemory, MakerIndexes>
 
 pub type Title = Text
   where not it.is_blank() and it.char_count() <= 300, "Enter a title of up to 300 characters."
@@ -70,10 +81,11 @@ pub data Work { details: WorkDetails, picture: Picture? = none }
 // that's changed and changed back isn't the same one.
 pub data Request { leaving: List<Text>, author_id: Text, revision: Int }
 
-pub data WorkIndexes { number: store.Index<Text>, maker: store.Index<Text> }
+pub data WorkIndexes { number: store.Index<Text>, maker: store.Index<Text>, size: store.Index<Int> }
 
 pub WorkIndexes is store.Indexes<Text, Work> {
   fn add_keys(edit self, _id: Text, work: Work) {
+    @size.add_amount(capacity.total, capacity.of_work(work.details))
     @number.add(number_key(work.details.number))
     for id in work.details.maker_ids { @maker.add(id) }
   }
@@ -125,7 +137,7 @@ pub type State {
   // The admin who last invited each colleague, by that colleague's id. Invitations from before this
   // was saved have no row.
   pub inviters: store.Table<Text, Text> = store.Table(),
-  pub makers: store.Table<Text, Maker> = store.Table(),  // by id
+  pub makers: Makers = store.Table(),  // by id
   pub works: store.Table<Text, Work, store.InMemory, WorkIndexes> = store.Table(),  // by id
   pub requests: store.Table<Text, Request> = store.Table(),  // by the work's id
   pub term: Term = 70,  // as in article 37 of the Dutch Copyright Act
@@ -181,6 +193,13 @@ pub State is saved_state.Stored {
       number => works.count_by(it => it.number, number_key(number)) == 1,
     )
     tx.guard_rule("no work is given another's object number", has_own_number)
+
+    // This is what refuses a save that doesn't fit, so no mutation has to test for that.
+    tx.guard_rule(
+      "the catalog doesn't grow past its limit",
+      capacity.has_room(before, capacity.used(after) - capacity.used(before)),
+      message: capacity.full,
+    )
 
     kept_catalog = tx.keeps_rule(
       "only a cataloger changes the catalog",

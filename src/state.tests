@@ -305,6 +305,33 @@ test "a work never has a maker who isn't in the catalog" {
   expect not is_allowed(:cataloger, db => remove_maker(edit db, "israels"))
 }
 
+// A catalog that's this many bytes past its limit. Most of that is one work's makers.
+fn over_by(bytes: Int) -> State {
+  var sample = sample_state(), quilt = work_by("toorop")
+  quilt.details.maker_ids = List.filled(333_329, "toorop")
+  quilt.details.description = Description("x".repeat(348 + bytes))
+  sample.works.insert("quilt", quilt)
+  sample
+}
+
+fn retitle(edit db: State, title: Title) {
+  _ = db.works.update("donkeys", work => { work.details.title = title })
+  record(edit db, "donkeys")
+}
+
+test "the catalog grows up to 100 MB, and one that's larger can change in any way but grow" {
+  set_time_limit(2m)
+  bytes = each(-2, -1, 0, 1_000)
+  sample = over_by(bytes)
+  expect capacity.used(sample) == 100_000_000 + bytes
+  expect is_allowed_on(sample, :cataloger, db => retitle(edit db, "Ä painting!")) == (bytes == -2)
+  expect is_allowed_on(sample, :cataloger, db => retitle(edit db, "A portrait"))
+  expect is_allowed_on(sample, :cataloger, db => propose_as(edit db, "ann"))
+  expect is_allowed_on(sample, :cataloger, db => remove_work(edit db))
+  potter = Maker { details: MakerDetails { name: "A potter" } }
+  expect not is_allowed_on(sample, :cataloger, db => put_maker(edit db, "new", potter))
+}
+
 test "only an officer sets the term, and that goes in the history" {
   role = each(Role.all)
   is_set = is_allowed(role, db => {

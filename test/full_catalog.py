@@ -9,7 +9,7 @@ from large_catalog import HEADER, approve_all, check_screens, officer_again, pre
 from large_collection import sign_in_staff
 from large_import import Server, encoded, refusal
 
-LIMIT, PER_MAKER = 100_000_000, 300
+LIMIT, PER_MAKER, PAGE = 100_000_000, 300, 25
 FULL = "The catalog holds up to 100 MB"
 
 
@@ -68,7 +68,7 @@ def open_everything(officer, admin):
         return reply
 
     for year in [None, 2021]:
-        ask("calendar/around", year=year)
+        assert len(ask("calendar/around", year=year)["works"]["rows"]) <= PAGE
     for sort in ["", "-release", "kind"]:
         work = ask("collection/list", query={"sort": sort, "page_size": 100})["rows"][0]["id"]
     maker = ask("roster/list", query={"sort": "-works"})["rows"][0]["id"]
@@ -80,9 +80,8 @@ def open_everything(officer, admin):
 
     seen = ask("makers/page", id=maker)["maker"]
     admin("ranges/propose", seen=seen, earliest=1901, latest=1950, source="A letter")
-    for export in ["collection/by_maker", "effects/of_proposal"]:
-        assert len(str(ask(export, id=maker))) < 2_000_000, f"{export} sends more than a page"
-    assert len(str(ask("calendar/around", year=2021))) < 2_000_000, "it sends more than a page"
+    assert len(ask("collection/by_maker", id=maker)["rows"]) <= PAGE
+    assert len(ask("effects/of_proposal", id=maker)["page"]["rows"]) <= PAGE
     ask("effects/count_freed", maker_ids=[maker])
     ask("works/page", id=work)
     ask("research/ranking", query={})
