@@ -42,6 +42,9 @@ pub fn find_maker(db: State, _user: User, id: Str) -> Maker? { db.makers.get(id)
 
 pub fn works(db: State, _user: User) -> store.Iter<Text, Work> { db.works.all() }
 
+// A proof knows which rows these are, and in what order.
+pub fn work_ids(db: State, _user: User) -> List<Text> { db.works.all().keys() }
+
 pub type WorksOfMaker = store.Iter<Text, Work, store.InMemory, store.ByIndex<Text>>
 
 pub fn works_by(db: State, _user: User, maker_id: Str) -> WorksOfMaker {
@@ -93,13 +96,19 @@ pub spec fn free_rows(db: State, this_year: Int) -> List<(Text, Work)> {
 
 pub fn free_ids(db: State, this_year: Int) -> List<Text> {
   claim result == free_rows(db, this_year).map(it => it.0)
+  claim every id: Text { result.has(id) == has_free_work(db, id, this_year) }
 
-  var ids = List<Text>()
-  for row in db.works.all() {
-    if rights.is_free(db, row.value(), this_year) { ids.push(row.key()) }
+  var free = List<Text>()
+  for at, id in db.works.all().keys() {
+    invariant free
+      == db.works.entries()[..at]
+        .filter(((_, saved)) => rights.every_term_has_passed(db, saved, this_year))
+        .map(it => it.0)
+
+    if db.works.get(id) is some(saved) and rights.is_free(db, saved, this_year) { free.push(id) }
   }
 
-  ids
+  free
 }
 
 // A work that isn't free is refused just as one that doesn't exist is.

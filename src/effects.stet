@@ -80,9 +80,14 @@ export query count_freed(user: User, db: State, now: Now, maker_ids: List<Text>)
   access.permit(user, :decide)
   (ticked, this_year) = (Set.of(maker_ids), dutch_year(now))
   var freed = 0
-  for it in access.works(db, user) {
-    work = it.value()
-    if work.details.maker_ids.any(id => ticked.has(id))
+  for at, id in access.work_ids(db, user) {
+    invariant freed == db.works.entries()[..at].count(((_, work)) => {
+      would_be_free(db, work, maker_ids, this_year)
+        and not rights.every_term_has_passed(db, work, this_year)
+    })
+
+    work = access.work(db, user, id, :read)
+    if work.details.maker_ids.any(it => ticked.has(it))
         and not rights.is_free(db, work, this_year)
         and is_free_if_approved(db, work, ticked, this_year) {
       freed += 1

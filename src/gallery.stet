@@ -85,7 +85,7 @@ export query browse(db: State, now: Now, wanted: Wanted) -> Wall by anyone {
 
   this_year = dutch_year(now)
   (ids, wall) = bare_wall(cards(db, wanted, this_year), wanted.page, this_year)
-  Wall { ..wall, works: ids.map(id => exhibit(db, id, access.free_work(db, id, this_year))) }
+  Wall { ..wall, works: ids.map(id => free_exhibit(db, id, this_year)) }
 }
 
 // What it takes to count, find and order a free work. A whole gallery's exhibits could be too much
@@ -103,15 +103,57 @@ fn card(work: Exhibit, wanted: Wanted, this_year: Int) -> Card {
 }
 
 pub fn cards(db: State, wanted: Wanted, this_year: Int) -> List<Card> {
-  access.free_ids(db, this_year).map(id => {
-    card(exhibit(db, id, access.free_work(db, id, this_year)), wanted, this_year)
-  })
+  spec rows = access.free_rows(db, this_year)
+  claim result.size == rows.size
+  claim every i in 0..rows.size {
+    result[i].id == rows[i].0 and is_card_of(result[i], db, rows[i].1, wanted, this_year)
+  }
+
+  claim every it in result { access.has_free_work(db, it.id, this_year) }
+  claim every id: Text {
+    if access.has_free_work(db, id, this_year) {
+      any it in result { it.id == id }
+    }
+  }
+
+  claim if wanted == Wanted { page: wanted.page } {
+    every it in result { it.is_wanted }
+  }
+
+  access.free_ids(db, this_year).map(id => card(free_exhibit(db, id, this_year), wanted, this_year))
+}
+
+fn free_exhibit(db: State, id: Str, this_year: Int) -> Exhibit {
+  proved require access.has_free_work(db, id, this_year)
+
+  exhibit(db, id, access.free_work(db, id, this_year) catch _ { panic("it was found to be free") })
 }
 
 // Returns the ids of the page's works, and the rest of the wall. This isn't given the catalog, so
 // its counts and its order can't depend on anything that's hidden.
 fn bare_wall(all: [Card], wanted_page: Int, this_year: Int) -> (List<Text>, Wall) {
+  spec listed = newest_first(all.filter(it => it.is_wanted))
+  claim every id in result.0 {
+    any it in all { it.id == id }
+  }
+
+  claim every i in 0..listed.size {
+    if wanted_page == i / page_size + 1 { result.0.get(i % page_size) == listed[i].id }
+  }
+
+  claim every id: Text {
+    if (any it in all { it.id == id })
+        and (every it in all { it.is_wanted })
+        and wanted_page == page_of(all, id) {
+      result.0.has(id) and 1 <= wanted_page <= result.1.page_count
+    }
+  }
+
+  claim result.1.free == all.size and result.1.works.is_empty()
+
   found = newest_first(all.filter(it => it.is_wanted))
+  prove if (every it in all { it.is_wanted }) { identical(all.filter(it => it.is_wanted), all) }
+
   page_count = max(1, found.size.ceil_div(page_size))
   page = wanted_page.clamp(1, page_count)
   wall = Wall {
@@ -175,6 +217,14 @@ pub spec fn describes(shown: Exhibit, db: State, work: Work) -> Bool {
     and shown.is_exact == (any maker in shown.makers {
       maker.death.earliest is some(died) and died + db.term + 1 == shown.free_since
     })
+}
+
+pub spec fn is_card_of(it: Card, db: State, work: Work, wanted: Wanted, this_year: Int) -> Bool {
+  any shown: Exhibit {
+    shown.id == it.id
+      and describes(shown, db, work)
+      and identical(it, card(shown, wanted, this_year))
+  }
 }
 
 spec fn is_of_free_work(shown: Exhibit, db: State, now: Now) -> Bool {

@@ -40,6 +40,36 @@ pub fn browsing_is_the_same(a: State, b: State, now: Now, wanted: Wanted) -> Pro
   first = outcome(() => gallery.browse(a, now, wanted))
   second = outcome(() => gallery.browse(b, now, wanted))
 
+  // A page is chosen by the cards alone, and those are the same in both catalogs.
+  this_year = dutch_year(now)
+  (_in_a, _in_b) = (gallery.cards(a, wanted, this_year), gallery.cards(b, wanted, this_year))
+  spec rows = access.free_rows(a, this_year)
+  prove every i in 0..rows.size { identical(_in_a[i], _in_b[i]) } by {
+    prove every in_a: Exhibit {
+      every in_b: Exhibit {
+        if in_a.id == in_b.id and describes(in_a, a, rows[i].1) and describes(in_b, b, rows[i].1) {
+          identical(in_a, in_b)
+        }
+      }
+    } by {
+      exhibits_agree(a, b, rows[i].1, in_a, in_b)
+    }
+  }
+
+  prove identical(_in_a, _in_b)
+
+  // So is each exhibit on it.
+  proof {
+    if first is :replied(of_a) and second is :replied(of_b) {
+      prove every i in 0..of_a.works.size { identical(of_a.works[i], of_b.works[i]) } by {
+        free_in_both(a, b, of_a.works[i].id, this_year)
+        if a.works.row(of_a.works[i].id) is some(work) {
+          exhibits_agree(a, b, work, of_a.works[i], of_b.works[i])
+        }
+      }
+    }
+  }
+
   proof_only(identical(first, second))
 }
 

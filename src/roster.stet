@@ -78,7 +78,7 @@ export query suggest(user: User, db: State, typed: Text) -> List<Credit> {
     }
   }
 
-  all = access.makers(db, user).map(it => credit(it.key(), it.value()))
+  all = access.makers(db, user).to_list().map(((id, maker)) => credit(id, maker))
   name = unicode.name_key(typed)
   named = all.filter(maker => unicode.name_key(maker.name) == name)
   others = all.filter(maker => {

@@ -56,7 +56,10 @@ pub fn makers_come_off_as_asked(before: State, after: State, tx: Tx) -> Bool {
   })
 }
 
+// A work may have thousands of makers, so this doesn't compare them pair by pair.
 fn has_lost_maker(was: Work, now: Work) -> Bool {
+  claim result == was.details.maker_ids.any(id => not now.details.maker_ids.has(id))
+
   credited = Set.of(now.details.maker_ids)
   was.details.maker_ids.any(id => not credited.has(id))
 }
