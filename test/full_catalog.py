@@ -54,7 +54,8 @@ class Catalog:
         low, high = 0, len(rows)
         while low < high:
             middle = (low + high + 1) // 2
-            low, high = (middle, high) if self.after(rows[:middle])[0] <= LIMIT else (low, middle - 1)
+            fits = self.after(rows[:middle])[0] <= LIMIT
+            low, high = (middle, high) if fits else (low, middle - 1)
         return low
 
 
@@ -80,7 +81,8 @@ def open_everything(officer, admin):
 
     seen = ask("makers/page", id=maker)["maker"]
     admin("ranges/propose", seen=seen, earliest=1901, latest=1950, source="A letter")
-    assert len(ask("collection/by_maker", id=maker)["rows"]) <= PAGE
+    theirs = ask("collection/by_maker", id=maker)["rows"]
+    assert len(theirs) <= PAGE
     assert len(ask("effects/of_proposal", id=maker)["page"]["rows"]) <= PAGE
     ask("effects/count_freed", maker_ids=[maker])
     ask("works/page", id=work)
@@ -90,7 +92,11 @@ def open_everything(officer, admin):
     ask("review/queue", page=1)
     ask("review/request_queue", page=1)
     ask("history/recent", before=None)
-    ask("imports/preview", admin, file=encoded(["Number,Title,Maker"]))
+
+    # A later death would take all of that maker's works out of the gallery.
+    name, about = seen["details"]["name"], seen["details"]["about"]
+    later = f"{theirs[0]['number']},,{name},1900,2000,A letter,,{about}"
+    assert "ready" in ask("imports/preview", admin, file=encoded([HEADER, later]))["verdict"]
     return ask("the download", lambda _: officer.download())
 
 
@@ -115,14 +121,16 @@ def check_last_bytes(catalog, rows):
 
     def rename(title):
         was = admin("works/page", id=work)["work"]["details"]
-        return {"id": work, "change": {"was": {"details": was}, "now": {"details": dict(was, title=title)}}}
+        change = {"was": {"details": was}, "now": {"details": dict(was, title=title)}}
+        return {"id": work, "change": change}
 
     assert FULL in refusal(admin, "works/add", details=dict(last, number="Y", description=""))
     assert FULL in refusal(admin, "makers/add", details={"name": "A"})
     assert FULL in refusal(admin, "works/update", **rename("Last!"))
     admin("works/update", **rename("Lost"))
     admin("works/remove", seen=admin("works/page", id=work)["work"])
-    admin("makers/remove", seen=admin("makers/page", id=admin("makers/add", details={"name": "A"}))["maker"])
+    added = admin("makers/add", details={"name": "A"})
+    admin("makers/remove", seen=admin("makers/page", id=added)["maker"])
 
 
 def check_views_of_delft(description, per_file, files):
