@@ -93,12 +93,13 @@ export query browse(db: State, now: Now, wanted: Wanted) -> Wall by anyone {
 pub data Card { id: Text, kind: Kind, free_since: Int, title_key: Text, is_wanted: Bool }
 
 fn card(work: Exhibit, wanted: Wanted, this_year: Int) -> Card {
+  is_found = is_wanted(work, wanted, this_year)
   Card {
     id: work.id,
     kind: work.kind,
     free_since: work.free_since,
-    title_key: text_order.sort_key(work.title),
-    is_wanted: is_wanted(work, wanted, this_year),
+    title_key: if is_found { text_order.sort_key(work.title) } else { "" },
+    is_wanted: is_found,
   }
 }
 
