@@ -12,6 +12,8 @@ To import a collection, choose Import under Works. That screen has a sample file
 To approve several ranges at once, tick them under Review, up to a page of 50, and choose "Approve ticked". It says how many works that would free today before anything is saved.
 
 ## Limits
+- **The catalog holds up to 100 MB,** which is 100,000,000 bytes. That counts the UTF-8 text of works (number, title, date and description) and of makers (name and description), plus 300 bytes for each maker, and 300 for each maker of each work. So it has room for about 285,000 works that have one maker and a short title, or 42,000 that also have a description of 2,000 characters. A save or an import that would pass it is refused, and an import's preview says so. In a catalog that's already larger, works can be removed, and anything else goes through that doesn't make it larger.
+- Pictures, ranges, requests and the history don't count towards that, so a full catalog never stops a later death from being proposed. A work's or a maker's page has the whole of its history, and a work's has all its makers, so one with tens of thousands of either is slow.
 - A new work's makers are taken as entered, even if it was removed and entered again, and a cataloger may rename a maker. The officer approves neither, and the history shows both.
 - "Free since" and "Newly free" allow for a waiting range. So visitors may work out its latest year, and an old work may be called newly free.
 - Pictures keep their camera data. Visitors get the file as it is, with any location in it, and the page says so where one is uploaded.
@@ -25,7 +27,7 @@ To approve several ranges at once, tick them under Review, up to a page of 50, a
 - The officer's preview of a range leaves out any work that's credited to that maker just as she approves it. Likewise, the count of works that ticked ranges would free follows colleagues' changes while she's confirming, and confirming isn't refused when only that count has changed.
 
 ## What's proved
-Each proof is about calls that don't panic, and takes Stet's store and server library on trust. Nothing about the page is proved: what it shows, and that it sends just what someone opened or ticked, are only tested. REVIEWS.md has a case where a tick that had gone comes back.
+Each proof is about calls that don't panic, and takes Stet's store and server library on trust. Nothing about the page is proved: what it shows, and that it sends just what someone opened or ticked, are only tested.
 
 Below, "unchanged" means that what's saved is still what the page sent. A range or a request that was changed and changed back counts as changed. A maker's name or description that was changed back doesn't.
 
@@ -55,7 +57,7 @@ Below, "unchanged" means that what's saved is still what the page sent. A range 
 - Approving a range, sending it back and withdrawing it each succeed exactly when the caller has the role, the range is waiting, and it and its maker are unchanged. To be approved it has to be someone else's, and just the years that were sent are saved.
 - Proposing a range succeeds exactly when the caller has the role, the maker and their years are unchanged, and the range is in order, differs from the approved one and doesn't begin in the future.
 - There's one exception to those two. A waiting range that ends later than the approved one can't be withdrawn, or replaced by one that ends earlier than it does. None of these four steps changes another maker.
-- Adding or editing a work saves just the details and makers that were sent, and changes no other work. But an edit that leaves makers out keeps them on, needs a reason, and makes a request for just those. Other edits leave a request waiting, and removing the work ends it. Editing a maker's details leaves their years alone. Only tested: that a valid addition or edit is accepted, and that an edit keeps the work's picture and the places of makers who were left out.
+- Adding or editing a work saves just the details and makers that were sent, and changes no other work. But an edit that leaves makers out keeps them on, needs a reason of up to 2,000 characters, and makes a request for just those. Other edits leave a request waiting, and removing the work ends it. Editing a maker's details leaves their years alone. Only tested: that a valid addition or edit is accepted, that any other edit's reason is ignored, and that an edit keeps the work's picture and the places of makers who were left out.
 - Setting the term succeeds exactly when an officer or an admin changes the one that they saw, and saves just what they sent.
 - Every change to a work, a request, a maker or the term adds to its history under its author's name, and no entry is ever changed. When a work is added or its makers change, the entry names the new makers and any old ones, with their death years. What other entries say is only tested, and so is that the source shown with a range is its own.
 - A work is never given a maker who doesn't exist, and a maker who has works is never removed. Typing a maker's full name in a work's form always finds them, however many others match.
@@ -73,22 +75,24 @@ Below, "unchanged" means that what's saved is still what the page sent. A range 
 - Also only tested: reading the file, finding its errors, matching its rows with the catalog, keeping each range's source, that a valid import is accepted, and that the same file then changes nothing.
 
 ## What's checked or tested
-- Every save checks that a work has a maker, that a request names some of its work's makers and leaves one, that a new number is its own, that a range doesn't end before it begins, and that only an admin sets another person's name. It checks the proved rules in `State.rules` again too.
+- Every save checks that a work has a maker, that a request names some of its work's makers and leaves one, that a new number is its own, that a range doesn't end before it begins, that the catalog doesn't grow past its limit, that each recorded sender of an invitation is an active admin, and that only an admin sets another person's name. It checks the proved rules in `State.rules` again too.
 - Scenes use each screen as each kind of person, and read its figures and drawings back against a museum that was worked out by hand (src/museum.tests and src/small_museum.tests). They include screens that are out of date, races, lost replies, crashes and midnight on New Year's Eve.
 - src/model.tests runs generated proposals, requests, decisions, approvals of several ranges, changes of makers and changes of term. After each, it compares the works, the gallery, the calendar, the ranking, the officer's previews and the history with a plain model.
 - src/imports.tests has worked examples of imports, with colleagues' changes, a race and crashes. src/import_model.tests compares generated files with a plain model, in their errors, their counts, the gallery and what's saved, and imports each one twice.
-- src/ticking.tests has worked examples of approving ranges together, with ranges that change while they're ticked, a race, crashes and a lost reply.
+- src/ticking.tests has worked examples of approving ranges together, with ranges that change while they're ticked, a race, crashes and a lost reply. It compares the ticks and their notice with a plain model, while colleagues make generated changes.
+- src/invitations.tests compares generated invitations, acceptances and changes to accounts with a plain model. src/line_breaks.tests tries each kind of gap between words in the columns of an import and in the one-line fields, and src/works.tests each kind of reason while a maker is taken out and put back.
 - Every route is tried with every role, and tests cover who may join. Others compare all that a visitor is sent, with and without a hidden work, a source, a waiting range or a request.
 - The one-line definitions in share/years.stet, such as what four digits or an exact year is, are used by both the code and the claims, and are only tested.
-- test/large_collection.py compares the built server with a plain model, on 10,000 works. Each list reads the whole catalog, which takes 15 to 40 ms at that size. It also blows up each text and list that a query takes, apart from a file to import, and sees that none then costs three times what listing every work does. Then it makes some 6,600 requests, and a page of their queue takes about 30 ms.
+- test/large_collection.py compares the built server with a plain model, on 10,000 works. Each list reads the whole catalog, which takes 5 to 40 ms at that size. It also blows up each text and list that a query takes, apart from a file to import, and sees that none then costs three times what listing every work does. Then it makes some 6,600 requests, and a page of their queue takes about 20 ms.
 - test/large_import.py imports 20,000 rows and 5 MB into the built server, and then a file that changes every work. It also tries 40,000 makers on one work, and files that are all errors, columns or blank rows. Each preview or save has to take under 10 seconds, and takes about a second at most. It kills the server while it saves, and finds all of the import or none.
 - test/large_approval.py approves a full page among 20,000 works and 2,000 waiting ranges. The count and the approval each have to take under 2 seconds, and take about 20 ms and 5 ms. It kills the server while it saves, and finds all 50 approved or none.
-- test/old_data.py starts the built server on data that was saved before there were requests. A release from then won't start on data in which one has been made.
+- test/large_catalog.py imports 200,000 works, and each main screen's query and the download have to take under 3 seconds, also after a restart. They take about half a second at most. test/full_catalog.py fills the catalog to its last byte, with and without long descriptions, and asks each query that reads it. slow/catalog_shapes.py, which `stet test` doesn't run, does that for twelve shapes that cost some query most, where the slowest answer takes under 2 seconds. That the screens work up to the limit rests on those tests. A larger catalog's rule is tested, and 400,000 works from an older release were tried by hand.
+- test/old_data.py starts the built server on data that was saved before there were requests, and before invitations had senders. A release from before requests won't start on data in which one has been made.
 
 Run `stet prove` and `stet test --scripts`. They need Node 22.15 or later and Chromium, and the scripts need Python 3.
 
 ## Finding your way
-Start with share/copyright.stet for the arithmetic, src/state.stet and src/rules.stet for what's saved and how it may change, and src/access.stet for who sees what. src/privacy.stet proves that the gallery hides the rest, and src/approval_spec.stet that approving ranges together is like approving them one by one. An import starts in src/imports.stet, and goes through import_file, import_cells, import_makers and import_plan to import_preview or import_save. The other files in src/ export what the screens in site/src/ call.
+Start with share/copyright.stet for the arithmetic, src/state.stet and src/rules.stet for what's saved and how it may change, and src/access.stet for who sees what. src/capacity.stet has the catalog's limit. src/privacy.stet proves that the gallery hides the rest, and src/approval_spec.stet that approving ranges together is like approving them one by one. An import starts in src/imports.stet, and goes through import_file, import_cells, import_makers and import_plan to import_preview or import_save. The other files in src/ export what the screens in site/src/ call.
 
 The page uses Stet's look, data tables, pagination, dialogs, toasts, menus, tooltips, multi-select, uploads and zooming. It leaves out the range slider, since a range may have an unknown end, and tabs and shortcuts, since each screen is short. The review queue, the people and a work's makers are plain lists, since they have nothing to sort. The queue keeps its ticks in the data table's `selection`. An import's old and new values are table cells, since the diff view is for whole documents and code. Stet has no part for charts, so those are drawn here.
 
@@ -97,5 +101,6 @@ For a hosting service, run `stet release --verify --target x86_64-linux-gnu` and
 - HOST=0.0.0.0 serves other machines, and PORT is 8080 by default. HOSTS lists the names that people call it by, separated by commas, such as notes.example.com or a router's nas.lan or nas.fritz.box. The server refuses any other, apart from an address or a local name such as localhost.
 - STET_BEHIND_PROXY=https says that a proxy in front of it handles TLS. With no proxy, as on a local network, set it to `none`. Passwords and cookies then travel unencrypted.
 - DATA is the folder that it saves in, which has to be on a disk that lasts. After the first start, set DATA_THERE=1, so that it won't start empty if that disk is missing. Back it up with `out/backup --from FOLDER --to NEW_FOLDER`, and never with cp.
+- The catalog and its history are held in memory, so give the server 2 GB for a full one, and more if dozens of people will be browsing it at the same moment.
 - ADMIN_EMAIL and ADMIN_PASSWORD add an admin. Use an address that's yours, since its mail can reset the password. If no admin can sign in, a new address adds another.
 - SMTP is the mail relay's HOST:PORT, and SMTP_LOGIN is user:password@HOST if it needs a login. MAIL_FROM is the sender's address, and SITE_URL is where a mail's links lead.

@@ -1,4 +1,5 @@
 # Reviews
+The four bugs below have since been fixed, and an invitation no longer outlives the admin who sent it.
 
 ## 2027-01-08, after "Approve several ranges at once"
 One small bug, in the queue's tick boxes. I found no wrong release year, lost data or panic, and nobody saw or changed what isn't theirs.
